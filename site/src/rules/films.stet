@@ -1,0 +1,63 @@
+// The rule that drops merge only once the film of broth between them has drained. A film drains a
+// little at each tick when its drops are pressed together, and refills as fast when they aren't.
+
+// Half a second, at 60 ticks a second.
+pub const ticks_to_drain = 30
+
+pub type DropId = Int
+
+// Two drops, which make the same pair in either order.
+pub data Pair { low: DropId, high: DropId }
+
+pub fn Pair.new(one: DropId, other: DropId) -> Pair {
+  Pair { low: min(one, other), high: max(one, other) }
+}
+
+// How many ticks' worth of broth each film has lost. A full film isn't listed.
+pub type Films { losses: Map<Pair, Int> }
+  claim every _, loss in @losses { 0 < loss <= ticks_to_drain }
+
+pub fn Films.new() -> Films {
+  claim every pair: Pair { result.loss(pair) == 0 }
+
+  Films { losses: Map() }
+}
+
+pub fn Films.loss(self, pair: Pair) -> Int { @losses.get(pair) else 0 }
+
+pub fn Films.is_drained(self, pair: Pair) -> Bool { @loss(pair) == ticks_to_drain }
+
+// The films after one more tick, in which these pairs were pressed together.
+pub fn Films.after_tick(self, pressed: [Pair]) -> Films {
+  claim every pair in pressed { result.loss(pair) == min(@loss(pair) + 1, ticks_to_drain) }
+  claim every pair: Pair {
+    pressed.has(pair) or result.loss(pair) == max(@loss(pair) - 1, 0)
+  }
+
+  var losses = Map<Pair, Int>()
+  for pair, loss in @losses {
+    if loss > 1 { losses[pair] = loss - 1 }
+  }
+
+  for pair in pressed { losses[pair] = min(@loss(pair) + 1, ticks_to_drain) }
+  Films { losses }
+}
+
+// The films after a whole history of ticks. However that went, a film is never drained unless its
+// own two drops were pressed together for half a second in all.
+pub fn Films.after(history: [List<Pair>]) -> Films {
+  claim every pair: Pair {
+    if result.is_drained(pair) { history.count(pressed => pressed.has(pair)) >= 30 }
+  }
+
+  var films = Films()
+  for at, pressed in history {
+    invariant every pair: Pair {
+      films.loss(pair) <= history[..at].count(tick => tick.has(pair))
+    }
+
+    films = films.after_tick(pressed)
+  }
+
+  films
+}
