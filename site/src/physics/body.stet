@@ -1,0 +1,61 @@
+// The shape and motion of one drop. Every new shape comes through `Body.of`, and so through the
+// proved check in rules/outline.
+import math { tau }
+import ../rules/grid { Coordinate, Corner, grid_limit }
+import ../rules/outline { Outline }
+import ./plane { Vec, distance, vec }
+import ./ring { Node }
+
+const grid_steps_per_unit = 1024.0
+
+pub type Body {
+  pub readonly nodes: List<Node>,
+  // The nodes' positions on the grid. This is what the page draws.
+  pub readonly outline: Outline,
+  pub readonly center: Vec,
+  pub readonly velocity: Vec,
+  // How far the farthest node is from the center.
+  pub readonly reach: F64,
+}
+
+// Makes a body of a ring, after snipping off any loops in it. It's none if too little is left.
+pub fn Body.of(take nodes: List<Node>) -> Body? {
+  outline = Outline(nodes.map(node => snap(node.at))) catch flaw {
+    :crossing(earlier, later) = flaw else return none
+    return Body.of(without_loop(nodes, earlier, later))
+  }
+
+  if not (ring.area(nodes) > 0.0) { return none }
+  middle = ring.mean(nodes)
+  var reach = 0.0
+  for node in nodes { reach = max(reach, distance(node.at, middle.at)) }
+  Body { nodes, outline, center: middle.at, velocity: middle.velocity, reach }
+}
+
+pub fn Body.round(center: Vec, radius: F64) -> Body {
+  count = (tau * radius / node_spacing(radius)).to_int_clamped(8, 200)
+  Body.of(ring.circle(center, radius, count)) else panic("a circle doesn't cross itself")
+}
+
+// How far apart a drop's nodes should be. A large drop bends gently, and so needs fewer.
+pub fn node_spacing(radius: F64) -> F64 { min(0.7 * radius, 8.0 + radius / 40.0) }
+
+pub fn Body.contains(self, point: Vec) -> Bool {
+  distance(point, @center) <= @reach and ring.contains(@nodes, point)
+}
+
+// Where a corner of an outline is in the bowl.
+pub fn position(corner: Corner) -> Vec { vec(F64(corner.x), F64(corner.y)) / grid_steps_per_unit }
+
+fn snap(point: Vec) -> Corner { Corner { x: to_grid(point.x), y: to_grid(point.y) } }
+
+fn to_grid(length: F64) -> Coordinate {
+  (length * grid_steps_per_unit).to_int_clamped(-grid_limit, grid_limit)
+}
+
+// Two edges that cross divide a ring into two loops, and this keeps the larger.
+fn without_loop(nodes: [Node], earlier: Int, later: Int) -> List<Node> {
+  inner = ring.arc(nodes, earlier + 1, later)
+  outer = ring.arc(nodes, later + 1, earlier)
+  if ring.area(inner) > ring.area(outer) { inner } else { outer }
+}

@@ -1,0 +1,22 @@
+import ./plane { origin }
+
+test "a round body's outline is where its nodes are" {
+  body = Body.round(vec(30.0, -20.0), 50.0)
+  expect distance(body.center, vec(30.0, -20.0)) < 1e-9 and body.reach.is_near(50.0, 1e-9)
+  for i, corner in body.outline.corners {
+    expect distance(position(corner), body.nodes[i].at) < 0.002
+  }
+}
+
+test "a twist in a ring is snipped off, and the rest is kept" {
+  var nodes = ring.circle(origin, 50.0, 20)
+  nodes.swap(4, 5)
+  expect Body.of(nodes)?.nodes.size == 18
+}
+
+test "a ring that's inside out, or has a node that's nowhere, makes no body" {
+  var nodes = ring.circle(origin, 50.0, 4)
+  expect Body.of(nodes.reversed()) is none
+  nodes[2].at.x = F64.nan()
+  expect Body.of(nodes) is none
+}
