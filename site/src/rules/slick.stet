@@ -1,0 +1,100 @@
+// All the oil in the bowl. Only this file can add, join or divide drops, so its claims hold
+// whatever the physics and the page do.
+import ../physics/body { Body }
+import ./films { DropId, Films, Pair }
+
+// With more oil than this, the drops would have no room to move.
+pub const capacity = 2400
+
+// Oil is measured in whole units.
+pub type Oil = Int where 1 <= it <= capacity
+
+pub data Drop { id: DropId, oil: Oil, body: Body }
+
+pub type Slick {
+  pub readonly drops: List<Drop>,
+  pub readonly films: Films,
+  pub readonly poured: Int,
+  next_id: DropId,
+}
+  // Every unit that was ever poured is in some drop.
+  claim @drops.sum(drop => drop.oil) == @poured
+  claim 0 <= @poured <= capacity
+  // No two drops share an id, so none can be taken for another that has been pressed.
+  claim every drop in @drops { drop.id < @next_id }
+  claim every later in 0..@drops.size {
+    every earlier in 0..later { @drops[earlier].id != @drops[later].id }
+  }
+
+pub fn Slick.new() -> Slick {
+  claim result.poured == 0
+  claim every pair: Pair { result.films.loss(pair) == 0 }
+
+  Slick { drops: [], films: Films(), poured: 0, next_id: 0 }
+}
+
+// Where a drop is in `drops`.
+pub fn Slick.find(self, id: DropId) -> Int? { @drops.find_where(drop => drop.id == id) }
+
+// Adds a drop, unless the bowl has no room for it.
+pub fn Slick.pour(edit self, oil: Oil, take body: Body) -> Bool {
+  claim result == (old @poured + oil <= capacity)
+  claim if result { @poured == old @poured + oil } else { identical(self, old self) }
+  claim identical(@films, old @films)
+
+  if @poured + oil > capacity { return false }
+  @drops.push(Drop { id: @next_id, oil, body })
+  @next_id += 1
+  @poured += oil
+  true
+}
+
+pub fn Slick.reshape(edit self, at: Int, take body: Body) {
+  require 0 <= at < @drops.size
+  claim @drops.size == old @drops.size and identical(@films, old @films)
+  claim every i, drop in old @drops { @drops[i].id == drop.id and @drops[i].oil == drop.oil }
+
+  @drops[at].body = body
+}
+
+// Lets one tick pass, in which these pairs were pressed together. Nothing else drains a film.
+pub fn Slick.press(edit self, pressed: [Pair]) {
+  claim identical(self, Slick { ..old self, films: (old @films).after_tick(pressed) })
+
+  @films = @films.after_tick(pressed)
+}
+
+// Pours the drop at `lost` into the one at `kept`, if the film between them has drained.
+pub fn Slick.join(edit self, kept: Int, lost: Int, take body: Body) -> Bool {
+  require 0 <= kept < @drops.size and 0 <= lost < @drops.size and kept != lost
+  spec keeper = old @drops[kept]
+  spec loser = old @drops[lost]
+  claim result == old @films.is_drained(Pair(keeper.id, loser.id))
+  claim if not result { identical(self, old self) }
+  claim if result { @drops.size == old @drops.size - 1 }
+  claim if result {
+    @drops[if kept < lost { kept } else { kept - 1 }].oil == keeper.oil + loser.oil
+  }
+
+  claim @poured == old @poured and identical(@films, old @films)
+
+  if not @films.is_drained(Pair(@drops[kept].id, @drops[lost].id)) { return false }
+  gone = @drops.remove(lost)
+  edit joined = @drops[if kept < lost { kept } else { kept - 1 }]
+  joined.oil += gone.oil
+  joined.body = body
+  true
+}
+
+// Moves `share` units out of a drop and into a new one, which comes last in `drops`.
+pub fn Slick.divide(edit self, at: Int, share: Oil, take rest: Body, take piece: Body) {
+  require 0 <= at < @drops.size and share < @drops[at].oil
+  claim @drops.size == old @drops.size + 1
+  claim @drops[at].oil == old @drops[at].oil - share and @drops[@drops.size - 1].oil == share
+  claim @poured == old @poured and identical(@films, old @films)
+
+  @drops[at].oil -= share
+  @drops[at].body = rest
+  @drops.push(Drop { id: @next_id, oil: share, body: piece })
+  @next_id += 1
+}

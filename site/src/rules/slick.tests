@@ -1,0 +1,33 @@
+import ../physics/plane { origin }
+
+fn any_body() -> Body { Body.round(origin, 10.0) }
+
+fn slick_of(amounts: [Oil]) -> Slick {
+  var slick = Slick()
+  for oil in amounts { _ = slick.pour(oil, any_body()) }
+  slick
+}
+
+fn amounts_in(slick: Slick) -> List<Int> { slick.drops.map(drop => Int(drop.oil)) }
+
+test "only the drops that were pressed for long enough can join" {
+  var slick = slick_of([5, 7, 11])
+  for _ in 0..29 { slick.press([Pair(0, 2)]) }
+  expect not slick.join(2, 0, any_body())
+  slick.press([Pair(0, 2)])
+  expect not slick.join(1, 0, any_body())
+  expect slick.join(2, 0, any_body())
+  expect amounts_in(slick) == [7, 16]
+}
+
+test "dividing a drop shares its oil out" {
+  var slick = slick_of([9, 4])
+  slick.divide(0, 2, any_body(), any_body())
+  expect amounts_in(slick) == [7, 4, 2]
+}
+
+test "the bowl takes oil up to its capacity" {
+  var slick = slick_of([2399])
+  expect not slick.pour(2, any_body())
+  expect slick.pour(1, any_body())
+}
