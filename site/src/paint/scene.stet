@@ -1,0 +1,40 @@
+// The whole picture. What never moves is painted once, and kept until the canvas changes size.
+import browser
+import ../physics/plane { bowl_radius, origin }
+import ../soup { Soup }
+import ./bowl { outer_radius, paint_bowl, paint_waterline }
+import ./brush { Pen, sheet, stamp, trace_circle }
+import ./depths { depths_reach, paint_depths }
+import ./oil { OilPaints, paint_oil }
+
+// Enlarging so small a picture blurs it, as cloudy broth would.
+const murky_pixels = 210
+
+pub type Scene { pub readonly pixels: Int, pen: Pen, backdrop: HTMLCanvasElement, oil: OilPaints }
+
+pub fn Scene.new(pen: Pen, pixels: Int) -> Scene {
+  brush.resize(pen, pixels, outer_radius)
+  Scene { pixels, pen, backdrop: backdrop(pixels), oil: OilPaints(pen) }
+}
+
+pub fn Scene.paint(self, soup: Soup) {
+  @pen.clear_rect(-outer_radius, -outer_radius, 2.0 * outer_radius, 2.0 * outer_radius)
+  stamp(@pen, @backdrop, origin, outer_radius)
+  paint_oil(@pen, @oil, soup.slick.drops)
+}
+
+fn backdrop(pixels: Int) -> HTMLCanvasElement {
+  murk = sheet(murky_pixels, depths_reach)
+  paint_depths(murk)
+
+  pen = sheet(pixels, outer_radius)
+  paint_bowl(pen)
+  pen.save()
+  trace_circle(pen, origin, bowl_radius + 1.0)
+  pen.clip()
+  pen.image_smoothing_quality = :high
+  stamp(pen, murk.canvas, origin, depths_reach)
+  pen.restore()
+  paint_waterline(pen)
+  pen.canvas
+}

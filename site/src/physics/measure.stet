@@ -1,0 +1,8 @@
+// How much of the surface an amount of oil covers.
+import math { pi }
+
+pub const area_per_unit = 100.0
+
+pub fn area_of(oil: Int) -> F64 { F64(oil) * area_per_unit }
+
+pub fn radius_of(oil: Int) -> F64 { (area_of(oil) / pi).sqrt() }
