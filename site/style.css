@@ -51,3 +51,7 @@ h1 em { font-size: 0.6em; color: var(--cream) }
 .tally div { display: flex; align-items: baseline; justify-content: space-between; border-bottom: 1px solid var(--rule) }
 .tally dt { color: var(--faint) }
 .tally dd { margin: 0; font: 1.9rem/1.5 var(--font-heading); font-variant-numeric: lining-nums tabular-nums; color: var(--gold) }
+
+.actions { display: grid; grid-template-columns: auto auto; gap: 0.5rem; margin-top: auto }
+.actions button { padding-inline: 0.5rem; border: 1px solid var(--rule); background: rgb(8 14 26 / 0.35); color: var(--cream) }
+.actions button:hover { border-color: var(--gold) }

@@ -1,3 +1,4 @@
+import icons { Icon }
 import ./bowl_view { Bowl }
 import ./meal
 
@@ -8,7 +9,13 @@ view Page() {
       <p>"Herd the oil into one great lens, or slice it into hundreds. It never goes cold."</p>
     </header>
     <Bowl/>
-    <aside><Tally/></aside>
+    <aside>
+      <Tally/>
+      <div class="actions">
+        <button on.click={meal.swirl()}><Icon name={icons.shell}/>"Swirl"</button>
+        <button on.click={meal.serve_fresh()}><Icon name={icons.soup}/>"Fresh bowl"</button>
+      </div>
+    </aside>
   </main>
 }
 

@@ -19,10 +19,15 @@ pub view Bowl() {
 fn animate(canvas: HTMLCanvasElement) {
   pen = canvas.get_context("2d") else return
   var scene = Scene(pen, pixels_across(canvas))
+  scene.paint(meal.soup)
+  var last_frame = await Window.next_frame()
   loop {
+    now = await Window.next_frame()
+    has_moved = meal.pass_time((now - last_frame) / 1000.0)
+    last_frame = now
+    if not has_moved { continue }
     if pixels_across(canvas) != scene.pixels { scene = Scene(pen, pixels_across(canvas)) }
     scene.paint(meal.soup)
-    _ = await Window.next_frame()
   }
 }
 

@@ -1,16 +1,37 @@
 // Everything in the bowl. This knows nothing about the page.
 import random { Rng }
+import ./drift
+import ./physics/broth { Broth }
+import ./physics/tension
 import ./physics/body { Body }
 import ./physics/measure { radius_of }
-import ./physics/plane { bowl_radius, distance, scatter }
+import ./physics/plane { Vec, bowl_radius, distance, scatter, tick_seconds }
 import ./rules/slick { Oil, Slick }
 
 // A fresh bowl has this many drops of each size, which is 900 units in 48 drops.
 const serving: List<(Int, Oil)> = [(1, 190), (1, 110), (2, 70), (4, 40), (8, 18), (12, 8), (20, 3)]
 
-pub data Soup { slick: Slick = Slick(), rng: Rng }
+const speck_count = 220
+const speck_range = bowl_radius - 12.0
 
-pub fn Soup.clear(seed: Int) -> Soup { Soup { rng: random.new(seed) } }
+// A swirl of the bowl lasts this long, and works up to this many radians a second.
+const ticks_per_swirl = 150
+const swirl_spin = 1.5
+
+pub data Soup {
+  slick: Slick = Slick(),
+  broth: Broth = Broth(),
+  // Bits of pepper, which go wherever the broth does.
+  specks: List<Vec>,
+  swirl_ticks_left: Int = 0,
+  rng: Rng,
+}
+
+pub fn Soup.clear(seed: Int) -> Soup {
+  var rng = random.new(seed)
+  specks = List.filled_by(speck_count, _ => scatter(edit rng, speck_range))
+  Soup { specks, rng }
+}
 
 pub fn Soup.served(seed: Int) -> Soup {
   var soup = Soup.clear(seed)
@@ -18,6 +39,8 @@ pub fn Soup.served(seed: Int) -> Soup {
     for _ in 0..count { soup.float_in_open_broth(oil) }
   }
 
+  // It's still turning a little from being set down.
+  for _ in 0..4 { soup.broth.swirl(swirl_spin) }
   soup
 }
 
@@ -29,5 +52,34 @@ fn Soup.float_in_open_broth(edit self, oil: Oil) {
       _ = @slick.pour(oil, Body.round(at, radius))
       return
     }
+  }
+}
+
+pub fn Soup.swirl(edit self) { @swirl_ticks_left = ticks_per_swirl }
+
+pub fn Soup.tick(edit self) {
+  @move_broth()
+  @move_oil()
+}
+
+fn Soup.move_broth(edit self) {
+  if @swirl_ticks_left > 0 {
+    @swirl_ticks_left -= 1
+    @broth.swirl(swirl_spin)
+  }
+
+  @broth.tick()
+  for edit speck in @specks {
+    speck += @broth.velocity(speck) * tick_seconds
+    if speck.length() > speck_range { speck = scatter(edit @rng, speck_range) }
+  }
+}
+
+fn Soup.move_oil(edit self) {
+  rings = drift.carried(@slick.drops, @broth)
+  for at, nodes in take rings {
+    // A drop whose next shape is too tangled to mend keeps the one that it has.
+    body = Body.of(tension.advance(nodes, @slick.drops[at].oil)) else continue
+    @slick.reshape(at, body)
   }
 }

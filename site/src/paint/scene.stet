@@ -1,5 +1,6 @@
 // The whole picture. What never moves is painted once, and kept until the canvas changes size.
 import browser
+import ./specks { paint_specks }
 import ../physics/plane { bowl_radius, origin }
 import ../soup { Soup }
 import ./bowl { outer_radius, paint_bowl, paint_waterline }
@@ -20,6 +21,7 @@ pub fn Scene.new(pen: Pen, pixels: Int) -> Scene {
 pub fn Scene.paint(self, soup: Soup) {
   @pen.clear_rect(-outer_radius, -outer_radius, 2.0 * outer_radius, 2.0 * outer_radius)
   stamp(@pen, @backdrop, origin, outer_radius)
+  paint_specks(@pen, soup)
   paint_oil(@pen, @oil, soup.slick.drops)
 }
 

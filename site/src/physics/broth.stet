@@ -1,0 +1,116 @@
+// The currents in the broth, on a coarse grid. What's stored is how fast the broth turns at each
+// point, its vorticity. The velocities come from that by way of a stream function, so the broth
+// neither piles up nor runs through the wall.
+import ./plane { Vec, bowl_radius, distance, falloff, origin, tick_seconds, vec }
+
+const side = 45
+const cell = 20.0
+const half_width = cell * F64(side - 1) / 2.0
+
+type Point = Int where 0 <= it < side * side
+
+const wet_points = points_in_bowl()
+
+// The share of its motion that the broth keeps from one tick to the next.
+const persistence = 0.994
+
+// The solver starts from its last answer, so a few sweeps keep up with the broth.
+const sweeps = 6
+const over_relaxation = 1.7
+
+pub type Broth { vorticity: List<F64>, stream: List<F64>, east: List<F64>, south: List<F64> }
+
+pub fn Broth.new() -> Broth {
+  still = List.filled(side * side, 0.0)
+  Broth { vorticity: still, stream: still, east: still, south: still }
+}
+
+pub fn Broth.velocity(self, at: Vec) -> Vec { vec(sample(@east, at), sample(@south, at)) }
+
+// How fast the bowlful turns as a whole, in radians a second clockwise.
+pub fn Broth.spin(self) -> F64 {
+  var momentum = 0.0, inertia = 0.0
+  for point in wet_points {
+    at = place_of(point)
+    momentum += at.cross(vec(@east[point], @south[point]))
+    inertia += at.length_squared()
+  }
+
+  momentum / inertia
+}
+
+// Drags the broth that's within reach of a utensil toward its velocity, for one tick.
+pub fn Broth.stir(edit self, at: Vec, velocity: Vec, reach: F64, grip: F64) {
+  for point in wet_points {
+    strength = grip * falloff(distance(place_of(point), at), reach)
+    if strength == 0.0 { continue }
+    push = (velocity - vec(@east[point], @south[point])) * (strength / (2.0 * cell))
+    @vorticity[point - 1] += push.y
+    @vorticity[point + 1] -= push.y
+    @vorticity[point - side] -= push.x
+    @vorticity[point + side] += push.x
+  }
+}
+
+// Brings the whole bowlful a tick's worth closer to turning at this rate.
+pub fn Broth.swirl(edit self, spin: F64) {
+  for point in wet_points { @vorticity[point] += (2.0 * spin - @vorticity[point]) * 0.04 }
+}
+
+pub fn Broth.tick(edit self) {
+  @carry_eddies()
+  @solve_stream()
+  for point in side..side * (side - 1) {
+    @east[point] = (@stream[point + side] - @stream[point - side]) / (2.0 * cell)
+    @south[point] = (@stream[point - 1] - @stream[point + 1]) / (2.0 * cell)
+  }
+}
+
+// Each point takes the vorticity of the broth that's just upstream.
+fn Broth.carry_eddies(edit self) {
+  var carried = List.filled(side * side, 0.0)
+  for point in wet_points {
+    upstream = place_of(point) - vec(@east[point], @south[point]) * tick_seconds
+    carried[point] = sample(@vorticity, upstream) * persistence
+  }
+
+  @vorticity = carried
+}
+
+fn Broth.solve_stream(edit self) {
+  for _ in 0..sweeps {
+    for point in wet_points {
+      around =
+        @stream[point - 1] + @stream[point + 1] + @stream[point - side] + @stream[point + side]
+      balanced = (around + @vorticity[point] * cell * cell) / 4.0
+      @stream[point] += (balanced - @stream[point]) * over_relaxation
+    }
+  }
+}
+
+fn points_in_bowl() -> List<Point> {
+  var points = List<Point>()
+  for point in 0..side * side {
+    if place_of(point).length() < bowl_radius { points.push(point) }
+  }
+
+  points
+}
+
+fn place_of(point: Point) -> Vec {
+  vec(F64(point % side), F64(point / side)) * cell - half_width
+}
+
+// A field's value between the points of the grid.
+fn sample(field: [F64], at: Vec) -> F64 {
+  x = ((at.x + half_width) / cell).clamp(0.0, F64(side - 1))
+  y = ((at.y + half_width) / cell).clamp(0.0, F64(side - 1))
+  column = x.to_int_clamped(0, side - 2)
+  row = y.to_int_clamped(0, side - 2)
+  point = row * side + column
+  upper = mix(field[point], field[point + 1], x - F64(column))
+  lower = mix(field[point + side], field[point + side + 1], x - F64(column))
+  mix(upper, lower, y - F64(row))
+}
+
+fn mix(a: F64, b: F64, fraction: F64) -> F64 { a + (b - a) * fraction }
