@@ -1,5 +1,6 @@
 // Everything in the bowl. This knows nothing about the page.
 import random { Rng }
+import ./crowding { Press }
 import ./drift
 import ./physics/broth { Broth }
 import ./physics/tension
@@ -23,6 +24,8 @@ pub data Soup {
   broth: Broth = Broth(),
   // Bits of pepper, which go wherever the broth does.
   specks: List<Vec>,
+  // Where drops were pressed together in the last tick.
+  presses: List<Press> = [],
   swirl_ticks_left: Int = 0,
   rng: Rng,
 }
@@ -76,7 +79,9 @@ fn Soup.move_broth(edit self) {
 }
 
 fn Soup.move_oil(edit self) {
-  rings = drift.carried(@slick.drops, @broth)
+  var rings = drift.carried(@slick.drops, @broth)
+  @presses = crowding.jostle(@slick.drops, edit rings)
+  @slick.press(@presses.map(press => press.pair))
   for at, nodes in take rings {
     // A drop whose next shape is too tangled to mend keeps the one that it has.
     body = Body.of(tension.advance(nodes, @slick.drops[at].oil)) else continue

@@ -66,3 +66,34 @@ pub fn contains(nodes: [Node], point: Vec) -> Bool {
 
   is_inside
 }
+
+// The point of a ring that's nearest to some other point. It's a fraction of the way along an edge.
+// `normal` points out of the ring, and `gap` is negative if the other point is inside.
+pub data Nearest { edge: Size, fraction: F64, normal: Vec, gap: F64 }
+
+pub fn nearest(nodes: [Node], point: Vec) -> Nearest {
+  corner = nearest_node(nodes, point)
+  forward = nodes[after(nodes, corner)].at - nodes[before(nodes, corner)].at
+  edge = if forward.dot(point - nodes[corner].at) > 0.0 { corner } else { before(nodes, corner) }
+  start = nodes[edge].at
+  along = nodes[after(nodes, edge)].at - start
+  fraction = (along.dot(point - start) / max(along.length_squared(), 1e-9)).clamp(0.0, 1.0)
+  away = point - (start + along * fraction)
+  normal = -along.perpendicular().normalize_or_zero()
+  Nearest {
+    edge,
+    fraction,
+    normal,
+    gap: if normal.dot(away) < 0.0 { -away.length() } else { away.length() },
+  }
+}
+
+pub fn nearest_node(nodes: [Node], point: Vec) -> Size {
+  var best: Size = 0, least = F64.infinity()
+  for i, node in nodes {
+    squared = (node.at - point).length_squared()
+    if squared < least { (best, least) = (i, squared) }
+  }
+
+  best
+}

@@ -1,0 +1,26 @@
+import ./physics/body { Body }
+import ./physics/measure { radius_of }
+import ./physics/plane { vec }
+import ./physics/ring
+
+// A large drop on the left and a small one on the right, with this much broth between them.
+fn two_drops(gap: F64) -> List<Drop> {
+  [
+    Drop { id: 7, oil: 80, body: Body.round(vec(-radius_of(80), 0.0), radius_of(80)) },
+    Drop { id: 3, oil: 20, body: Body.round(vec(gap + radius_of(20), 0.0), radius_of(20)) },
+  ]
+}
+
+test "pressed drops push each other apart with equal force" {
+  drops = two_drops(0.5)
+  var rings = drops.map(drop => drop.body.nodes)
+  expect jostle(drops, edit rings).map(press => press.pair) == [Pair(3, 7)]
+  (left, right) = (ring.mean(rings[0]).velocity.x, ring.mean(rings[1]).velocity.x)
+  expect right > 0.0 and (80.0 * left + 20.0 * right).is_near(0.0, 1e-9)
+}
+
+test "drops that are apart, or only just touch, aren't pressed" {
+  drops = two_drops(each(2.8, 10.0))
+  var rings = drops.map(drop => drop.body.nodes)
+  expect jostle(drops, edit rings).is_empty()
+}
