@@ -19,5 +19,6 @@ pub fn carried(drops: [Drop], broth: Broth) -> List<List<Node>> {
   })
 }
 
-// Oil is lighter than broth, so a whirlpool draws it to the middle.
-fn inward_drift(at: Vec, spin: F64) -> Vec { limited(at * (-0.6 * spin * spin), 400.0) }
+// Oil is lighter than broth, so a whirlpool draws it to the middle. The first term only makes up
+// for the drop's momentum, which would fling it outward.
+fn inward_drift(at: Vec, spin: F64) -> Vec { (at / drag + limited(at, 35.0)) * (-spin * spin) }

@@ -1,5 +1,7 @@
 // Everything in the bowl. This knows nothing about the page.
 import random { Rng }
+import ./merging
+import ./splash { Splash, ticks_per_ripple }
 import ./crowding { Press }
 import ./drift
 import ./physics/broth { Broth }
@@ -26,6 +28,7 @@ pub data Soup {
   specks: List<Vec>,
   // Where drops were pressed together in the last tick.
   presses: List<Press> = [],
+  splashes: List<Splash> = [],
   swirl_ticks_left: Int = 0,
   rng: Rng,
 }
@@ -61,8 +64,15 @@ fn Soup.float_in_open_broth(edit self, oil: Oil) {
 pub fn Soup.swirl(edit self) { @swirl_ticks_left = ticks_per_swirl }
 
 pub fn Soup.tick(edit self) {
+  @age_splashes()
   @move_broth()
   @move_oil()
+  @merge_drops()
+}
+
+fn Soup.age_splashes(edit self) {
+  for edit splash in @splashes { splash.age += 1 }
+  @splashes.retain(splash => splash.age < ticks_per_ripple)
 }
 
 fn Soup.move_broth(edit self) {
@@ -86,5 +96,11 @@ fn Soup.move_oil(edit self) {
     // A drop whose next shape is too tangled to mend keeps the one that it has.
     body = Body.of(tension.advance(nodes, @slick.drops[at].oil)) else continue
     @slick.reshape(at, body)
+  }
+}
+
+fn Soup.merge_drops(edit self) {
+  for press in @presses {
+    if merging.merge_if_drained(edit @slick, press) is some(splash) { @splashes.push(splash) }
   }
 }

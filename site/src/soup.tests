@@ -10,5 +10,5 @@ test "a swirl carries a drop round clockwise, and draws it in" {
   for _ in 0..90 { soup.tick() }
   expect soup.slick.drops[0].body.center.y > 150.0
   for _ in 0..300 { soup.tick() }
-  expect soup.slick.drops[0].body.center.length() < 150.0
+  expect soup.slick.drops[0].body.center.length() < 200.0
 }

@@ -1,5 +1,6 @@
 // The whole picture. What never moves is painted once, and kept until the canvas changes size.
 import browser
+import ./ripples { paint_films, paint_ripples }
 import ./specks { paint_specks }
 import ../physics/plane { bowl_radius, origin }
 import ../soup { Soup }
@@ -23,6 +24,8 @@ pub fn Scene.paint(self, soup: Soup) {
   stamp(@pen, @backdrop, origin, outer_radius)
   paint_specks(@pen, soup)
   paint_oil(@pen, @oil, soup.slick.drops)
+  paint_films(@pen, soup)
+  paint_ripples(@pen, soup.splashes)
 }
 
 fn backdrop(pixels: Int) -> HTMLCanvasElement {
