@@ -7,7 +7,7 @@ import ./rules/films { Pair }
 import ./rules/slick { Drop }
 
 // Drops that merely rest against each other squeeze the cushion less than this, and never merge.
-const pressing_depth = 0.3
+const pressing_depth = 0.6
 
 pub data Press { pair: Pair, at: Vec }
 

@@ -2,7 +2,7 @@ import ./physics/plane { vec }
 import ./soup { Soup }
 import ./trials { amounts, bowl_of, run }
 
-test "a whirlpool presses two drops together, and they merge after half a second of it" {
+test "a whirlpool presses two drops together, and they merge after 45 ticks of it" {
   var soup = bowl_of([(90, vec(-120.0, 0.0)), (70, vec(120.0, 0.0))]), ticks_pressed = 0
   soup.swirl()
   for _ in 0..600 {
@@ -10,7 +10,7 @@ test "a whirlpool presses two drops together, and they merge after half a second
     ticks_pressed += soup.presses.size
   }
 
-  expect amounts(soup) == [160] and ticks_pressed == 30
+  expect amounts(soup) == [160] and ticks_pressed == 45
   expect soup.slick.drops[0].body.reach.is_near(radius_of(160), 2.0)
 }
 

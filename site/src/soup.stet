@@ -1,5 +1,7 @@
 // Everything in the bowl. This knows nothing about the page.
 import random { Rng }
+import ./hand { Hand, Tool }
+import ./towing
 import ./merging
 import ./splash { Splash, ticks_per_ripple }
 import ./crowding { Press }
@@ -29,6 +31,8 @@ pub data Soup {
   // Where drops were pressed together in the last tick.
   presses: List<Press> = [],
   splashes: List<Splash> = [],
+  // Each is known by the number of its pointer.
+  hands: Map<Int, Hand> = Map(),
   swirl_ticks_left: Int = 0,
   rng: Rng,
 }
@@ -63,16 +67,40 @@ fn Soup.float_in_open_broth(edit self, oil: Oil) {
 
 pub fn Soup.swirl(edit self) { @swirl_ticks_left = ticks_per_swirl }
 
+pub fn Soup.dip(edit self, pointer: Int, tool: Tool, at: Vec) {
+  var hand = Hand(tool, at)
+  towing.catch_drop(edit hand, @slick.drops)
+  @hands[pointer] = hand
+}
+
+pub fn Soup.aim(edit self, pointer: Int, at: Vec) {
+  if edit @hands.get(pointer) is some(hand) and not hand.is_lifting { hand.aim = at }
+}
+
+pub fn Soup.lift(edit self, pointer: Int) {
+  if edit @hands.get(pointer) is some(hand) { hand.is_lifting = true }
+}
+
 pub fn Soup.tick(edit self) {
   @age_splashes()
+  @move_hands()
   @move_broth()
   @move_oil()
   @merge_drops()
+  @hands.retain((_, hand) => not hand.is_done())
 }
 
 fn Soup.age_splashes(edit self) {
   for edit splash in @splashes { splash.age += 1 }
   @splashes.retain(splash => splash.age < ticks_per_ripple)
+}
+
+fn Soup.move_hands(edit self) {
+  for _, edit hand in @hands {
+    hand.move()
+    @broth.stir(hand.tip, hand.velocity, hand.tool.wake, hand.tool.grip)
+    towing.catch_drop(edit hand, @slick.drops)
+  }
 }
 
 fn Soup.move_broth(edit self) {
@@ -90,6 +118,7 @@ fn Soup.move_broth(edit self) {
 
 fn Soup.move_oil(edit self) {
   var rings = drift.carried(@slick.drops, @broth)
+  for _, hand in @hands { towing.tow(hand, @slick, edit rings) }
   @presses = crowding.jostle(@slick.drops, edit rings)
   @slick.press(@presses.map(press => press.pair))
   for at, nodes in take rings {
@@ -101,6 +130,8 @@ fn Soup.move_oil(edit self) {
 
 fn Soup.merge_drops(edit self) {
   for press in @presses {
-    if merging.merge_if_drained(edit @slick, press) is some(splash) { @splashes.push(splash) }
+    splash = merging.merge_if_drained(edit @slick, press) else continue
+    for _, edit hand in @hands { towing.keep_hold(edit hand, @slick, splash.cause) }
+    @splashes.push(splash)
   }
 }

@@ -1,4 +1,5 @@
 // Helpers for the tests that set up a bowl and let it run.
+import ./hand { Tool }
 import ./physics/body { Body }
 import ./physics/measure { radius_of }
 import ./physics/plane { Vec }
@@ -16,3 +17,16 @@ pub fn run(edit soup: Soup, ticks: Int) {
 }
 
 pub fn amounts(soup: Soup) -> List<Int> { soup.slick.drops.map(drop => Int(drop.oil)).sorted() }
+
+// Draws a utensil along a line, holds it at the end for `linger` ticks, and lifts it.
+pub fn drag(edit soup: Soup, tool: Tool, from: Vec, to: Vec, ticks: Int = 20, linger: Int = 0) {
+  soup.dip(0, tool, from)
+  for tick in 1..=ticks {
+    soup.aim(0, from.mix(to, F64(tick) / F64(ticks)))
+    soup.tick()
+  }
+
+  run(edit soup, linger)
+  soup.lift(0)
+  soup.tick()
+}

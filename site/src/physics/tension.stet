@@ -40,7 +40,7 @@ pub fn keep_within(edit node: Node, radius: F64) {
 // Each edge pulls its two ends together, and evens out their velocities.
 fn tighten(edit nodes: [Node], radius: F64) {
   // A ripple has to travel less than one edge in a tick, or it would grow without end.
-  ripple_speed = 30.0 + 27.0 * radius.sqrt()
+  ripple_speed = min(45.0 * radius.sqrt(), 0.55 * node_spacing(radius) / tick_seconds)
   pull = ripple_speed * ripple_speed * tick_seconds / node_spacing(radius)
   tugs = List.filled_by(nodes.size, i => tug(nodes[i], nodes[after(nodes, i)], pull))
   for i in 0..nodes.size { nodes[i].velocity += tugs[i] - tugs[before(nodes, i)] }

@@ -1,8 +1,8 @@
 // The rule that drops merge only once the film of broth between them has drained. A film drains a
 // little at each tick when its drops are pressed together, and refills as fast when they aren't.
 
-// Half a second, at 60 ticks a second.
-pub const ticks_to_drain = 30
+// Three quarters of a second, at 60 ticks a second.
+pub const ticks_to_drain = 45
 
 pub type DropId = Int
 
@@ -44,10 +44,10 @@ pub fn Films.after_tick(self, pressed: [Pair]) -> Films {
 }
 
 // The films after a whole history of ticks. However that went, a film is never drained unless its
-// own two drops were pressed together for half a second in all.
+// own two drops were pressed together for 45 ticks in all.
 pub fn Films.after(history: [List<Pair>]) -> Films {
   claim every pair: Pair {
-    if result.is_drained(pair) { history.count(pressed => pressed.has(pair)) >= 30 }
+    if result.is_drained(pair) { history.count(pressed => pressed.has(pair)) >= 45 }
   }
 
   var films = Films()

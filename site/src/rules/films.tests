@@ -5,15 +5,15 @@ fn resting(ticks: Int) -> List<List<Pair>> { List.filled(ticks, []) }
 
 expect Pair(2, 1) == pair
 
-test "a film drains on the thirtieth tick, and other films don't" {
-  expect not Films.after(pressing(29)).is_drained(pair)
-  expect Films.after(pressing(30)).is_drained(pair)
-  expect Films.after(pressing(30)).loss(Pair(1, 3)) == 0
+test "a film drains on the 45th tick, and other films don't" {
+  expect not Films.after(pressing(44)).is_drained(pair)
+  expect Films.after(pressing(45)).is_drained(pair)
+  expect Films.after(pressing(45)).loss(Pair(1, 3)) == 0
 }
 
 test "a film refills while its drops are left alone" {
   expect Films.after(pressing(20) + resting(5)).loss(pair) == 15
-  expect not Films.after(pressing(29) + resting(29) + pressing(29)).is_drained(pair)
+  expect not Films.after(pressing(44) + resting(44) + pressing(44)).is_drained(pair)
 }
 
 test "a pair that's named twice in a tick drains no faster" {

@@ -12,7 +12,7 @@ fn amounts_in(slick: Slick) -> List<Int> { slick.drops.map(drop => Int(drop.oil)
 
 test "only the drops that were pressed for long enough can join" {
   var slick = slick_of([5, 7, 11])
-  for _ in 0..29 { slick.press([Pair(0, 2)]) }
+  for _ in 0..44 { slick.press([Pair(0, 2)]) }
   expect not slick.join(2, 0, any_body())
   slick.press([Pair(0, 2)])
   expect not slick.join(1, 0, any_body())

@@ -1,0 +1,36 @@
+// A utensil that's in the soup. There's one for each finger or pointer that's down.
+import ./physics/plane { Vec, bowl_radius, distance, limited, origin, tick_seconds }
+import ./rules/films { DropId }
+
+// `wake` is how far round it a utensil drags the broth, and `grip` is how firmly.
+pub table Tool | wake: F64 | grip: F64 | top_speed: F64 {
+  chopstick    | 36.0      | 0.25      | 2400.0
+  spoon        | 90.0      | 0.5       | 1100.0
+}
+
+// The drop that clings to a chopstick, and where the tip is from the drop's center.
+pub data Hold { drop: DropId, offset: Vec }
+
+pub data Hand {
+  tool: Tool,
+  tip: Vec,
+  // Where the pointer is. The tip follows it, but can't leave the bowl.
+  aim: Vec,
+  velocity: Vec = origin,
+  hold: Hold? = none,
+  // A hand that has been let go finishes its stroke, so that one too quick for a frame still
+  // counts.
+  is_lifting: Bool = false,
+}
+
+pub fn Hand.new(tool: Tool, at: Vec) -> Hand { Hand { tool, tip: in_bowl(at), aim: at } }
+
+pub fn Hand.move(edit self) {
+  step = limited(in_bowl(@aim) - @tip, @tool.top_speed * tick_seconds)
+  @tip += step
+  @velocity = step / tick_seconds
+}
+
+pub fn Hand.is_done(self) -> Bool { @is_lifting and distance(@tip, in_bowl(@aim)) < 0.01 }
+
+fn in_bowl(at: Vec) -> Vec { limited(at, bowl_radius) }

@@ -1,0 +1,76 @@
+// Oil clings to a chopstick, so the first drop that it touches follows it about.
+import ./splash { Cause }
+import ./physics/measure { radius_of }
+import ./hand { Hand, Hold }
+import ./physics/body { Body }
+import ./physics/plane { Vec, distance, falloff, limited, tick_seconds }
+import ./physics/ring { Node }
+import ./rules/slick { Drop, Slick }
+
+// The tip catches a drop from this far outside its edge.
+const catching_gap = 7.0
+
+// The drop is on a damped spring.
+const stiffness = 90.0
+const damping = 10.0
+const strongest_pull = 3500.0
+
+// How much harder the front of a drop is pulled than the rest, which draws it into a teardrop.
+const lead = 1.3
+
+const meniscus_reach = 22.0
+const meniscus_pull = 380.0
+
+pub fn catch_drop(edit hand: Hand, drops: [Drop]) {
+  if hand.tool != :chopstick or hand.hold is not none { return }
+  var least = catching_gap
+  for drop in drops {
+    if distance(hand.tip, drop.body.center) > drop.body.reach + catching_gap { continue }
+    gap = ring.nearest(drop.body.nodes, hand.tip).gap
+    if gap < least {
+      hand.hold = hold_on(drop, hand.tip)
+      least = gap
+    }
+  }
+}
+
+// When the held drop is swallowed, the chopstick goes on to hold the one that swallowed it.
+pub fn keep_hold(edit hand: Hand, slick: Slick, cause: Cause) {
+  if cause is :joined(kept, lost) and hand.hold?.drop == lost {
+    hand.hold = slick.find(kept).map(at => hold_on(slick.drops[at], hand.tip))
+  }
+}
+
+fn hold_on(drop: Drop, tip: Vec) -> Hold {
+  Hold { drop: drop.id, offset: limited(tip - drop.body.center, 0.7 * radius_of(drop.oil)) }
+}
+
+// Pulls on the ring of the drop that a hand is holding, if there is one.
+pub fn tow(hand: Hand, slick: Slick, edit rings: [List<Node>]) {
+  hold = hand.hold else return
+  at = slick.find(hold.drop) else panic("a hold passes on when its drop is swallowed")
+  body = slick.drops[at].body
+  lag = hand.tip - hold.offset - body.center
+  pull = limited(lag * stiffness + (hand.velocity - body.velocity) * damping, strongest_pull)
+  pull_by_front(edit rings[at], body, pull * tick_seconds)
+  for i, other in slick.drops {
+    if i != at { draw_close(edit rings[i], other.body, body) }
+  }
+}
+
+// The surface climbs the chopstick, so a drop that's beside the held one slides up against it.
+// Without this, small drops would roll off each other before their film had drained.
+fn draw_close(edit nodes: [Node], body: Body, held: Body) {
+  gap = distance(body.center, held.center) - body.reach - held.reach
+  if gap > meniscus_reach { return }
+  strength = meniscus_pull * falloff(max(gap, 0.0), meniscus_reach)
+  kick = (held.center - body.center).normalize_or_zero() * (strength * tick_seconds)
+  for edit node in nodes { node.velocity += kick }
+}
+
+fn pull_by_front(edit nodes: [Node], body: Body, kick: Vec) {
+  front = body.center + kick.normalize_or_zero() * body.reach
+  weights = nodes.map(node => lead * falloff(distance(node.at, front), body.reach))
+  mean = weights.sum() / F64(nodes.size)
+  for i, weight in weights { nodes[i].velocity += kick * (1.0 + weight - mean) }
+}

@@ -1,0 +1,34 @@
+import ./physics/plane { origin, vec }
+import ./trials { amounts, bowl_of, drag, run }
+
+test "the chopstick catches a drop on its way, and leaves it where it's let go" {
+  var soup = bowl_of([(each(1, 30, 300), vec(-100.0, 0.0))])
+  drag(edit soup, :chopstick, vec(-250.0, 0.0), vec(100.0, 0.0), ticks: 90, linger: 40)
+  expect soup.hands.size == 0 and soup.slick.drops[0].body.contains(vec(100.0, 0.0))
+}
+
+test "a drop that's pushed into another joins it, whichever is the larger" {
+  (held, other) = each((40, 40), (3, 190), (190, 3), (3, 3), (18, 8), (900, 1))
+  var soup = bowl_of([(held, vec(-210.0, 0.0)), (other, vec(0.0, 4.0))])
+  drag(edit soup, :chopstick, vec(-210.0, 0.0), vec(120.0, 0.0), ticks: 150, linger: 30)
+  expect amounts(soup) == [held + other]
+  expect soup.slick.drops[0].body.contains(vec(120.0, 0.0))
+}
+
+test "a quick knock doesn't join them" {
+  var soup = bowl_of([(40, vec(-100.0, 0.0)), (40, origin)])
+  drag(edit soup, :chopstick, vec(-100.0, 0.0), vec(-50.0, 0.0), ticks: 10)
+  run(edit soup, 200)
+  expect amounts(soup) == [40, 40] and soup.slick.drops[1].body.center.x > 10.0
+}
+
+test "two chopsticks squeeze their drops into one, and both keep hold of it" {
+  var soup = bowl_of([(30, vec(-100.0, 0.0)), (50, vec(100.0, 0.0))])
+  soup.dip(1, :chopstick, vec(-100.0, 0.0))
+  soup.dip(2, :chopstick, vec(100.0, 0.0))
+  soup.aim(1, vec(-20.0, 0.0))
+  soup.aim(2, vec(20.0, 0.0))
+  run(edit soup, 90)
+  expect amounts(soup) == [80]
+  expect soup.hands.all((_, hand) => hand.hold?.drop == soup.slick.drops[0].id)
+}
