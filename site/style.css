@@ -44,8 +44,27 @@ h1 em { font-size: 0.6em; color: var(--cream) }
   width: 100%;
   aspect-ratio: 1;
   border-radius: 50%;
+  cursor: none;
+  touch-action: none;
+  -webkit-tap-highlight-color: transparent;
   box-shadow: 1.2rem 1.8rem 3rem rgb(0 0 0 / 0.6), 0.2rem 0.4rem 0.6rem rgb(0 0 0 / 0.5);
 }
+
+.utensils { position: absolute; inset: 0; z-index: 1; width: 100%; height: 100%; overflow: visible; pointer-events: none }
+.utensil { filter: drop-shadow(12px 22px 5px rgb(0 0 0 / 0.35)) }
+.utensil.dipped { filter: drop-shadow(2px 6px 2px rgb(0 0 0 / 0.5)) }
+.utensil .hollow { fill: #ddd3bf }
+.utensil.dipped .hollow { fill: #b9752a }
+
+.toolbox { grid-area: tools }
+.tools { display: grid; grid-template-columns: repeat(3, 1fr); gap: 0.4rem }
+.tools button { flex-direction: column; gap: 0.3rem; height: auto; min-width: 0; padding: 0.65rem 0 0.55rem; font-size: 0.8rem }
+.tools svg { width: 2rem; height: 2rem }
+.hint { margin: 0.9rem 0 0; font: italic 1.15rem/1.35 var(--font-heading) }
+
+.counter button { border: 1px solid var(--rule); background: rgb(8 14 26 / 0.35); color: var(--cream) }
+.counter button:hover { border-color: var(--faint) }
+.counter button[aria-pressed="true"] { border-color: var(--gold); background: rgb(247 198 79 / 0.14); color: var(--gold) }
 
 .tally { display: block; margin: 0 }
 .tally div { display: flex; align-items: baseline; justify-content: space-between; border-bottom: 1px solid var(--rule) }
@@ -53,5 +72,4 @@ h1 em { font-size: 0.6em; color: var(--cream) }
 .tally dd { margin: 0; font: 1.9rem/1.5 var(--font-heading); font-variant-numeric: lining-nums tabular-nums; color: var(--gold) }
 
 .actions { display: grid; grid-template-columns: auto auto; gap: 0.5rem; margin-top: auto }
-.actions button { padding-inline: 0.5rem; border: 1px solid var(--rule); background: rgb(8 14 26 / 0.35); color: var(--cream) }
-.actions button:hover { border-color: var(--gold) }
+.actions button { padding-inline: 0.5rem }

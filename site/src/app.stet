@@ -1,4 +1,5 @@
 import icons { Icon }
+import ./toolbox { Toolbox }
 import ./bowl_view { Bowl }
 import ./meal
 
@@ -8,6 +9,7 @@ view Page() {
       <h1>"Circles " <em>"on the"</em> " Soup"</h1>
       <p>"Herd the oil into one great lens, or slice it into hundreds. It never goes cold."</p>
     </header>
+    <Toolbox/>
     <Bowl/>
     <aside>
       <Tally/>

@@ -1,9 +1,48 @@
-import test_tabs { css, open_tab }
+import test_tabs { css, wait }
+import ./looking { find_large_circle, open_page, pixel, point, shows_oil, tally }
+import ./physics/plane { origin, vec }
 
 with test_tabs
 
 test "the page opens on a served bowl" {
-  tab = open_tab("/")
-  expect tab.texts(css(".tally dd")) == ["48", "900", "190"]
+  tab = open_page()
+  expect tally(tab) == [48, 900, 190]
   expect tab.name_of(css("canvas")) == "A bowl of broth with 48 circles of oil"
+}
+
+test "a circle that's dragged across the bowl follows the chopstick, and swallows others" {
+  tab = open_page()
+  start = find_large_circle(tab)
+  end = start - start.normalize_or_zero() * 250.0 + vec(0.0, 120.0)
+  point(tab, start)
+  tab.pointer_down()
+  for step in 1..=20 {
+    point(tab, start.mix(end, F64(step) / 20.0))
+    wait(150ms)
+  }
+
+  wait(1s)
+  tab.pointer_up()
+  expect shows_oil(tab, end)
+  expect tally(tab)[0] < 48 and tally(tab)[1] == 900
+}
+
+test "a swirl gathers the oil, and a fresh bowl starts over" {
+  tab = open_page()
+  tab.click("Swirl")
+  wait(4s)
+  expect tally(tab)[0] < 48 and tally(tab)[1] == 900
+  tab.click("Fresh bowl")
+  expect tally(tab) == [48, 900, 190]
+}
+
+test "each finger has its own utensil, and an interrupted touch lifts them all" {
+  tab = open_page()
+  (one, other) = (pixel(tab, origin), pixel(tab, vec(200.0, 0.0)))
+  tab.finger_down(css("canvas"), one.x, one.y)
+  tab.finger_down(css("canvas"), other.x, other.y, finger: 2)
+  expect tab.count(css(".utensil.dipped")) == 2
+  tab.cancel_touch()
+  wait(100ms)
+  expect tab.count(css(".utensil")) == 0
 }

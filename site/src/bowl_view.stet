@@ -1,5 +1,8 @@
-// The canvas, and the loop that keeps it painted.
+// The canvas, the pointer on it, and the loop that keeps it painted.
 import browser
+import ./paint/bowl { outer_radius }
+import ./physics/plane { Vec, vec }
+import ./utensils { Utensils }
 import ./meal
 import ./paint/scene { Scene }
 
@@ -12,8 +15,29 @@ pub view Bowl() {
       role="img"
       aria-label="A bowl of broth with {meal.soup.slick.drops.size.with_noun("circle", "circles")} of oil"
       on.mount={await animate(element)}
+      on.pointerdown={if event.button == 0 { meal.dip(event.id, place_of(event)) }}
+      on.pointermove={follow(event)}
+      on.pointerup={meal.lift(event.id)}
+      on.pointercancel={meal.lift(event.id)}
+      on.pointerleave={leave(event)}
     ></canvas>
+    <Utensils/>
   </div>
+}
+
+fn place_of(event: PointerEvent) -> Vec {
+  (vec(event.x / event.width, event.y / event.height) - 0.5) * (2.0 * outer_radius)
+}
+
+fn follow(event: PointerEvent) {
+  meal.aim(event.id, place_of(event))
+  if not event.touch { meal.poise(place_of(event)) }
+}
+
+// A pointer that's down is captured, so one that leaves has been let go, even if that went unheard.
+fn leave(event: PointerEvent) {
+  meal.lift(event.id)
+  meal.poise(none)
 }
 
 fn animate(canvas: HTMLCanvasElement) {

@@ -1,16 +1,26 @@
 // The state of the page: the soup that's on the table.
-import ./physics/plane { tick_seconds }
+import ./hand { Tool }
+import ./physics/plane { Vec, tick_seconds }
 import ./soup { Soup }
 
 // On a slow machine, or after the tab has been hidden, the soup loses time and doesn't race.
 const most_ticks_per_frame = 3
 
-pub var soup = Soup.served(new_seed())
+pub var soup = fresh_soup()
+
+pub var tool = Tool.chopstick
+
+// Where the utensil is poised while it's out of the soup.
+pub var hover: Vec? = none
 
 // Time that has passed, but that the soup hasn't yet been moved on by.
 var seconds_owed = 0.0
 
-fn new_seed() -> Int { Random.below(1_000_000_000) }
+fn fresh_soup() -> Soup {
+  var fresh = Soup.served(Random.below(1_000_000_000))
+  if not Window.matches_media("(prefers-reduced-motion: reduce)") { fresh.nudge() }
+  fresh
+}
 
 // Moves the soup on by whole ticks, and returns whether there were any. A tick may run a little
 // early, so that frames whose times wobble still get one each.
@@ -26,4 +36,22 @@ fn tick() { @soup.tick() }
 
 pub fn swirl() { @soup.swirl() }
 
-pub fn serve_fresh() { @soup = Soup.served(new_seed()) }
+pub fn serve_fresh() { @soup = fresh_soup() }
+
+pub fn choose(chosen: Tool) { @tool = chosen }
+
+pub fn poise(at: Vec?) { @hover = at }
+
+pub fn dip(pointer: Int, at: Vec) { @soup.dip(pointer, @tool, at) }
+
+pub fn aim(pointer: Int, at: Vec) { @soup.aim(pointer, at) }
+
+pub fn lift(pointer: Int) { @soup.lift(pointer) }
+
+// A button that's let go in another window is never reported.
+task let_go_on_leaving {
+  loop {
+    await Window.wait_for(["blur"])
+    for pointer in @soup.hands.keys() { lift(pointer) }
+  }
+}

@@ -24,6 +24,7 @@ test "drops that only bump stay apart" {
 
 test "a bowl that's left alone keeps its drops" {
   var soup = Soup.served(each(1, 2))
+  soup.nudge()
   run(edit soup, 600)
   expect soup.slick.drops.size == 48
 }

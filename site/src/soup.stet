@@ -49,8 +49,6 @@ pub fn Soup.served(seed: Int) -> Soup {
     for _ in 0..count { soup.float_in_open_broth(oil) }
   }
 
-  // It's still turning a little from being set down.
-  for _ in 0..4 { soup.broth.swirl(swirl_spin) }
   soup
 }
 
@@ -63,6 +61,11 @@ fn Soup.float_in_open_broth(edit self, oil: Oil) {
       return
     }
   }
+}
+
+// Sets the broth turning a little, as if the bowl had just been put down.
+pub fn Soup.nudge(edit self) {
+  for _ in 0..5 { @broth.swirl(swirl_spin) }
 }
 
 pub fn Soup.swirl(edit self) { @swirl_ticks_left = ticks_per_swirl }

@@ -1,0 +1,54 @@
+// Helpers for page tests, which find the oil as a person does, by looking at the canvas.
+import test_tabs { BrowserTab, TestColor, css, open_blank_tab, wait }
+import ./paint/bowl { outer_radius }
+import ./physics/plane { Vec, heading }
+
+// A small window and few frames keep the tests quick. The soup still runs at its full speed.
+pub fn open_page() -> BrowserTab {
+  tab = open_blank_tab()
+  tab.resize(1100, 560)
+  tab.set_frame_rate(20)
+  tab.set_reduced_motion(true)
+  tab.visit("/")
+  wait(100ms)
+  tab
+}
+
+// The number of circles, the units of oil, and the units in the largest circle.
+pub fn tally(tab: BrowserTab) -> List<Int> {
+  tab.texts(css(".tally dd")).map(text => text.replace(",", "").to_int() else panic("not a number"))
+}
+
+pub fn pixel(tab: BrowserTab, at: Vec) -> Vec {
+  (at + outer_radius) * (tab.bounding_box(css("canvas")).width / (2.0 * outer_radius))
+}
+
+pub fn point(tab: BrowserTab, at: Vec) {
+  place = pixel(tab, at)
+  tab.point_at(css("canvas"), place.x, place.y)
+}
+
+pub fn color(tab: BrowserTab, at: Vec) -> TestColor {
+  place = pixel(tab, at)
+  tab.color_at(css("canvas"), place.x, place.y)
+}
+
+pub fn shows_oil(tab: BrowserTab, at: Vec) -> Bool {
+  seen = color(tab, at)
+  seen.r > 175 and seen.g > 110 and seen.b < seen.g - 50
+}
+
+// A point that's well inside a large circle.
+pub fn find_large_circle(tab: BrowserTab) -> Vec {
+  for i in 0..400 {
+    at = heading(F64(i) * 2.4) * (F64(i).sqrt() * 17.0)
+    if shows_oil(tab, at)
+        and [0.0, 1.0, 2.0, 3.0, 4.0, 5.0].all(
+          angle => shows_oil(tab, at + heading(angle) * 30.0)
+        ) {
+      return at
+    }
+  }
+
+  panic("no large circle shows")
+}

@@ -1,0 +1,54 @@
+// The utensils are drawn over the canvas, so that their handles can stick out past the bowl.
+import ./hand { Tool }
+import ./meal
+import ./paint/bowl { outer_radius }
+import ./physics/plane { Vec }
+
+pub view Utensils() {
+  <svg
+    class="utensils"
+    viewBox="{-outer_radius} {-outer_radius} {2.0 * outer_radius} {2.0 * outer_radius}"
+    aria-hidden="true"
+  >
+    for pointer, hand in meal.soup.hands key pointer {
+      <Utensil tool={hand.tool} at={hand.tip} is_dipped={true}/>
+    }
+    if meal.soup.hands.size == 0 and meal.hover is some(at) {
+      <Utensil tool={meal.tool} at={at} is_dipped={false}/>
+    }
+  </svg>
+}
+
+// Each shape has its working end at the origin, and its handle along the x axis.
+view Utensil(tool: Tool, at: Vec, is_dipped: Bool) {
+  <g class="utensil" class.dipped={is_dipped} transform="translate({at.x} {at.y})">
+    <g transform="rotate(38)">
+      match tool {
+        :chopstick => <Chopstick/>
+        :spoon => <Spoon/>
+      }
+    </g>
+  </g>
+}
+
+view Chopstick() {
+  <path d="M0 -3.5 L330 -9 V9 L0 3.5 A3.5 3.5 0 0 1 0 -3.5" fill="#ecd3a1"/>
+  <path d="M130 -5.7 L330 -9 Q337 0 330 9 L130 5.7" fill="#b32d22"/>
+  <path d="M132 -5.7 V5.7 M142 -5.9 V5.9" stroke="#f7c64f" stroke-width="4"/>
+  <path d="M4 -1 L326 -4" stroke="#fff" stroke-opacity="0.4" stroke-width="1.6"/>
+}
+
+view Spoon() {
+  <path
+    d="M-52 0 C-52 -44 22 -44 62 -18 C100 -8 150 -15 196 -15 A15 15 0 0 1 196 15 C150 15 100 8 62 18 C22 44 -52 44 -52 0"
+    fill="#f7f2e7"
+  />
+  <path class="hollow" d="M-44 0 C-44 -35 20 -36 64 -6 Q72 0 64 6 C20 36 -44 35 -44 0"/>
+  <path
+    d="M100 0 H176 M188 0 A6 6 0 1 1 188 0.1"
+    fill="none"
+    stroke="#27477f"
+    stroke-width="2.5"
+    stroke-linecap="round"
+  />
+}
