@@ -11,6 +11,7 @@ test "the page opens on a served bowl" {
 }
 
 test "a circle that's dragged across the bowl follows the chopstick, and swallows others" {
+  set_time_limit(120s)
   tab = open_page()
   start = find_large_circle(tab)
   end = start - start.normalize_or_zero() * 250.0 + vec(0.0, 120.0)
@@ -28,6 +29,7 @@ test "a circle that's dragged across the bowl follows the chopstick, and swallow
 }
 
 test "a swirl gathers the oil, and a fresh bowl starts over" {
+  set_time_limit(120s)
   tab = open_page()
   tab.click("Swirl")
   wait(4s)

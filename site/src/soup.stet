@@ -1,5 +1,6 @@
 // Everything in the bowl. This knows nothing about the page.
 import random { Rng }
+import ./parting
 import ./hand { Hand, Tool }
 import ./towing
 import ./merging
@@ -90,6 +91,7 @@ pub fn Soup.tick(edit self) {
   @move_broth()
   @move_oil()
   @merge_drops()
+  @part_drops()
   @hands.retain((_, hand) => not hand.is_done())
 }
 
@@ -132,9 +134,18 @@ fn Soup.move_oil(edit self) {
 }
 
 fn Soup.merge_drops(edit self) {
-  for press in @presses {
-    splash = merging.merge_if_drained(edit @slick, press) else continue
-    for _, edit hand in @hands { towing.keep_hold(edit hand, @slick, splash.cause) }
-    @splashes.push(splash)
+  for press in copy @presses {
+    if merging.merge_if_drained(edit @slick, press) is some(splash) { @add_splash(splash) }
   }
+}
+
+fn Soup.part_drops(edit self) {
+  for at in 0..@slick.drops.size {
+    if parting.part_if_thin(edit @slick, at) is some(splash) { @add_splash(splash) }
+  }
+}
+
+fn Soup.add_splash(edit self, splash: Splash) {
+  for _, edit hand in @hands { towing.keep_hold(edit hand, @slick, splash.cause) }
+  @splashes.push(splash)
 }

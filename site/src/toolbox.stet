@@ -9,7 +9,7 @@ pub table label(tool: Tool) -> Str {
 
 table hint(tool: Tool) -> Str {
   :chopstick => "Drag one circle against another, and keep pressing until they join."
-  :spoon     => "Stir in circles, and the whirlpool draws the oil to the middle."
+  :spoon     => "Stir in circles to draw the oil to the middle, or whisk to tear it apart."
 }
 
 pub view Toolbox() {

@@ -1,4 +1,5 @@
 // Oil clings to a chopstick, so the first drop that it touches follows it about.
+import ./rules/films { DropId }
 import ./splash { Cause }
 import ./physics/measure { radius_of }
 import ./hand { Hand, Hold }
@@ -34,11 +35,20 @@ pub fn catch_drop(edit hand: Hand, drops: [Drop]) {
   }
 }
 
-// When the held drop is swallowed, the chopstick goes on to hold the one that swallowed it.
+// When the held drop is swallowed or parted, the chopstick holds on to what has become of it.
 pub fn keep_hold(edit hand: Hand, slick: Slick, cause: Cause) {
-  if cause is :joined(kept, lost) and hand.hold?.drop == lost {
-    hand.hold = slick.find(kept).map(at => hold_on(slick.drops[at], hand.tip))
+  held = hand.hold?.drop else return
+  heirs: List<DropId> = match cause {
+    :joined(kept, lost) if lost == held => [kept]
+    :parted(rest, piece) if rest == held => [rest, piece]
+    else => return
   }
+
+  tip = hand.tip
+  nearest = slick.drops
+    .filter(drop => heirs.has(drop.id))
+    .min_by(drop => ring.nearest(drop.body.nodes, tip).gap.to_int_clamped())
+  hand.hold = nearest.map(drop => hold_on(drop, tip))
 }
 
 fn hold_on(drop: Drop, tip: Vec) -> Hold {

@@ -39,12 +39,14 @@ pub fn keep_within(edit node: Node, radius: F64) {
 
 // Each edge pulls its two ends together, and evens out their velocities.
 fn tighten(edit nodes: [Node], radius: F64) {
-  // A ripple has to travel less than one edge in a tick, or it would grow without end.
-  ripple_speed = min(45.0 * radius.sqrt(), 0.55 * node_spacing(radius) / tick_seconds)
-  pull = ripple_speed * ripple_speed * tick_seconds / node_spacing(radius)
+  pull = ripple_speed(radius).powi(2) * tick_seconds / node_spacing(radius)
   tugs = List.filled_by(nodes.size, i => tug(nodes[i], nodes[after(nodes, i)], pull))
   for i in 0..nodes.size { nodes[i].velocity += tugs[i] - tugs[before(nodes, i)] }
 }
+
+// A ripple has to travel less than one edge in a tick, or it would grow without end. So a small
+// drop, whose edges are short, has slower ones.
+fn ripple_speed(radius: F64) -> F64 { min(45.0 * radius.sqrt(), 265.0) }
 
 fn tug(node: Node, next: Node, pull: F64) -> Vec {
   (next.at - node.at).normalize_or_zero() * pull

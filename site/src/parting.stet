@@ -1,0 +1,23 @@
+// Parts a drop in two at a neck.
+import ./physics/fission { Parting }
+import ./physics/measure { radius_of }
+import ./rules/slick { Slick }
+import ./splash { Splash }
+
+// With more drops than this, the page couldn't keep up.
+pub const most_drops = 500
+
+pub fn part_if_thin(edit slick: Slick, at: Int) -> Splash? {
+  neck = try fission.find_neck(slick.drops[at].body.nodes, slick.drops[at].oil)
+  divide(edit slick, at, try fission.part(slick.drops[at].body.nodes, neck, slick.drops[at].oil))
+}
+
+pub fn divide(edit slick: Slick, at: Int, take parting: Parting) -> Splash? {
+  if slick.drops.size >= most_drops { return none }
+  slick.divide(at, parting.share, parting.rest, parting.piece)
+  Splash {
+    cause: :parted(slick.drops[at].id, slick.drops[slick.drops.size - 1].id),
+    at: parting.at,
+    radius: radius_of(parting.share),
+  }
+}

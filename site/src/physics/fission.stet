@@ -1,0 +1,70 @@
+// How one outline becomes two.
+import math { tau }
+import ./body { Body, node_spacing }
+import ./contact { cushion }
+import ./measure { area_per_unit, radius_of }
+import ./plane { Vec }
+import ./ring { Node }
+
+// The ends of a broken neck spring back at this speed.
+const recoil = 45.0
+
+// The line across a ring from one node to another.
+pub data Neck { from: Size, to: Size }
+
+// `share` is the piece's oil, which is never more than the rest's.
+pub data Parting { rest: Body, piece: Body, share: Int, at: Vec }
+
+// Shares the oil out by area, to the nearest unit. It's none if there aren't two drops to be had.
+pub fn part(nodes: [Node], neck: Neck, oil: Int) -> Parting? {
+  if oil < 2 { return none }
+  one = try Body.of(sealed(ring.arc(nodes, neck.from, neck.to)))
+  other = try Body.of(sealed(ring.arc(nodes, neck.to, neck.from)))
+  (piece, rest) = if ring.area(one.nodes) < ring.area(other.nodes) {
+    (one, other)
+  } else {
+    (other, one)
+  }
+
+  fraction = ring.area(piece.nodes) / (ring.area(piece.nodes) + ring.area(rest.nodes))
+  share = (fraction * F64(oil)).round().to_int_clamped(1, oil / 2)
+  Parting { rest, piece, share, at: nodes[neck.from].at.mix(nodes[neck.to].at, 0.5) }
+}
+
+// Closes an arc into a ring, and backs it away from the break.
+fn sealed(take arc: List<Node>) -> List<Node> {
+  away = (arc[0].at - arc[arc.size - 1].at).perpendicular().normalize_or_zero()
+  arc.push(ring.between(arc[arc.size - 1], arc[0], 0.5))
+  for edit node in arc {
+    node.at += away * (cushion / 2.0)
+    node.velocity += away * recoil
+  }
+
+  arc
+}
+
+// Finds a place where a stretched drop has thinned to a thread, and is still thinning.
+pub fn find_neck(nodes: [Node], oil: Int) -> Neck? {
+  if is_roundish(nodes, oil) { return none }
+  thread = 1.1 * node_spacing(radius_of(oil))
+  for from in 0..nodes.size {
+    for to in from + 5..min(nodes.size, from + nodes.size - 4) {
+      across = nodes[to].at - nodes[from].at
+      if across.length_squared() > thread * thread { continue }
+      if across.dot(nodes[to].velocity - nodes[from].velocity) >= 0.0 { continue }
+      if holds_a_drop(nodes, from, to) and holds_a_drop(nodes, to, from) {
+        return Neck { from, to }
+      }
+    }
+  }
+
+  none
+}
+
+fn is_roundish(nodes: [Node], oil: Int) -> Bool {
+  ring.perimeter(nodes) < 1.12 * tau * radius_of(oil)
+}
+
+fn holds_a_drop(nodes: [Node], from: Size, to: Size) -> Bool {
+  ring.area(ring.arc(nodes, from, to)) > 3.0 * area_per_unit
+}
