@@ -48,3 +48,15 @@ test "each finger has its own utensil, and an interrupted touch lifts them all" 
   wait(100ms)
   expect tab.count(css(".utensil")) == 0
 }
+
+test "a flick of the knife cuts, even if it's over before the next frame" {
+  tab = open_page()
+  middle = find_large_circle(tab)
+  tab.click("Knife")
+  point(tab, middle.normalize_or_zero() * 430.0)
+  tab.pointer_down()
+  point(tab, middle.normalize_or_zero() * -430.0)
+  tab.pointer_up()
+  wait(1s)
+  expect tally(tab)[0] > 48 and tally(tab)[1] == 900
+}

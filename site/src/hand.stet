@@ -5,6 +5,7 @@ import ./rules/films { DropId }
 // `wake` is how far round it a utensil drags the broth, and `grip` is how firmly.
 pub table Tool | wake: F64 | grip: F64 | top_speed: F64 {
   chopstick    | 36.0      | 0.25      | 2400.0
+  knife        | 30.0      | 0.02      | 60000.0
   spoon        | 90.0      | 0.5       | 1100.0
 }
 
@@ -18,6 +19,8 @@ pub data Hand {
   aim: Vec,
   velocity: Vec = origin,
   hold: Hold? = none,
+  // Where a knife went into each drop that it's now inside, measured from the drop's center.
+  entries: Map<DropId, Vec> = Map(),
   // A hand that has been let go finishes its stroke, so that one too quick for a frame still
   // counts.
   is_lifting: Bool = false,

@@ -9,7 +9,7 @@ pub const most_drops = 500
 
 pub fn part_if_thin(edit slick: Slick, at: Int) -> Splash? {
   neck = try fission.find_neck(slick.drops[at].body.nodes, slick.drops[at].oil)
-  divide(edit slick, at, try fission.part(slick.drops[at].body.nodes, neck, slick.drops[at].oil))
+  divide(edit slick, at, try neck.part(slick.drops[at].body.nodes, slick.drops[at].oil))
 }
 
 pub fn divide(edit slick: Slick, at: Int, take parting: Parting) -> Splash? {

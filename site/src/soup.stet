@@ -1,5 +1,6 @@
 // Everything in the bowl. This knows nothing about the page.
 import random { Rng }
+import ./cutting { Cut }
 import ./parting
 import ./hand { Hand, Tool }
 import ./towing
@@ -31,6 +32,7 @@ pub data Soup {
   specks: List<Vec>,
   // Where drops were pressed together in the last tick.
   presses: List<Press> = [],
+  cuts: List<Cut> = [],
   splashes: List<Splash> = [],
   // Each is known by the number of its pointer.
   hands: Map<Int, Hand> = Map(),
@@ -105,6 +107,7 @@ fn Soup.move_hands(edit self) {
     hand.move()
     @broth.stir(hand.tip, hand.velocity, hand.tool.wake, hand.tool.grip)
     towing.catch_drop(edit hand, @slick.drops)
+    @cuts.append(cutting.slice(edit hand, @slick.drops))
   }
 }
 
@@ -124,6 +127,7 @@ fn Soup.move_broth(edit self) {
 fn Soup.move_oil(edit self) {
   var rings = drift.carried(@slick.drops, @broth)
   for _, hand in @hands { towing.tow(hand, @slick, edit rings) }
+  for edit cut in @cuts { cut.pinch(@slick, edit rings) }
   @presses = crowding.jostle(@slick.drops, edit rings)
   @slick.press(@presses.map(press => press.pair))
   for at, nodes in take rings {
@@ -140,12 +144,19 @@ fn Soup.merge_drops(edit self) {
 }
 
 fn Soup.part_drops(edit self) {
+  while @cuts.find_where(cut => cut.is_due(@slick)) is some(due) {
+    cut = @cuts.remove(due)
+    if cut.finish(edit @slick) is some(splash) { @add_splash(splash) }
+  }
+
   for at in 0..@slick.drops.size {
+    if @cuts.any(cut => cut.drop == @slick.drops[at].id) { continue }
     if parting.part_if_thin(edit @slick, at) is some(splash) { @add_splash(splash) }
   }
 }
 
 fn Soup.add_splash(edit self, splash: Splash) {
   for _, edit hand in @hands { towing.keep_hold(edit hand, @slick, splash.cause) }
+  cutting.pass_on(edit @cuts, splash.cause)
   @splashes.push(splash)
 }

@@ -25,6 +25,7 @@ view Utensil(tool: Tool, at: Vec, is_dipped: Bool) {
     <g transform="rotate(38)">
       match tool {
         :chopstick => <Chopstick/>
+        :knife => <Knife/>
         :spoon => <Spoon/>
       }
     </g>
@@ -36,6 +37,13 @@ view Chopstick() {
   <path d="M130 -5.7 L330 -9 Q337 0 330 9 L130 5.7" fill="#b32d22"/>
   <path d="M132 -5.7 V5.7 M142 -5.9 V5.9" stroke="#f7c64f" stroke-width="4"/>
   <path d="M4 -1 L326 -4" stroke="#fff" stroke-opacity="0.4" stroke-width="1.6"/>
+}
+
+view Knife() {
+  <path d="M0 0 L140 -10 V24 Q45 28 0 0" fill="#aab6c4"/>
+  <path d="M0 0 Q50 18 140 15 V24 Q45 28 0 0" fill="#f1f5f9"/>
+  <rect x="140" y="-11" width="105" height="20" rx="6" fill="#b9824a"/>
+  <rect x="138" y="-11" width="18" height="20" rx="2" fill="#241a16"/>
 }
 
 view Spoon() {

@@ -1,7 +1,7 @@
 // The currents in the broth, on a coarse grid. What's stored is how fast the broth turns at each
 // point, its vorticity. The velocities come from that by way of a stream function, so the broth
 // neither piles up nor runs through the wall.
-import ./plane { Vec, bowl_radius, distance, falloff, origin, tick_seconds, vec }
+import ./plane { Vec, bowl_radius, distance, falloff, limited, origin, tick_seconds, vec }
 
 const side = 45
 const cell = 20.0
@@ -13,6 +13,9 @@ const wet_points = points_in_bowl()
 
 // The share of its motion that the broth keeps from one tick to the next.
 const persistence = 0.994
+
+// A utensil that moves faster than this slips through the broth.
+const fastest_stir = 1100.0
 
 // The solver starts from its last answer, so a few sweeps keep up with the broth.
 const sweeps = 6
@@ -41,10 +44,11 @@ pub fn Broth.spin(self) -> F64 {
 
 // Drags the broth that's within reach of a utensil toward its velocity, for one tick.
 pub fn Broth.stir(edit self, at: Vec, velocity: Vec, reach: F64, grip: F64) {
+  pace = limited(velocity, fastest_stir)
   for point in wet_points {
     strength = grip * falloff(distance(place_of(point), at), reach)
     if strength == 0.0 { continue }
-    push = (velocity - vec(@east[point], @south[point])) * (strength / (2.0 * cell))
+    push = (pace - vec(@east[point], @south[point])) * (strength / (2.0 * cell))
     @vorticity[point - 1] += push.y
     @vorticity[point + 1] -= push.y
     @vorticity[point - side] -= push.x

@@ -16,10 +16,10 @@ pub data Neck { from: Size, to: Size }
 pub data Parting { rest: Body, piece: Body, share: Int, at: Vec }
 
 // Shares the oil out by area, to the nearest unit. It's none if there aren't two drops to be had.
-pub fn part(nodes: [Node], neck: Neck, oil: Int) -> Parting? {
+pub fn part(one_side: [Node], other_side: [Node], oil: Int) -> Parting? {
   if oil < 2 { return none }
-  one = try Body.of(sealed(ring.arc(nodes, neck.from, neck.to)))
-  other = try Body.of(sealed(ring.arc(nodes, neck.to, neck.from)))
+  one = try Body.of(sealed(one_side))
+  other = try Body.of(sealed(other_side))
   (piece, rest) = if ring.area(one.nodes) < ring.area(other.nodes) {
     (one, other)
   } else {
@@ -28,7 +28,11 @@ pub fn part(nodes: [Node], neck: Neck, oil: Int) -> Parting? {
 
   fraction = ring.area(piece.nodes) / (ring.area(piece.nodes) + ring.area(rest.nodes))
   share = (fraction * F64(oil)).round().to_int_clamped(1, oil / 2)
-  Parting { rest, piece, share, at: nodes[neck.from].at.mix(nodes[neck.to].at, 0.5) }
+  Parting { rest, piece, share, at: one_side[0].at.mix(other_side[0].at, 0.5) }
+}
+
+pub fn Neck.part(self, nodes: [Node], oil: Int) -> Parting? {
+  part(ring.arc(nodes, @from, @to), ring.arc(nodes, @to, @from), oil)
 }
 
 // Closes an arc into a ring, and backs it away from the break.

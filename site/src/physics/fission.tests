@@ -12,7 +12,7 @@ test "a thin waist that's closing is a neck, and parts the oil evenly" {
   nodes = dumbbell(9.0, 1.0)
   neck = find_neck(nodes, 70) else panic("no neck")
   expect neck == Neck { from: 12, to: 36 }
-  expect part(nodes, neck, 70)?.share == 35
+  expect neck.part(nodes, 70)?.share == 35
 }
 
 test "a thick waist isn't, and nor is one that's opening after a merger" {
@@ -22,6 +22,6 @@ test "a thick waist isn't, and nor is one that's opening after a merger" {
 
 test "a sliver still gets a whole unit, and a single unit can't be parted" {
   nodes = ring.circle(origin, 20.0, 24)
-  expect part(nodes, Neck { from: 0, to: 2 }, 12)?.share == 1
-  expect part(nodes, Neck { from: 0, to: 12 }, 1) is none
+  expect Neck { from: 0, to: 2 }.part(nodes, 12)?.share == 1
+  expect Neck { from: 0, to: 12 }.part(nodes, 1) is none
 }

@@ -54,7 +54,7 @@ fn tug(node: Node, next: Node, pull: F64) -> Vec {
 }
 
 // The oil's pressure cancels whatever part of the motion would change the area.
-fn hold_area(edit nodes: [Node]) {
+pub fn hold_area(edit nodes: [Node]) {
   var growth = 0.0, weight = 1e-9
   for i, node in nodes {
     slope = area_slope(nodes, i)
@@ -72,7 +72,7 @@ fn area_slope(nodes: [Node], i: Size) -> Vec {
   (nodes[before(nodes, i)].at - nodes[after(nodes, i)].at).perpendicular() / 2.0
 }
 
-fn restore_area(edit nodes: [Node], target: F64) {
+pub fn restore_area(edit nodes: [Node], target: F64) {
   limit = spreading_speed * tick_seconds
   shift = ((target - ring.area(nodes)) / ring.perimeter(nodes)).clamp(-limit, limit)
   normals = List.filled_by(nodes.size, i => ring.outward(nodes, i))

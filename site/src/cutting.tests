@@ -1,0 +1,67 @@
+import ./soup { Soup }
+import ./physics/plane { heading, origin, vec }
+import ./trials { amounts, bowl_of, drag, run }
+
+test "a stroke through the middle halves a drop for good, at any speed" {
+  oil = each(2, 30, 400, 2400)
+  var soup = bowl_of([(oil, origin)])
+  drag(edit soup, :knife, vec(-350.0, 0.0), vec(350.0, 0.0), ticks: each(1, 120))
+  run(edit soup, 300)
+  halves = amounts(soup)
+  expect halves.size == 2 and halves.sum() == oil and halves[1] - halves[0] <= oil / 10
+}
+
+test "a stroke off the middle shares the oil out by area" {
+  // A chord at half the radius cuts 19.6% off a circle, and one at 0.85 cuts off 3.4%.
+  (oil, y, expected) = each((314, 50.0, 61), (1257, 170.0, 43))
+  var soup = bowl_of([(oil, origin)])
+  drag(edit soup, :knife, vec(-200.0, y), vec(200.0, y))
+  run(edit soup, 60)
+  expect soup.slick.drops.size == 2 and (soup.slick.drops[1].oil - expected).abs() <= 5
+  expect soup.slick.drops[1].body.center.y > y
+}
+
+test "a drop narrows at the cut before it parts" {
+  var soup = bowl_of([(314, origin)])
+  drag(edit soup, :knife, vec(-200.0, 0.0), vec(200.0, 0.0), ticks: 1)
+  run(edit soup, 12)
+  expect soup.slick.drops.size == 1 and not soup.slick.drops[0].body.contains(vec(70.0, 0.0))
+}
+
+test "a second stroke that comes while the first is pinching makes quarters" {
+  var soup = bowl_of([(400, origin)])
+  drag(edit soup, :knife, vec(-200.0, 0.0), vec(200.0, 0.0), ticks: 2)
+  drag(edit soup, :knife, vec(0.0, -200.0), vec(0.0, 200.0), ticks: 8)
+  run(edit soup, 60)
+  expect soup.slick.drops.size == 4
+}
+
+test "a knife that misses or backs out cuts nothing, and a single unit can't be cut" {
+  var soup = bowl_of([(314, origin), (1, vec(0.0, 200.0))])
+  drag(edit soup, :knife, vec(-200.0, 200.0), vec(200.0, 200.0))
+  soup.dip(0, :knife, vec(-150.0, 0.0))
+  for x in [-110.0, -60.0, -150.0] {
+    soup.aim(0, vec(x, 0.0))
+    run(edit soup, 40)
+  }
+
+  expect amounts(soup) == [1, 314]
+}
+
+test "enough slicing turns a fresh bowl into hundreds of circles, which last" {
+  set_time_limit(120s)
+  var soup = Soup.served(3)
+  for stroke in 0..80 {
+    angle = F64(stroke) * 2.4
+    drag(
+      edit soup,
+      :knife,
+      heading(angle) * 400.0,
+      heading(angle + 1.4 + F64(stroke % 5) * 0.4) * 400.0,
+      ticks: 12,
+    )
+  }
+
+  run(edit soup, 300)
+  expect soup.slick.drops.size >= 200
+}
