@@ -1,4 +1,4 @@
-import ./soup { Soup }
+import ./serving { serve }
 import ./physics/plane { heading, origin, vec }
 import ./trials { amounts, bowl_of, drag, run }
 
@@ -50,7 +50,7 @@ test "a knife that misses or backs out cuts nothing, and a single unit can't be 
 
 test "enough slicing turns a fresh bowl into hundreds of circles, which last" {
   set_time_limit(120s)
-  var soup = Soup.served(3)
+  var soup = serve(3)
   for stroke in 0..80 {
     angle = F64(stroke) * 2.4
     drag(

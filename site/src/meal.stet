@@ -1,4 +1,5 @@
 // The state of the page: the soup that's on the table.
+import ./serving { serve }
 import ./hand { Tool }
 import ./physics/plane { Vec, tick_seconds }
 import ./soup { Soup }
@@ -17,7 +18,7 @@ pub var hover: Vec? = none
 var seconds_owed = 0.0
 
 fn fresh_soup() -> Soup {
-  var fresh = Soup.served(Random.below(1_000_000_000))
+  var fresh = serve(Random.below(1_000_000_000))
   if not Window.matches_media("(prefers-reduced-motion: reduce)") { fresh.nudge() }
   fresh
 }

@@ -1,5 +1,6 @@
 // Everything in the bowl. This knows nothing about the page.
 import random { Rng }
+import ./physics/garnish { Piece }
 import ./cutting { Cut }
 import ./parting
 import ./hand { Hand, Tool }
@@ -11,12 +12,8 @@ import ./drift
 import ./physics/broth { Broth }
 import ./physics/tension
 import ./physics/body { Body }
-import ./physics/measure { radius_of }
-import ./physics/plane { Vec, bowl_radius, distance, scatter, tick_seconds }
-import ./rules/slick { Oil, Slick }
-
-// A fresh bowl has this many drops of each size, which is 900 units in 48 drops.
-const serving: List<(Int, Oil)> = [(1, 190), (1, 110), (2, 70), (4, 40), (8, 18), (12, 8), (20, 3)]
+import ./physics/plane { Vec, bowl_radius, scatter, tick_seconds }
+import ./rules/slick { Slick }
 
 const speck_count = 220
 const speck_range = bowl_radius - 12.0
@@ -28,6 +25,7 @@ const swirl_spin = 1.5
 pub data Soup {
   slick: Slick = Slick(),
   broth: Broth = Broth(),
+  pieces: List<Piece> = [],
   // Bits of pepper, which go wherever the broth does.
   specks: List<Vec>,
   // Where drops were pressed together in the last tick.
@@ -44,26 +42,6 @@ pub fn Soup.clear(seed: Int) -> Soup {
   var rng = random.new(seed)
   specks = List.filled_by(speck_count, _ => scatter(edit rng, speck_range))
   Soup { specks, rng }
-}
-
-pub fn Soup.served(seed: Int) -> Soup {
-  var soup = Soup.clear(seed)
-  for (count, oil) in serving {
-    for _ in 0..count { soup.float_in_open_broth(oil) }
-  }
-
-  soup
-}
-
-fn Soup.float_in_open_broth(edit self, oil: Oil) {
-  radius = radius_of(oil)
-  loop {
-    at = scatter(edit @rng, bowl_radius - radius - 25.0)
-    if @slick.drops.all(drop => distance(drop.body.center, at) > drop.body.reach + radius + 8.0) {
-      _ = @slick.pour(oil, Body.round(at, radius))
-      return
-    }
-  }
 }
 
 // Sets the broth turning a little, as if the bowl had just been put down.
@@ -94,6 +72,7 @@ pub fn Soup.tick(edit self) {
   @move_oil()
   @merge_drops()
   @part_drops()
+  @move_garnish()
   @hands.retain((_, hand) => not hand.is_done())
 }
 
@@ -153,6 +132,15 @@ fn Soup.part_drops(edit self) {
     if @cuts.any(cut => cut.drop == @slick.drops[at].id) { continue }
     if parting.part_if_thin(edit @slick, at) is some(splash) { @add_splash(splash) }
   }
+}
+
+fn Soup.move_garnish(edit self) {
+  for edit piece in @pieces {
+    piece.node.velocity = drift.dragged(piece.node.velocity, @broth.velocity(piece.node.at))
+    for drop in @slick.drops { piece.give_way_to(drop.body) }
+  }
+
+  garnish.advance(edit @pieces)
 }
 
 fn Soup.add_splash(edit self, splash: Splash) {

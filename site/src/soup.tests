@@ -1,7 +1,4 @@
-test "a fresh bowl has 900 units of oil in 48 drops" (seed: u16) {
-  soup = Soup.served(seed)
-  expect soup.slick.poured == 900 and soup.slick.drops.size == 48
-}
+import ./physics/measure { radius_of }
 
 test "a swirl carries a drop round clockwise, and draws it in" {
   var soup = Soup.clear(1)

@@ -1,5 +1,6 @@
 // The whole picture. What never moves is painted once, and kept until the canvas changes size.
 import browser
+import ./garnishes { GarnishPaints, paint_garnishes }
 import ./ripples { paint_films, paint_ripples }
 import ./specks { paint_specks }
 import ../physics/plane { bowl_radius, origin }
@@ -12,11 +13,17 @@ import ./oil { OilPaints, paint_oil }
 // Enlarging so small a picture blurs it, as cloudy broth would.
 const murky_pixels = 210
 
-pub type Scene { pub readonly pixels: Int, pen: Pen, backdrop: HTMLCanvasElement, oil: OilPaints }
+pub type Scene {
+  pub readonly pixels: Int,
+  pen: Pen,
+  backdrop: HTMLCanvasElement,
+  oil: OilPaints,
+  garnishes: GarnishPaints,
+}
 
 pub fn Scene.new(pen: Pen, pixels: Int) -> Scene {
   brush.resize(pen, pixels, outer_radius)
-  Scene { pixels, pen, backdrop: backdrop(pixels), oil: OilPaints(pen) }
+  Scene { pixels, pen, backdrop: backdrop(pixels), oil: OilPaints(pen), garnishes: GarnishPaints() }
 }
 
 pub fn Scene.paint(self, soup: Soup) {
@@ -26,6 +33,7 @@ pub fn Scene.paint(self, soup: Soup) {
   paint_oil(@pen, @oil, soup.slick.drops)
   paint_films(@pen, soup)
   paint_ripples(@pen, soup.splashes)
+  paint_garnishes(@pen, @garnishes, soup.pieces)
 }
 
 fn backdrop(pixels: Int) -> HTMLCanvasElement {

@@ -56,12 +56,7 @@ fn rebound(edit node: Node, edit large: [Node], spot: Nearest, share: F64) {
   spring = stiffness * min(cushion - spot.gap, 2.0 * cushion)
   kick = spot.normal * max(spring - damping * parting, 0.0) - sliding * friction
   shove = spot.normal * (-spot.gap).clamp(0.0, longest_shove)
-  nudge(edit node, kick, shove, share)
-  nudge(edit large[spot.edge], kick, shove, (share - 1.0) * (1.0 - spot.fraction))
-  nudge(edit large[next], kick, shove, (share - 1.0) * spot.fraction)
-}
-
-fn nudge(edit node: Node, kick: Vec, shove: Vec, share: F64) {
-  node.velocity += kick * share
-  node.at += shove * share
+  node.nudge(kick, shove, share)
+  large[spot.edge].nudge(kick, shove, (share - 1.0) * (1.0 - spot.fraction))
+  large[next].nudge(kick, shove, (share - 1.0) * spot.fraction)
 }

@@ -5,6 +5,12 @@ import ./plane { Vec, distance, heading, origin }
 
 pub data Node { at: Vec, velocity: Vec = origin }
 
+// Gives a node its share of the change in velocity and in position that a collision calls for.
+pub fn Node.nudge(edit self, kick: Vec, shove: Vec, share: F64) {
+  @velocity += kick * share
+  @at += shove * share
+}
+
 pub fn circle(center: Vec, radius: F64, count: Int) -> List<Node> {
   List.filled_by(count, i => Node { at: center + heading(tau * F64(i) / F64(count)) * radius })
 }
