@@ -1,5 +1,5 @@
 import test_tabs { css, wait }
-import ./looking { find_large_circle, open_page, pixel, point, shows_oil, tally }
+import ./looking { color, find_large_circle, open_page, pixel, point, shows_oil, tally }
 import ./physics/plane { origin, vec }
 
 with test_tabs
@@ -59,4 +59,30 @@ test "a flick of the knife cuts, even if it's over before the next frame" {
   tab.pointer_up()
   wait(1s)
   expect tally(tab)[0] > 48 and tally(tab)[1] == 900
+}
+
+test "oil pours until the button is let go, and no longer" {
+  tab = open_page()
+  tab.click("Oil")
+  point(tab, find_large_circle(tab))
+  tab.pointer_down()
+  wait(1s)
+  tab.pointer_up()
+  wait(100ms)
+  total = tally(tab)[1]
+  expect 930 <= total <= 999
+  wait(500ms)
+  expect tally(tab)[1] == total
+}
+
+test "scallions show up green where they're sprinkled, and the page says when they run out" {
+  set_time_limit(120s)
+  tab = open_page()
+  tab.click("Scallion")
+  point(tab, vec(330.0, 0.0))
+  tab.pointer_down()
+  wait(10s)
+  expect tab.texts(css(".hint")) == ["That was the last of the scallion. A fresh bowl brings more."]
+  seen = List.filled_by(20, i => color(tab, vec(380.0, F64(i) * 5.0 - 50.0)))
+  expect seen.count(shade => shade.g > shade.r) >= 4
 }

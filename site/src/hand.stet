@@ -7,6 +7,9 @@ pub table Tool | wake: F64 | grip: F64 | top_speed: F64 {
   chopstick    | 36.0      | 0.25      | 2400.0
   knife        | 30.0      | 0.02      | 60000.0
   spoon        | 90.0      | 0.5       | 1100.0
+  oil          | 0.0       | 0.0       | 60000.0
+  scallion     | 0.0       | 0.0       | 60000.0
+  sesame       | 0.0       | 0.0       | 60000.0
 }
 
 // The drop that clings to a chopstick, and where the tip is from the drop's center.
@@ -18,6 +21,8 @@ pub data Hand {
   // Where the pointer is. The tip follows it, but can't leave the bowl.
   aim: Vec,
   velocity: Vec = origin,
+  // How many ticks it has been down for.
+  age: Int = 0,
   hold: Hold? = none,
   // Where a knife went into each drop that it's now inside, measured from the drop's center.
   entries: Map<DropId, Vec> = Map(),

@@ -1,5 +1,6 @@
 // Everything in the bowl. This knows nothing about the page.
 import random { Rng }
+import ./sprinkling
 import ./physics/garnish { Piece }
 import ./cutting { Cut }
 import ./parting
@@ -84,10 +85,16 @@ fn Soup.age_splashes(edit self) {
 fn Soup.move_hands(edit self) {
   for _, edit hand in @hands {
     hand.move()
-    @broth.stir(hand.tip, hand.velocity, hand.tool.wake, hand.tool.grip)
+    if hand.tool.grip > 0.0 {
+      @broth.stir(hand.tip, hand.velocity, hand.tool.wake, hand.tool.grip)
+    }
+
     towing.catch_drop(edit hand, @slick.drops)
     @cuts.append(cutting.slice(edit hand, @slick.drops))
   }
+
+  for hand in @hands.values() { sprinkling.sprinkle(edit self, hand) }
+  for _, edit hand in @hands { hand.age += 1 }
 }
 
 fn Soup.move_broth(edit self) {

@@ -4,7 +4,11 @@ import ./rules/films { DropId }
 
 pub const ticks_per_ripple = 45
 
-pub type Cause = joined(kept: DropId, lost: DropId) | parted(rest: DropId, piece: DropId)
+pub type Cause =
+  | joined(kept: DropId, lost: DropId)
+  | parted(rest: DropId, piece: DropId)
+  | dripped
+  | tossed
 
 // `radius` is that of whatever made it, and `age` is in ticks.
 pub data Splash { cause: Cause, at: Vec, radius: F64, age: Int = 0 }

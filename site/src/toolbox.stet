@@ -1,4 +1,9 @@
 // The choice of utensil, and a line on how to use the one that's chosen.
+import ./tool_icons { ToolIcon }
+import ./parting { most_drops }
+import ./rules/slick { capacity }
+import ./sprinkling { has_room_for }
+import ./soup { Soup }
 import ./hand { Tool }
 import ./meal
 
@@ -6,12 +11,32 @@ pub table label(tool: Tool) -> Str {
   :chopstick => "Chopstick"
   :knife     => "Knife"
   :spoon     => "Spoon"
+  :oil       => "Oil"
+  :scallion  => "Scallion"
+  :sesame    => "Sesame"
 }
 
 table hint(tool: Tool) -> Str {
   :chopstick => "Drag one circle against another, and keep pressing until they join."
   :knife     => "Sweep right through a circle, and it pinches in two. A single unit is too small to cut."
   :spoon     => "Stir in circles to draw the oil to the middle, or whisk to tear it apart."
+  :oil       => "Hold still to swell one circle, or move along to drizzle a string of them."
+  :scallion  => "Hold to sprinkle. The rings raise the surface, so they find each other and shun the seeds."
+  :sesame    => "Hold to sprinkle. The seeds dent the surface, and slide together into rafts."
+}
+
+// Why a tool has stopped working, if it has.
+fn obstacle(tool: Tool, soup: Soup) -> Text? {
+  match tool {
+    :oil if soup.slick.poured == capacity => "That's all the oil that the bowl can hold."
+    :oil | :knife if soup.slick.drops.size >= most_drops =>
+      "There's no room for more circles. Join some first."
+    :scallion if not has_room_for(soup, :scallion) =>
+      "That was the last of the scallion. A fresh bowl brings more."
+    :sesame if not has_room_for(soup, :sesame) =>
+      "That was the last of the sesame. A fresh bowl brings more."
+    else => none
+  }
 }
 
 pub view Toolbox() {
@@ -23,29 +48,10 @@ pub view Toolbox() {
           aria-pressed={meal.tool == tool}
           on.click={meal.choose(tool)}
         >
-          <ToolIcon tool={tool}/>{label(tool)}
+          <svg viewBox="0 0 32 32" aria-hidden="true"><ToolIcon tool={tool}/></svg>{label(tool)}
         </button>
       }
     </div>
-    <p class="hint" aria-live="polite">{hint(meal.tool)}</p>
+    <p class="hint" aria-live="polite">{obstacle(meal.tool, meal.soup) else hint(meal.tool)}</p>
   </section>
-}
-
-view ToolIcon(tool: Tool) {
-  <svg viewBox="0 0 32 32" aria-hidden="true" stroke-linecap="round" fill="none">
-    match tool {
-      :chopstick => {
-        <path d="M4 28 L16 16" stroke="#ecd3a1" stroke-width="2.2"/>
-        <path d="M16 16 L28 4" stroke="#e0503f" stroke-width="3.4"/>
-      }
-      :knife => {
-        <path d="M3 29 L17 12 L22 17 Q14 27 3 29" fill="#d5dde6"/>
-        <path d="M20 12 L27 4" stroke="#b9824a" stroke-width="4"/>
-      }
-      :spoon => {
-        <ellipse cx="11" cy="21" rx="9" ry="6.5" transform="rotate(-45 11 21)" fill="#f7f2e7"/>
-        <path d="M15 17 L27 5" stroke="#f7f2e7" stroke-width="4"/>
-      }
-    }
-  </svg>
 }

@@ -1,4 +1,5 @@
 // The utensils are drawn over the canvas, so that their handles can stick out past the bowl.
+import ./tool_icons { ToolIcon }
 import ./hand { Tool }
 import ./meal
 import ./paint/bowl { outer_radius }
@@ -27,6 +28,7 @@ view Utensil(tool: Tool, at: Vec, is_dipped: Bool) {
         :chopstick => <Chopstick/>
         :knife => <Knife/>
         :spoon => <Spoon/>
+        :oil | :scallion | :sesame => <Saucer tool={tool}/>
       }
     </g>
   </g>
@@ -59,4 +61,13 @@ view Spoon() {
     stroke-width="2.5"
     stroke-linecap="round"
   />
+}
+
+// A ring marks where things will land, beside a saucer of what's being added.
+view Saucer(tool: Tool) {
+  <circle r="16" fill="none" stroke="#fff6d8" stroke-width="2" stroke-dasharray="5 5"/>
+  <g transform="rotate(-38) translate(38 -38)">
+    <circle r="27" fill="#1d3150" stroke="#f4efe3" stroke-width="3"/>
+    <g transform="scale(1.2) translate(-16 -16)"><ToolIcon tool={tool}/></g>
+  </g>
 }

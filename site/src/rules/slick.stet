@@ -49,6 +49,16 @@ pub fn Slick.pour(edit self, oil: Oil, take body: Body) -> Bool {
   true
 }
 
+// Pours more oil into a drop that's already there.
+pub fn Slick.top_up(edit self, at: Int, oil: Oil) {
+  require 0 <= at < @drops.size and @poured + oil <= capacity
+  claim @poured == old @poured + oil and @drops[at].oil == old @drops[at].oil + oil
+  claim @drops.size == old @drops.size and identical(@films, old @films)
+
+  @drops[at].oil += oil
+  @poured += oil
+}
+
 pub fn Slick.reshape(edit self, at: Int, take body: Body) {
   require 0 <= at < @drops.size
   claim @drops.size == old @drops.size and identical(@films, old @films)

@@ -1,0 +1,62 @@
+// Adding oil and garnishes to the bowl, for as long as a hand is held over it.
+import math { tau }
+import ./hand { Hand }
+import ./parting { most_drops }
+import ./physics/body { Body }
+import ./physics/garnish { Kind, Piece }
+import ./physics/measure { radius_of }
+import ./physics/plane { Vec, bowl_radius, limited, scatter }
+import ./physics/ring { Node }
+import ./rules/slick { capacity }
+import ./soup { Soup }
+import ./splash { Splash }
+
+pub table most_pieces(kind: Kind) -> Int {
+  :scallion => 80
+  :sesame   => 220
+}
+
+// Each starts at once, so that the briefest tap adds something.
+pub fn sprinkle(edit soup: Soup, hand: Hand) {
+  match hand.tool {
+    :oil if hand.age % 6 == 0 => drip(edit soup, hand.tip)
+    :scallion if hand.age % 8 == 0 => toss(edit soup, :scallion, hand.tip)
+    :sesame if hand.age % 3 == 0 => toss(edit soup, :sesame, hand.tip)
+    else => {}
+  }
+}
+
+pub fn has_room_for(soup: Soup, kind: Kind) -> Bool {
+  soup.pieces.count(piece => piece.kind == kind) < most_pieces(kind)
+}
+
+// A drip that falls on oil has no broth to drain, so it swells the drop that it lands in.
+fn drip(edit soup: Soup, tip: Vec) {
+  oil = min(soup.rng.between(3, 9), capacity - soup.slick.poured)
+  if oil == 0 { return }
+  radius = radius_of(oil)
+  at = limited(tip, bowl_radius - radius - 1.0)
+  if soup.slick.drops.find_where(drop => drop.body.contains(at)) is some(beneath) {
+    soup.slick.top_up(beneath, oil)
+  } else {
+    if soup.slick.drops.size >= most_drops { return }
+
+    // It lands as a bead, and then spreads.
+    _ = soup.slick.pour(oil, Body.round(at, radius / 2.0))
+  }
+
+  soup.splashes.push(Splash { cause: :dripped, at, radius })
+}
+
+fn toss(edit soup: Soup, kind: Kind, tip: Vec) {
+  if not has_room_for(soup, kind) { return }
+  throw = scatter(edit soup.rng, 26.0)
+  at = limited(tip + throw, bowl_radius - kind.radius)
+  soup.pieces.push(Piece {
+    kind,
+    node: Node { at, velocity: throw * 2.5 },
+    angle: soup.rng.float() * tau,
+  })
+
+  soup.splashes.push(Splash { cause: :tossed, at, radius: kind.radius })
+}
