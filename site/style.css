@@ -37,17 +37,16 @@
 h1 { margin: 0; font-size: 2.6rem; font-weight: 400; line-height: 1; color: var(--gold) }
 h1 em { font-size: 0.6em; color: var(--cream) }
 
-.bowl { grid-area: bowl; position: relative; align-self: center }
+.bowl { grid-area: bowl; position: relative; align-self: center; border-radius: 50%; user-select: none; -webkit-user-select: none;
+  box-shadow: 1.2rem 1.8rem 3rem rgb(0 0 0 / 0.6), 0.2rem 0.4rem 0.6rem rgb(0 0 0 / 0.5) }
 
 .bowl canvas {
   display: block;
   width: 100%;
   aspect-ratio: 1;
-  border-radius: 50%;
   cursor: none;
   touch-action: none;
   -webkit-tap-highlight-color: transparent;
-  box-shadow: 1.2rem 1.8rem 3rem rgb(0 0 0 / 0.6), 0.2rem 0.4rem 0.6rem rgb(0 0 0 / 0.5);
 }
 
 .utensils { position: absolute; inset: 0; z-index: 1; width: 100%; height: 100%; overflow: visible; pointer-events: none }

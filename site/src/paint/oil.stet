@@ -12,48 +12,81 @@ import ./depths { depths_reach, paint_depths }
 const magnification = 1.35
 const lens_pixels = 1260
 
-// A drop that's smaller than this would show too little to be worth magnifying.
-const smallest_lens = 16.0
+// A drop of up to this many units is a bead, which is too small to be worth magnifying. A bowl may
+// have hundreds, so while a bead is round it's stamped from a picture that was painted once.
+const largest_bead = 10
 
 // The gradients suit a drop of radius 1 at the origin, and are stretched to fit each real one.
-pub type OilPaints { lens: CanvasPattern, gold: CanvasGradient, edge: CanvasGradient }
+pub type OilPaints {
+  lens: CanvasPattern,
+  gold: CanvasGradient,
+  edge: CanvasGradient,
+  beads: List<HTMLCanvasElement> = [],
+}
 
-pub fn OilPaints.new(pen: Pen) -> OilPaints {
+pub fn OilPaints.new(pen: Pen, pixels_per_unit: F64) -> OilPaints {
+  var paints = OilPaints {
+    lens: lens_pattern(pen),
+    gold: radial(pen, toward_light * 0.22, 1.22, [
+      (0.0, "rgb(232 165 26 / 0.32)"),
+      (0.55, "rgb(244 180 34 / 0.47)"),
+      (0.82, "rgb(255 204 60 / 0.7)"),
+      (1.0, "rgb(255 238 150 / 0.95)"),
+    ]),
+    edge: along_light(pen, 1.0, [(0.0, "#ffe9a8"), (0.45, "#d9951c"), (1.0, "#fff0a6")]),
+  }
+
+  for oil in 1..=largest_bead {
+    pixels = (3.0 * bead_reach(oil) * pixels_per_unit).to_int_clamped(8, 200)
+    bead = sheet(pixels, bead_reach(oil))
+    paint_drop(bead, paints, Body.round(origin, 1.03 * radius_of(oil)), oil)
+    paints.beads.push(bead.canvas)
+  }
+
+  paints
+}
+
+// The depths as they look through oil, which is brighter and yellower than through broth.
+fn lens_pattern(pen: Pen) -> CanvasPattern {
   sharp = sheet(lens_pixels, depths_reach)
   paint_depths(sharp)
   sharp.global_composite_operation = :color_dodge
   brush.trace_circle(sharp, origin, depths_reach)
-  brush.fill(sharp, "#6a7c30")
-  OilPaints {
-    lens: pen.create_pattern(sharp.canvas, "no-repeat") else panic("a canvas makes a pattern"),
-    gold: radial(pen, toward_light * 0.22, 1.22, [
-      (0.0, "rgb(232 160 22 / 0.42)"),
-      (0.55, "rgb(244 176 30 / 0.55)"),
-      (0.82, "rgb(255 200 56 / 0.74)"),
-      (1.0, "rgb(255 236 140 / 0.95)"),
-    ]),
-    edge: along_light(pen, 1.0, [(0.0, "#ffe9a8"), (0.45, "#d9951c"), (1.0, "#fff0a6")]),
+  brush.fill(sharp, "#627e30")
+  pen.create_pattern(sharp.canvas, "no-repeat") else panic("a canvas makes a pattern")
+}
+
+// This leaves room for the shadow.
+fn bead_reach(oil: Int) -> F64 { radius_of(oil) + 5.0 }
+
+pub fn paint_oil(pen: Pen, paints: OilPaints, drops: [Drop]) {
+  for drop in drops {
+    if drop.oil <= largest_bead and is_round(drop) {
+      brush.stamp(pen, paints.beads[drop.oil - 1], drop.body.center, bead_reach(drop.oil))
+    } else {
+      paint_drop(pen, paints, drop.body, drop.oil)
+    }
   }
 }
 
-pub fn paint_oil(pen: Pen, paints: OilPaints, drops: [Drop]) {
-  for drop in drops { paint_shadow(pen, drop) }
-  for drop in drops {
-    radius = radius_of(drop.oil)
-    trace_outline(pen, drop.body.outline)
-    if radius >= smallest_lens {
-      fill_lens(pen, paints, drop.body)
-    } else {
-      brush.fill(pen, "rgb(190 105 12 / 0.6)")
-    }
+// A ring's corners stick out a little past the circle that has the same area.
+fn is_round(drop: Drop) -> Bool { 1.0 < drop.body.reach / radius_of(drop.oil) < 1.085 }
 
-    fill_gold(pen, paints, drop.body)
-    paint_glint(pen, drop.body, radius)
+fn paint_drop(pen: Pen, paints: OilPaints, body: Body, oil: Int) {
+  paint_shadow(pen, body.outline, radius_of(oil))
+  trace_outline(pen, body.outline)
+  if oil > largest_bead {
+    fill_lens(pen, paints, body)
+  } else {
+    brush.fill(pen, "rgb(200 120 14 / 0.6)")
   }
+
+  fill_gold(pen, paints, body)
+  paint_glint(pen, body, radius_of(oil))
 }
 
 // The curve runs through the middle of each edge, and rounds off the corner between.
-pub fn trace_outline(pen: Pen, outline: Outline) {
+fn trace_outline(pen: Pen, outline: Outline) {
   corners = outline.corners
   var corner = position(corners[corners.size - 1])
   start = corner.mix(position(corners[corners.size - 2]), 0.5)
@@ -66,11 +99,11 @@ pub fn trace_outline(pen: Pen, outline: Outline) {
   }
 }
 
-fn paint_shadow(pen: Pen, drop: Drop) {
-  depth = min(1.0 + radius_of(drop.oil) / 25.0, 3.0)
+fn paint_shadow(pen: Pen, outline: Outline, radius: F64) {
+  depth = min(1.0 + radius / 25.0, 3.0)
   pen.save()
   pen.translate(-toward_light.x * depth, -toward_light.y * depth)
-  trace_outline(pen, drop.body.outline)
+  trace_outline(pen, outline)
   stroke(pen, "rgb(40 12 0 / 0.35)", 2.0 + 1.5 * depth)
   pen.restore()
 }

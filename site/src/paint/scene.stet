@@ -23,7 +23,13 @@ pub type Scene {
 
 pub fn Scene.new(pen: Pen, pixels: Int) -> Scene {
   brush.resize(pen, pixels, outer_radius)
-  Scene { pixels, pen, backdrop: backdrop(pixels), oil: OilPaints(pen), garnishes: GarnishPaints() }
+  Scene {
+    pixels,
+    pen,
+    backdrop: backdrop(pixels),
+    oil: OilPaints(pen, F64(pixels) / (2.0 * outer_radius)),
+    garnishes: GarnishPaints(),
+  }
 }
 
 pub fn Scene.paint(self, soup: Soup) {
