@@ -85,18 +85,14 @@ fn paint_drop(pen: Pen, paints: OilPaints, body: Body, oil: Int) {
   paint_glint(pen, body, radius_of(oil))
 }
 
-// The curve runs through the middle of each edge, and rounds off the corner between.
 fn trace_outline(pen: Pen, outline: Outline) {
-  corners = outline.corners
-  var corner = position(corners[corners.size - 1])
-  start = corner.mix(position(corners[corners.size - 2]), 0.5)
   pen.begin_path()
-  pen.move_to(start.x, start.y)
-  for each in corners {
-    next = position(each)
-    pen.quadratic_curve_to(corner.x, corner.y, (corner.x + next.x) / 2.0, (corner.y + next.y) / 2.0)
-    corner = next
+  for corner in outline.corners {
+    at = position(corner)
+    pen.line_to(at.x, at.y)
   }
+
+  pen.close_path()
 }
 
 fn paint_shadow(pen: Pen, outline: Outline, radius: F64) {

@@ -10,7 +10,7 @@ const grid_steps_per_unit = 1024.0
 
 pub type Body {
   pub readonly nodes: List<Node>,
-  // The nodes' positions on the grid. This is what the page draws.
+  // The ring with its corners rounded off. This is what the page draws.
   pub readonly outline: Outline,
   pub readonly center: Vec,
   pub readonly velocity: Vec,
@@ -20,9 +20,11 @@ pub type Body {
 
 // Makes a body of a ring, after snipping off any loops in it. It's none if too little is left.
 pub fn Body.of(take nodes: List<Node>) -> Body? {
-  outline = Outline(nodes.map(node => snap(node.at))) catch flaw {
+  outline = Outline(rounded(nodes)) catch flaw {
     :crossing(earlier, later) = flaw else return none
-    return Body.of(without_loop(nodes, earlier, later))
+
+    // The outline has two edges for each of the ring's.
+    return Body.of(without_loop(nodes, earlier / 2, later / 2))
   }
 
   if not (ring.area(nodes) > 0.0) { return none }
@@ -46,6 +48,19 @@ pub fn Body.contains(self, point: Vec) -> Bool {
 
 // Where a corner of an outline is in the bowl.
 pub fn position(corner: Corner) -> Vec { vec(F64(corner.x), F64(corner.y)) / grid_steps_per_unit }
+
+// Cuts off each corner of a ring. That's done before the check and not while painting, so the line
+// that's drawn is the very one that's known not to cross itself.
+fn rounded(nodes: [Node]) -> List<Corner> {
+  var corners = List<Corner>()
+  for i, node in nodes {
+    next = nodes[ring.after(nodes, i)]
+    corners.push(snap(node.at.mix(next.at, 0.25)))
+    corners.push(snap(node.at.mix(next.at, 0.75)))
+  }
+
+  corners
+}
 
 fn snap(point: Vec) -> Corner { Corner { x: to_grid(point.x), y: to_grid(point.y) } }
 

@@ -1,10 +1,12 @@
 import ./plane { origin }
 
-test "a round body's outline is where its nodes are" {
+test "a round body's outline runs through the middle of each edge" {
   body = Body.round(vec(30.0, -20.0), 50.0)
   expect distance(body.center, vec(30.0, -20.0)) < 1e-9 and body.reach.is_near(50.0, 1e-9)
-  for i, corner in body.outline.corners {
-    expect distance(position(corner), body.nodes[i].at) < 0.002
+  for i, node in body.nodes {
+    drawn =
+      position(body.outline.corners[2 * i]).mix(position(body.outline.corners[2 * i + 1]), 0.5)
+    expect distance(drawn, node.at.mix(body.nodes[ring.after(body.nodes, i)].at, 0.5)) < 0.002
   }
 }
 
