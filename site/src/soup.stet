@@ -117,8 +117,7 @@ fn Soup.move_oil(edit self) {
   @presses = crowding.jostle(@slick.drops, edit rings)
   @slick.press(@presses.map(press => press.pair))
   for at, nodes in take rings {
-    // A drop whose next shape is too tangled to mend keeps the one that it has.
-    body = Body.of(tension.advance(nodes, @slick.drops[at].oil)) else continue
+    body = Body.of(tension.advance(nodes, @slick.drops[at].oil)) else @slick.drops[at].body.beaded()
     @slick.reshape(at, body)
   }
 }

@@ -1,12 +1,13 @@
 // The shape and motion of one drop. Every new shape comes through `Body.of`, and so through the
 // proved check in rules/outline.
-import math { tau }
+import math { pi, tau }
 import ../rules/grid { Coordinate, Corner, grid_limit }
 import ../rules/outline { Outline }
-import ./plane { Vec, distance, vec }
+import ./plane { Vec, bowl_radius, distance, limited, vec }
 import ./ring { Node }
 
 const grid_steps_per_unit = 1024.0
+const smallest_bead = 3.0
 
 pub type Body {
   pub readonly nodes: List<Node>,
@@ -37,6 +38,12 @@ pub fn Body.of(take nodes: List<Node>) -> Body? {
 pub fn Body.round(center: Vec, radius: F64) -> Body {
   count = (tau * radius / node_spacing(radius)).to_int_clamped(8, 200)
   Body.of(ring.circle(center, radius, count)) else panic("a circle doesn't cross itself")
+}
+
+// A circle of the same area, for a drop that has been crushed into a sliver with no next shape.
+pub fn Body.beaded(self) -> Body {
+  radius = max((ring.area(@nodes) / pi).sqrt(), smallest_bead)
+  Body.round(limited(@center, bowl_radius - radius), radius)
 }
 
 // How far apart a drop's nodes should be. A large drop bends gently, and so needs fewer.
