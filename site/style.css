@@ -35,6 +35,7 @@
 .counter > aside { grid-area: aside; display: flex; flex-direction: column; gap: 1.5rem }
 
 h1 { margin: 0; font-size: 2.6rem; font-weight: 400; line-height: 1; color: var(--gold) }
+h1 span { white-space: nowrap }
 h1 em { font-size: 0.6em; color: var(--cream) }
 
 .bowl { grid-area: bowl; position: relative; align-self: center; border-radius: 50%; user-select: none; -webkit-user-select: none;
@@ -72,3 +73,5 @@ h1 em { font-size: 0.6em; color: var(--cream) }
 
 .actions { display: grid; grid-template-columns: auto auto; gap: 0.5rem; margin-top: auto }
 .actions button { padding-inline: 0.5rem }
+
+.toasts { --toasts-inset: auto auto 1rem 1rem }

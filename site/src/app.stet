@@ -1,4 +1,6 @@
 import icons { Icon }
+import widgets/toasts
+import ./specials { Specials }
 import ./toolbox { Toolbox }
 import ./bowl_view { Bowl }
 import ./meal
@@ -6,24 +8,26 @@ import ./meal
 view Page() {
   <main class="counter dark">
     <header>
-      <h1>"Circles " <em>"on the"</em> " Soup"</h1>
+      <h1>"Circles " <span><em>"on the"</em> " Soup"</span></h1>
       <p>"Herd the oil into one great lens, or slice it into hundreds. It never goes cold."</p>
     </header>
     <Toolbox/>
     <Bowl/>
     <aside>
       <Tally/>
+      <Specials/>
       <div class="actions">
         <button on.click={meal.swirl()}><Icon name={icons.shell}/>"Swirl"</button>
         <button on.click={meal.serve_fresh()}><Icon name={icons.soup}/>"Fresh bowl"</button>
       </div>
     </aside>
+    <toasts.ToastList/>
   </main>
 }
 
 view Tally() {
   live circles = meal.soup.slick.drops.size
-  live largest = meal.soup.slick.drops.map(drop => Int(drop.oil)).max() else 0
+  live largest = meal.soup.slick.largest()
   live total = meal.soup.slick.poured
 
   <dl class="tally">

@@ -1,6 +1,6 @@
 import test_tabs { css, wait }
 import ./looking { color, find_large_circle, open_page, pixel, point, shows_oil, tally }
-import ./physics/plane { origin, vec }
+import ./physics/plane { heading, origin, vec }
 
 with test_tabs
 
@@ -8,6 +8,8 @@ test "the page opens on a served bowl" {
   tab = open_page()
   expect tally(tab) == [48, 900, 190]
   expect tab.name_of(css("canvas")) == "A bowl of broth with 48 circles of oil"
+  expect tab.texts(css(".so-far"))[..3] == ["190/900", "48/100", "48/300"]
+  expect tab.count(css(".stamp")) == 0
 }
 
 test "a circle that's dragged across the bowl follows the chopstick, and swallows others" {
@@ -85,4 +87,23 @@ test "scallions show up green where they're sprinkled, and the page says when th
   expect tab.texts(css(".hint")) == ["That was the last of the scallion. A fresh bowl brings more."]
   seen = List.filled_by(20, i => color(tab, vec(380.0, F64(i) * 5.0 - 50.0)))
   expect seen.count(shade => shade.g > shade.r) >= 4
+}
+
+test "slicing to a hundred circles earns a stamp, which outlasts the bowl and the page" {
+  set_time_limit(180s)
+  tab = open_page()
+  tab.click("Knife")
+  point(tab, origin)
+  tab.pointer_down()
+  for stroke in 0..60 {
+    if tally(tab)[0] >= 100 { break }
+    point(tab, heading(F64(stroke) * 2.2) * 380.0)
+    wait(150ms)
+  }
+
+  tab.pointer_up()
+  expect tab.count(css(".toast"), showing: "A hundred suns!") == 1
+  tab.click("Fresh bowl")
+  tab.reload()
+  expect tab.name_of(css(".stamp")) == "A hundred suns is done"
 }

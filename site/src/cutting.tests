@@ -51,7 +51,7 @@ test "a knife that misses or backs out cuts nothing, and a single unit can't be 
 test "enough slicing turns a fresh bowl into hundreds of circles, which last" {
   set_time_limit(120s)
   var soup = serve(3)
-  for stroke in 0..80 {
+  for stroke in 0..140 {
     angle = F64(stroke) * 2.4
     drag(
       edit soup,
@@ -63,5 +63,5 @@ test "enough slicing turns a fresh bowl into hundreds of circles, which last" {
   }
 
   run(edit soup, 300)
-  expect soup.slick.drops.size >= 200
+  expect soup.slick.drops.size >= 300
 }

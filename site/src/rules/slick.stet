@@ -36,6 +36,18 @@ pub fn Slick.new() -> Slick {
 // Where a drop is in `drops`.
 pub fn Slick.find(self, id: DropId) -> Int? { @drops.find_where(drop => drop.id == id) }
 
+// The oil in the largest drop, or 0 if there are none.
+pub fn Slick.largest(self) -> Int {
+  claim every drop in @drops { drop.oil <= result }
+  claim if @drops.is_empty() {
+    result == 0
+  } else {
+    any drop in @drops { drop.oil == result }
+  }
+
+  @drops.map(drop => Int(drop.oil)).max() else 0
+}
+
 // Adds a drop, unless the bowl has no room for it.
 pub fn Slick.pour(edit self, oil: Oil, take body: Body) -> Bool {
   claim result == (old @poured + oil <= capacity)

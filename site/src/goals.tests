@@ -1,0 +1,61 @@
+import ./physics/plane { heading, origin, vec }
+import ./physics/ring { Node }
+import ./serving { serve }
+import ./trials { bowl_of, drag, run }
+
+fn figures(soup: Soup) -> List<(Int, Int)> {
+  Goal.all.map(goal => (goal.progress(soup).done, goal.progress(soup).needed))
+}
+
+test "each goal counts its own thing" {
+  var soup = bowl_of([(5, vec(0.0, 100.0)), (30, vec(0.0, 200.0))])
+
+  // Three seeds in a chain, a pair that only a ring links to them, and one at the wall.
+  for x in [0.0, 22.0, 11.0, 57.0, 68.0, -394.0] {
+    soup.pieces.push(Piece { kind: :sesame, node: Node { at: vec(x, 0.0) } })
+  }
+
+  for x in [39.5, 363.0, 387.0] {
+    soup.pieces.push(Piece { kind: :scallion, node: Node { at: vec(x, 0.0) } })
+  }
+
+  expect figures(soup) == [(30, 35), (2, 100), (2, 300), (3, 50), (1, 30)]
+}
+
+test "no goal is met by an empty bowl or a fresh one" {
+  soup = each(bowl_of([]), serve(1))
+  expect not Goal.all.any(goal => goal.progress(soup).is_complete())
+}
+
+test "a chopstick alone can herd a fresh bowl into one lens within two minutes" {
+  var soup = serve(4), tip = soup.slick.drops[0].body.center
+  soup.dip(0, :chopstick, tip)
+  for _ in 0..7200 {
+    held = soup.hands.get(0)?.hold?.drop
+    strays = soup.slick.drops.filter(drop => drop.id != held).map(drop => drop.body.center)
+    target = strays.min_by(at => plane.distance(at, tip).to_int_clamped()) else break
+    tip += plane.limited(target - tip, 2.0)
+    soup.aim(0, tip)
+    soup.tick()
+  }
+
+  expect Goal.lens.progress(soup).is_complete()
+}
+
+test "sprinkling and waiting make the island and the wreath" {
+  var soup = serve(5)
+  drag(edit soup, :sesame, vec(360.0, 0.0), vec(360.0, 0.0), ticks: 240)
+  for step in 1..6 {
+    drag(
+      edit soup,
+      :scallion,
+      heading(F64(step)) * 390.0,
+      heading(F64(step) + 0.8) * 390.0,
+      ticks: 80,
+    )
+  }
+
+  run(edit soup, 600)
+  expect Goal.raft.progress(soup).is_complete()
+  expect Goal.wreath.progress(soup).is_complete()
+}
