@@ -50,6 +50,9 @@ h1 em { font-size: 0.6em; color: var(--cream) }
   -webkit-tap-highlight-color: transparent;
 }
 
+.bowl canvas:focus-visible { outline: none }
+.bowl:has(:focus-visible) { outline: 2px solid var(--gold); outline-offset: 4px }
+
 .utensils { position: absolute; inset: 0; z-index: 1; width: 100%; height: 100%; overflow: visible; pointer-events: none }
 .utensil { filter: drop-shadow(12px 22px 5px rgb(0 0 0 / 0.35)) }
 .utensil.dipped { filter: drop-shadow(2px 6px 2px rgb(0 0 0 / 0.5)) }
@@ -75,3 +78,5 @@ h1 em { font-size: 0.6em; color: var(--cream) }
 .actions button { padding-inline: 0.5rem }
 
 .toasts { --toasts-inset: auto auto 1rem 1rem }
+
+.help h2 { outline: none; font-size: 1.7rem; font-weight: 400; color: var(--gold) }

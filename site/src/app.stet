@@ -1,12 +1,26 @@
 import icons { Icon }
+import widgets/shortcuts
 import widgets/toasts
+import ./help { Help }
 import ./specials { Specials }
 import ./toolbox { Toolbox }
 import ./bowl_view { Bowl }
 import ./meal
 
 view Page() {
-  <main class="counter dark">
+  var shows_help = false
+  var listener = shortcuts.Listener()
+
+  fn obey(event: KeyEvent) {
+    shortcut = @listener.press(event, help.commands) else return
+    match shortcut {
+      :choose(tool) => meal.choose(tool)
+      :swirl => meal.swirl()
+      :help => @shows_help = true
+    }
+  }
+
+  <main class="counter dark" on.keydown={obey(event)}>
     <header>
       <h1>"Circles " <span><em>"on the"</em> " Soup"</span></h1>
       <p>"Herd the oil into one great lens, or slice it into hundreds. It never goes cold."</p>
@@ -19,8 +33,10 @@ view Page() {
       <div class="actions">
         <button on.click={meal.swirl()}><Icon name={icons.shell}/>"Swirl"</button>
         <button on.click={meal.serve_fresh()}><Icon name={icons.soup}/>"Fresh bowl"</button>
+        <button on.click={@shows_help = true}><Icon name={icons.info}/>"Help"</button>
       </div>
     </aside>
+    if @shows_help { <Help on.close={@shows_help = false}/> }
     <toasts.ToastList/>
   </main>
 }

@@ -107,3 +107,30 @@ test "slicing to a hundred circles earns a stamp, which outlasts the bowl and th
   tab.reload()
   expect tab.name_of(css(".stamp")) == "A hundred suns is done"
 }
+
+test "the keyboard alone can drizzle oil, and stops when the focus leaves the bowl" {
+  set_time_limit(120s)
+  tab = open_page()
+  tab.press("4")
+  expect tab.attribute("Oil", "aria-pressed") == "true"
+  tab.focus(css("canvas"))
+  tab.key_down("right")
+  wait(2s)
+  tab.key_up("right")
+  tab.key_down("space")
+  wait(1500ms)
+  expect shows_oil(tab, vec(380.0, 0.0))
+  tab.focus("Swirl")
+  wait(100ms)
+  total = tally(tab)[1]
+  wait(500ms)
+  expect total > 940 and tally(tab)[1] == total
+}
+
+test "the help opens by its key, and closes again" {
+  tab = open_page()
+  tab.press("?")
+  expect tab.is_visible("Swirl the bowl")
+  tab.click("Back to the soup")
+  expect not tab.is_visible("Swirl the bowl")
+}

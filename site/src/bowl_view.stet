@@ -1,5 +1,6 @@
 // The canvas, the pointer on it, and the loop that keeps it painted.
 import browser
+import ./steering
 import ./paint/bowl { outer_radius }
 import ./physics/plane { Vec, vec }
 import ./utensils { Utensils }
@@ -12,7 +13,8 @@ const most_pixels = 1600
 pub view Bowl() {
   <div class="bowl">
     <canvas
-      role="img"
+      role="application"
+      tabindex="0"
       aria-label="A bowl of broth with {meal.soup.slick.drops.size.with_noun("circle", "circles")} of oil"
       on.mount={await animate(element)}
       on.pointerdown={if event.button == 0 { meal.dip(event.id, place_of(event)) }}
@@ -20,6 +22,9 @@ pub view Bowl() {
       on.pointerup={meal.lift(event.id)}
       on.pointercancel={meal.lift(event.id)}
       on.pointerleave={leave(event)}
+      on.keydown={steering.press(event)}
+      on.keyup={steering.release(event)}
+      on.blur={steering.release_all()}
     ></canvas>
     <Utensils/>
   </div>

@@ -1,0 +1,34 @@
+// The keyboard's shortcuts, and the dialog that explains them and the soup.
+import widgets/dialog
+import widgets/shortcuts { Command }
+import ./hand { Tool }
+import ./toolbox
+
+pub type Shortcut = choose(Tool) | swirl | help
+
+pub live commands = Tool.all.map(tool => Command {
+  id: Shortcut.choose(tool),
+  label: toolbox.label(tool),
+  keys: "{Int(tool) + 1}",
+})
+  + [
+    Command { id: Shortcut.swirl, label: "Swirl the bowl", keys: "s" },
+    Command { id: Shortcut.help, label: "Show this help", keys: "?" },
+  ]
+
+pub view Help(on.close) {
+  <dialog.Dialog class="help" aria-label="How the soup works" on.close={on.close()}>
+    <h2 tabindex="-1" autofocus>"How the soup works"</h2>
+    <p>
+      "Circles that touch don't join at once, since a film of broth lies between them. Keep them pressed for most of a second, and a spark grows as it drains."
+    </p>
+    <p>"Oil comes in whole units. However you join it or cut it, the total stays the same."</p>
+    <p>
+      "Scallion rings raise the surface and sesame seeds dent it. Each slides toward its own kind, and both end up at the rim."
+    </p>
+    <h3>"Keys"</h3>
+    <p>"Tab to the bowl, move with the arrow keys, and hold Space to dip in."</p>
+    <shortcuts.Sheet commands={@commands}/>
+    <button type="button" on.click={on.close()}>"Back to the soup"</button>
+  </dialog.Dialog>
+}

@@ -1,0 +1,65 @@
+// Playing without a pointer. The arrow keys move the utensil, and Space holds it in the soup.
+import ./meal
+import ./physics/plane { Vec, bowl_radius, limited, origin, vec }
+
+// No real pointer has this number.
+const keyboard_pointer = -2
+
+const speed = 220.0
+
+var held_arrows = Set<Text>()
+
+fn direction(key: Str) -> Vec {
+  match key {
+    "ArrowLeft" => vec(-1.0, 0.0)
+    "ArrowRight" => vec(1.0, 0.0)
+    "ArrowUp" => vec(0.0, -1.0)
+    "ArrowDown" => vec(0.0, 1.0)
+    else => origin
+  }
+}
+
+pub fn press(event: KeyEvent) {
+  if event.ctrl or event.alt or event.meta { return }
+  if event.key != " " and direction(event.key) == origin { return }
+  event.prevent_default()
+  at = meal.hover else origin
+  meal.poise(at)
+  if event.key != " " {
+    @held_arrows.add(event.key)
+  } else if not event.repeat {
+    meal.dip(keyboard_pointer, at)
+  }
+}
+
+pub fn release(event: KeyEvent) {
+  if event.key == " " { meal.lift(keyboard_pointer) } else { @held_arrows.swap_remove(event.key) }
+}
+
+// A key that's let go after the focus has left is never reported.
+pub fn release_all() {
+  @held_arrows = Set()
+  meal.lift(keyboard_pointer)
+}
+
+task steer {
+  run while @held_arrows.size > 0
+
+  var last_frame = await Window.next_frame()
+  loop {
+    now = await Window.next_frame()
+    glide(min(now - last_frame, 50.0) / 1000.0)
+    last_frame = now
+  }
+}
+
+fn glide(seconds: F64) {
+  var course = origin
+  for key in @held_arrows { course += direction(key) }
+  at = limited(
+    (meal.hover else origin) + course.normalize_or_zero() * (speed * seconds),
+    bowl_radius,
+  )
+  meal.poise(at)
+  meal.aim(keyboard_pointer, at)
+}
