@@ -1,6 +1,7 @@
 import icons { Icon }
 import widgets/shortcuts
 import widgets/toasts
+import ./sound
 import ./help { Help }
 import ./specials { Specials }
 import ./toolbox { Toolbox }
@@ -33,6 +34,9 @@ view Page() {
       <div class="actions">
         <button on.click={meal.swirl()}><Icon name={icons.shell}/>"Swirl"</button>
         <button on.click={meal.serve_fresh()}><Icon name={icons.soup}/>"Fresh bowl"</button>
+        <button aria-pressed={sound.is_on} on.click={sound.toggle()}>
+          <Icon name={if sound.is_on { icons.volume_2 } else { icons.volume_x }}/>"Sound"
+        </button>
         <button on.click={@shows_help = true}><Icon name={icons.info}/>"Help"</button>
       </div>
     </aside>

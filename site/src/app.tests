@@ -134,3 +134,14 @@ test "the help opens by its key, and closes again" {
   tab.click("Back to the soup")
   expect not tab.is_visible("Swirl the bowl")
 }
+
+test "sound is off until it's asked for, and the soup plays on with it" {
+  tab = open_page()
+  expect tab.attribute("Sound", "aria-pressed") == "false"
+  tab.click("Sound")
+  tab.click("Oil")
+  point(tab, origin)
+  tab.pointer_down()
+  wait(500ms)
+  expect tab.attribute("Sound", "aria-pressed") == "true" and tally(tab)[1] >= 912
+}

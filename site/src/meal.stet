@@ -1,4 +1,5 @@
 // The state of the page: the soup that's on the table.
+import ./sound
 import ./serving { serve }
 import ./hand { Tool }
 import ./physics/plane { Vec, tick_seconds }
@@ -33,7 +34,10 @@ pub fn pass_time(seconds: F64) -> Bool {
   ticks > 0
 }
 
-fn tick() { @soup.tick() }
+fn tick() {
+  @soup.tick()
+  sound.play_new(@soup.splashes)
+}
 
 pub fn swirl() { @soup.swirl() }
 
