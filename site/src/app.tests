@@ -30,14 +30,17 @@ test "a circle that's dragged across the bowl follows the chopstick, and swallow
   expect tally(tab)[0] < 48 and tally(tab)[1] == 900
 }
 
-test "a swirl gathers the oil, and a fresh bowl starts over" {
+test "a swirl gathers the oil, and a fresh bowl starts over unless that's undone" {
   set_time_limit(120s)
   tab = open_page()
   tab.click("Swirl")
   wait(4s)
   expect tally(tab)[0] < 48 and tally(tab)[1] == 900
+  gathered = tally(tab)
   tab.click("Fresh bowl")
   expect tally(tab) == [48, 900, 190]
+  tab.click("Undo")
+  expect tally(tab) == gathered
 }
 
 test "each finger has its own utensil, and an interrupted touch lifts them all" {

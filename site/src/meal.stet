@@ -1,4 +1,5 @@
 // The state of the page: the soup that's on the table.
+import widgets/toasts
 import ./sound
 import ./serving { serve }
 import ./hand { Tool }
@@ -41,7 +42,14 @@ fn tick() {
 
 pub fn swirl() { @soup.swirl() }
 
-pub fn serve_fresh() { @soup = fresh_soup() }
+// A bowl can be a lot of work, so the last one is kept for a moment in case that was a slip.
+pub action serve_fresh() {
+  restart if running
+
+  last = Soup { ..@soup, hands: Map() }
+  @soup = fresh_soup()
+  if await toasts.show_with_button("Here's a fresh bowl.", "Undo", duration: 6s) { @soup = last }
+}
 
 pub fn choose(chosen: Tool) { @tool = chosen }
 
