@@ -32,7 +32,7 @@
 
 .counter > header { grid-area: title }
 .counter > header p { margin: 0.6rem 0 0; color: var(--faint) }
-.counter > aside { grid-area: aside; display: flex; flex-direction: column; gap: 1.5rem }
+.counter > aside { grid-area: aside; position: relative; display: flex; flex-direction: column; gap: 1.5rem }
 
 h1 { margin: 0; font-size: 2.6rem; font-weight: 400; line-height: 1; color: var(--gold) }
 h1 span { white-space: nowrap }
@@ -59,7 +59,7 @@ h1 em { font-size: 0.6em; color: var(--cream) }
 .utensil .hollow { fill: #ddd3bf }
 .utensil.dipped .hollow { fill: #b9752a }
 
-.toolbox { grid-area: tools }
+.toolbox { grid-area: tools; position: relative }
 .tools { display: grid; grid-template-columns: repeat(3, 1fr); gap: 0.4rem }
 .tools button { flex-direction: column; gap: 0.3rem; height: auto; min-width: 0; padding: 0.65rem 0 0.55rem; font-size: 0.8rem }
 .tools svg { width: 2rem; height: 2rem }
@@ -79,4 +79,47 @@ h1 em { font-size: 0.6em; color: var(--cream) }
 
 .toasts { --toasts-inset: auto auto 1rem 1rem }
 
-.help h2 { outline: none; font-size: 1.7rem; font-weight: 400; color: var(--gold) }
+.help, .toast { border-color: var(--rule); background: #1b2b45 }
+.help h2 { outline: none; font: 1.9rem var(--font-heading); color: var(--gold) }
+.help p { color: var(--cream) }
+
+/* A short, narrow window has the bowl on the left, and everything else scrolls past it. */
+@media (width < 64rem) and (orientation: landscape) {
+  .counter {
+    grid-template:
+      "bowl title" auto
+      "bowl tools" auto
+      "bowl aside" 1fr
+      / minmax(0, calc(100dvh - 1.5rem)) minmax(15rem, 21rem);
+    gap: 0.75rem 1.5rem;
+    padding: 0.75rem;
+  }
+
+  .bowl { position: sticky; top: 0.75rem; align-self: start }
+}
+
+/* An upright one has a single column, with the tools under the thumb. */
+@media (orientation: portrait) {
+  .counter {
+    grid-template: "title" auto "bowl" auto "tools" auto "aside" 1fr / minmax(0, 68dvh);
+    gap: 0.9rem;
+    padding: 1rem 0.6rem;
+  }
+
+  .counter > header, .hint { text-align: center }
+  .tools { grid-template-columns: repeat(6, 1fr); gap: 0.25rem }
+  .tools button { font-size: 0.68rem }
+  .toasts { --toasts-inset: 0.5rem 1rem auto auto }
+}
+
+@media (width < 64rem) or (orientation: portrait) {
+  h1 { font-size: 2rem }
+  .counter > header p { display: none }
+  .counter > aside { gap: 1rem }
+  .hint { min-height: 2.7em; font-size: 1rem }
+  .tally { display: grid; grid-template-columns: repeat(3, 1fr) }
+  .tally div { flex-direction: column-reverse; align-items: center; border: 0 }
+  .tally dd { line-height: 1.1 }
+  .actions { grid-template-columns: repeat(auto-fit, minmax(7.5rem, 1fr)); margin-top: 0 }
+  .specials { order: 1 }
+}

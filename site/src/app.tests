@@ -2,9 +2,11 @@ import test_tabs { css, wait }
 import ./looking { color, find_large_circle, open_page, pixel, point, shows_oil, tally }
 import ./physics/plane { heading, origin, vec }
 
+// These paint every frame in Chromium, perhaps without a GPU, so each has a long time limit.
 with test_tabs
 
 test "the page opens on a served bowl" {
+  set_time_limit(240s)
   tab = open_page()
   expect tally(tab) == [48, 900, 190]
   expect tab.name_of(css("canvas")) == "A bowl of broth with 48 circles of oil"
@@ -13,7 +15,7 @@ test "the page opens on a served bowl" {
 }
 
 test "a circle that's dragged across the bowl follows the chopstick, and swallows others" {
-  set_time_limit(120s)
+  set_time_limit(240s)
   tab = open_page()
   start = find_large_circle(tab)
   end = start - start.normalize_or_zero() * 250.0 + vec(0.0, 120.0)
@@ -31,7 +33,7 @@ test "a circle that's dragged across the bowl follows the chopstick, and swallow
 }
 
 test "a swirl gathers the oil, and a fresh bowl starts over unless that's undone" {
-  set_time_limit(120s)
+  set_time_limit(240s)
   tab = open_page()
   tab.click("Swirl")
   wait(4s)
@@ -44,6 +46,7 @@ test "a swirl gathers the oil, and a fresh bowl starts over unless that's undone
 }
 
 test "each finger has its own utensil, and an interrupted touch lifts them all" {
+  set_time_limit(240s)
   tab = open_page()
   (one, other) = (pixel(tab, origin), pixel(tab, vec(200.0, 0.0)))
   tab.finger_down(css("canvas"), one.x, one.y)
@@ -55,6 +58,7 @@ test "each finger has its own utensil, and an interrupted touch lifts them all" 
 }
 
 test "a flick of the knife cuts, even if it's over before the next frame" {
+  set_time_limit(240s)
   tab = open_page()
   middle = find_large_circle(tab)
   tab.click("Knife")
@@ -67,6 +71,7 @@ test "a flick of the knife cuts, even if it's over before the next frame" {
 }
 
 test "oil pours until the button is let go, and no longer" {
+  set_time_limit(240s)
   tab = open_page()
   tab.click("Oil")
   point(tab, find_large_circle(tab))
@@ -81,7 +86,7 @@ test "oil pours until the button is let go, and no longer" {
 }
 
 test "scallions show up green where they're sprinkled, and the page says when they run out" {
-  set_time_limit(120s)
+  set_time_limit(240s)
   tab = open_page()
   tab.click("Scallion")
   point(tab, vec(330.0, 0.0))
@@ -93,7 +98,7 @@ test "scallions show up green where they're sprinkled, and the page says when th
 }
 
 test "slicing to a hundred circles earns a stamp, which outlasts the bowl and the page" {
-  set_time_limit(180s)
+  set_time_limit(240s)
   tab = open_page()
   tab.click("Knife")
   point(tab, origin)
@@ -112,7 +117,7 @@ test "slicing to a hundred circles earns a stamp, which outlasts the bowl and th
 }
 
 test "the keyboard alone can drizzle oil, and stops when the focus leaves the bowl" {
-  set_time_limit(120s)
+  set_time_limit(240s)
   tab = open_page()
   tab.press("4")
   expect tab.attribute("Oil", "aria-pressed") == "true"
@@ -131,6 +136,7 @@ test "the keyboard alone can drizzle oil, and stops when the focus leaves the bo
 }
 
 test "the help opens by its key, and closes again" {
+  set_time_limit(240s)
   tab = open_page()
   tab.press("?")
   expect tab.is_visible("Swirl the bowl")
@@ -139,6 +145,7 @@ test "the help opens by its key, and closes again" {
 }
 
 test "sound is off until it's asked for, and the soup plays on with it" {
+  set_time_limit(240s)
   tab = open_page()
   expect tab.attribute("Sound", "aria-pressed") == "false"
   tab.click("Sound")
@@ -147,4 +154,17 @@ test "sound is off until it's asked for, and the soup plays on with it" {
   tab.pointer_down()
   wait(500ms)
   expect tab.attribute("Sound", "aria-pressed") == "true" and tally(tab)[1] >= 912
+}
+
+test "on a phone, the bowl and every tool fit on the screen" {
+  set_time_limit(240s)
+  (width, height) = each((360, 700), (800, 360))
+  tab = open_page()
+  tab.resize(width, height)
+  wait(100ms)
+  for box in tab.bounding_boxes(css("canvas, .tools button")) {
+    expect box.x >= 0.0 and box.x + box.width <= F64(width) and box.y + box.height <= F64(height)
+  }
+
+  expect shows_oil(tab, find_large_circle(tab))
 }

@@ -17,6 +17,11 @@ pub fn sheet(pixels: Int, reach: F64) -> Pen {
   pen
 }
 
+// A sheet that's a little sharper than the screen. One that was far sharper would look jagged.
+pub fn sprite(reach: F64, pixels_per_unit: F64) -> Pen {
+  sheet((3.2 * reach * pixels_per_unit).to_int_clamped(8, 200), reach)
+}
+
 pub fn resize(pen: Pen, pixels: Int, reach: F64) {
   pen.canvas.width = pixels
   pen.canvas.height = pixels

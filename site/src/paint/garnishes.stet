@@ -3,9 +3,9 @@ import browser
 import math { tau }
 import ../physics/garnish { Kind, Piece }
 import ../physics/plane { origin, vec }
-import ./brush { Pen, fill, glow, sheet, stamp, stroke, toward_light }
+import ./brush { Pen, fill, glow, sheet, sprite, stamp, stroke, toward_light }
 
-const sprite_pixels = 80
+const bend_pixels = 64
 const sprite_reach = 15.0
 
 // A piece that has just been sprinkled is drawn larger, as it falls.
@@ -19,13 +19,18 @@ type Look { bend: HTMLCanvasElement, sprites: List<HTMLCanvasElement> }
 
 pub type GarnishPaints { scallion: Look, sesame: Look }
 
-pub fn GarnishPaints.new() -> GarnishPaints {
+pub fn GarnishPaints.new(pixels_per_unit: F64) -> GarnishPaints {
   GarnishPaints {
     scallion: Look {
       bend: bend(:scallion),
-      sprites: scallion_colors.map(((skin, flesh)) => scallion(skin, flesh)),
+      sprites: scallion_colors.map(
+        ((skin, flesh)) => scallion(sprite(sprite_reach, pixels_per_unit), skin, flesh)
+      ),
     },
-    sesame: Look { bend: bend(:sesame), sprites: sesame_colors.map(color => sesame(color)) },
+    sesame: Look {
+      bend: bend(:sesame),
+      sprites: sesame_colors.map(color => sesame(sprite(sprite_reach, pixels_per_unit), color)),
+    },
   }
 }
 
@@ -52,15 +57,14 @@ fn GarnishPaints.look(self, kind: Kind) -> read Look {
 
 // A mound is bright on the side that faces the window, and a dent is bright on the far side.
 fn bend(kind: Kind) -> HTMLCanvasElement {
-  pen = sheet(sprite_pixels, 1.0)
+  pen = sheet(bend_pixels, 1.0)
   bright_side = toward_light * (0.25 * kind.lift.sign())
   glow(pen, bright_side, 0.75, [(0.2, "rgb(255 215 150 / 0.26)"), (1.0, "rgb(255 215 150 / 0)")])
   glow(pen, -bright_side, 0.7, [(0.2, "rgb(25 8 0 / 0.42)"), (1.0, "rgb(25 8 0 / 0)")])
   pen.canvas
 }
 
-fn scallion(skin: Str, flesh: Str) -> HTMLCanvasElement {
-  pen = sheet(sprite_pixels, sprite_reach)
+fn scallion(pen: Pen, skin: Str, flesh: Str) -> HTMLCanvasElement {
   for (shift, radius, color, width) in [
     (0.0, 10.0, skin, 4.6),
     (0.7, 8.3, flesh, 3.4),
@@ -77,8 +81,7 @@ fn scallion(skin: Str, flesh: Str) -> HTMLCanvasElement {
   pen.canvas
 }
 
-fn sesame(color: Str) -> HTMLCanvasElement {
-  pen = sheet(sprite_pixels, sprite_reach)
+fn sesame(pen: Pen, color: Str) -> HTMLCanvasElement {
   pen.move_to(7, 0)
   pen.bezier_curve_to(2, 5.5, -6.2, 5, -6.2, 0)
   pen.bezier_curve_to(-6.2, -5, 2, -5.5, 7, 0)

@@ -37,8 +37,7 @@ pub fn OilPaints.new(pen: Pen, pixels_per_unit: F64) -> OilPaints {
   }
 
   for oil in 1..=largest_bead {
-    pixels = (3.0 * bead_reach(oil) * pixels_per_unit).to_int_clamped(8, 200)
-    bead = sheet(pixels, bead_reach(oil))
+    bead = brush.sprite(bead_reach(oil), pixels_per_unit)
     paint_drop(bead, paints, Body.round(origin, 1.03 * radius_of(oil)), oil)
     paints.beads.push(bead.canvas)
   }

@@ -23,12 +23,13 @@ pub type Scene {
 
 pub fn Scene.new(pen: Pen, pixels: Int) -> Scene {
   brush.resize(pen, pixels, outer_radius)
+  pixels_per_unit = F64(pixels) / (2.0 * outer_radius)
   Scene {
     pixels,
     pen,
     backdrop: backdrop(pixels),
-    oil: OilPaints(pen, F64(pixels) / (2.0 * outer_radius)),
-    garnishes: GarnishPaints(),
+    oil: OilPaints(pen, pixels_per_unit),
+    garnishes: GarnishPaints(pixels_per_unit),
   }
 }
 
