@@ -43,6 +43,9 @@ test "a swirl gathers the oil, and a fresh bowl starts over unless that's undone
   expect tally(tab) == [48, 900, 190]
   tab.click("Undo")
   expect tally(tab) == gathered
+  tab.double_click("Fresh bowl")
+  tab.click("Undo")
+  expect tally(tab) == gathered
 }
 
 test "each finger has its own utensil, and an interrupted touch lifts them all" {

@@ -19,6 +19,9 @@ pub var hover: Vec? = none
 // Time that has passed, but that the soup hasn't yet been moved on by.
 var seconds_owed = 0.0
 
+var is_touched = false
+var cleared_away: Soup? = none
+
 fn fresh_soup() -> Soup {
   var fresh = serve(Random.below(1_000_000_000))
   if not Window.matches_media("(prefers-reduced-motion: reduce)") { fresh.nudge() }
@@ -40,22 +43,34 @@ fn tick() {
   sound.play_new(@soup.splashes)
 }
 
-pub fn swirl() { @soup.swirl() }
+pub fn swirl() {
+  @soup.swirl()
+  @is_touched = true
+}
 
-// A bowl can be a lot of work, so the last one is kept for a moment in case that was a slip.
+// A bowl can be a lot of work, so the last one is kept for a moment in case that was a slip. A
+// bowl that nobody has touched doesn't take its place, so a double click can be undone too.
 pub action serve_fresh() {
   restart if running
 
-  last = Soup { ..@soup, hands: Map() }
+  if @is_touched or @cleared_away is none { @cleared_away = Soup { ..@soup, hands: Map() } }
   @soup = fresh_soup()
-  if await toasts.show_with_button("Here's a fresh bowl.", "Undo", duration: 6s) { @soup = last }
+  @is_touched = false
+  is_undone = await toasts.show_with_button("Here's a fresh bowl.", "Undo", duration: 6s)
+  if @cleared_away.take() is some(last) and is_undone {
+    @soup = last
+    @is_touched = true
+  }
 }
 
 pub fn choose(chosen: Tool) { @tool = chosen }
 
 pub fn poise(at: Vec?) { @hover = at }
 
-pub fn dip(pointer: Int, at: Vec) { @soup.dip(pointer, @tool, at) }
+pub fn dip(pointer: Int, at: Vec) {
+  @soup.dip(pointer, @tool, at)
+  @is_touched = true
+}
 
 pub fn aim(pointer: Int, at: Vec) { @soup.aim(pointer, at) }
 
