@@ -65,3 +65,26 @@ test "enough slicing turns a fresh bowl into hundreds of circles, which last" {
   run(edit soup, 300)
   expect soup.slick.drops.size >= 300
 }
+
+test "a drop that's carried across a still knife is cut" {
+  var soup = bowl_of([(100, vec(200.0, 0.0))])
+  soup.swirl()
+
+  // A rehearsal finds a point on the drop's path.
+  var rehearsal = copy soup
+  run(edit rehearsal, 80)
+  soup.dip(0, :knife, rehearsal.slick.drops[0].body.center)
+
+  // Much later than this, the whirlpool would have pressed the halves together again.
+  run(edit soup, 135)
+  expect soup.slick.drops.size == 2
+}
+
+test "cutting and pouring stop at 500 drops" {
+  var soup = bowl_of(
+    List.filled_by(498, i => (slick.Oil(2), heading(F64(i) * 2.39996) * (F64(i).sqrt() * 17.0)))
+  )
+  drag(edit soup, :knife, vec(-400.0, 0.0), vec(400.0, 0.0))
+  drag(edit soup, :oil, vec(0.0, -300.0), vec(0.0, 300.0))
+  expect soup.slick.drops.size == 500
+}

@@ -1,11 +1,24 @@
-import ./physics/measure { radius_of }
+import ./physics/plane { heading, vec }
+import ./trials { bowl_of, run }
 
 test "a swirl carries a drop round clockwise, and draws it in" {
-  var soup = Soup.clear(1)
-  _ = soup.slick.pour(20, Body.round(plane.vec(300.0, 0.0), radius_of(20)))
+  var soup = bowl_of([(20, vec(300.0, 0.0))])
   soup.swirl()
-  for _ in 0..90 { soup.tick() }
+  run(edit soup, 90)
   expect soup.slick.drops[0].body.center.y > 150.0
-  for _ in 0..300 { soup.tick() }
+  run(edit soup, 300)
   expect soup.slick.drops[0].body.center.length() < 200.0
+}
+
+test "stirring in circles with the spoon draws the oil to the middle, in either direction" {
+  (spin, radius) = each((2.0, 280.0), (-3.0, 200.0), (4.0, 280.0))
+  var soup = bowl_of(List.filled_by(6, i => (slick.Oil(20), heading(F64(i)) * 280.0)))
+  soup.dip(0, :spoon, vec(radius, 0.0))
+  for tick in 0..480 {
+    soup.aim(0, heading(spin * F64(tick) * tick_seconds) * radius)
+    soup.tick()
+  }
+
+  expect soup.slick.drops.sum(drop => drop.body.center.length() * F64(drop.oil)) / 120.0 < 150.0
+  expect soup.broth.velocity(vec(radius, 0.0)).y * spin > 0.0
 }

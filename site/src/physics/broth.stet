@@ -10,6 +10,7 @@ const half_width = cell * F64(side - 1) / 2.0
 type Point = Int where 0 <= it < side * side
 
 const wet_points = points_in_bowl()
+const inertia = wet_points.sum(point => place_of(point).length_squared())
 
 // The share of its motion that the broth keeps from one tick to the next.
 const persistence = 0.994
@@ -21,7 +22,14 @@ const fastest_stir = 1100.0
 const sweeps = 6
 const over_relaxation = 1.7
 
-pub type Broth { vorticity: List<F64>, stream: List<F64>, east: List<F64>, south: List<F64> }
+pub type Broth {
+  // How fast the bowlful turns as a whole, in radians a second clockwise.
+  pub readonly spin: F64 = 0.0,
+  vorticity: List<F64>,
+  stream: List<F64>,
+  east: List<F64>,
+  south: List<F64>,
+}
 
 pub fn Broth.new() -> Broth {
   still = List.filled(side * side, 0.0)
@@ -30,18 +38,6 @@ pub fn Broth.new() -> Broth {
 
 pub fn Broth.velocity(self, at: Vec) -> Vec { vec(sample(@east, at), sample(@south, at)) }
 
-// How fast the bowlful turns as a whole, in radians a second clockwise.
-pub fn Broth.spin(self) -> F64 {
-  var momentum = 0.0, inertia = 0.0
-  for point in wet_points {
-    at = place_of(point)
-    momentum += at.cross(vec(@east[point], @south[point]))
-    inertia += at.length_squared()
-  }
-
-  momentum / inertia
-}
-
 // Drags the broth that's within reach of a utensil toward its velocity, for one tick.
 pub fn Broth.stir(edit self, at: Vec, velocity: Vec, reach: F64, grip: F64) {
   pace = limited(velocity, fastest_stir)
@@ -49,6 +45,7 @@ pub fn Broth.stir(edit self, at: Vec, velocity: Vec, reach: F64, grip: F64) {
     strength = grip * falloff(distance(place_of(point), at), reach)
     if strength == 0.0 { continue }
     push = (pace - vec(@east[point], @south[point])) * (strength / (2.0 * cell))
+    @spin += place_of(point).cross(push) * 2.0 * cell / inertia
     @vorticity[point - 1] += push.y
     @vorticity[point + 1] -= push.y
     @vorticity[point - side] -= push.x
@@ -57,12 +54,12 @@ pub fn Broth.stir(edit self, at: Vec, velocity: Vec, reach: F64, grip: F64) {
 }
 
 // Brings the whole bowlful a tick's worth closer to turning at this rate.
-pub fn Broth.swirl(edit self, spin: F64) {
-  for point in wet_points { @vorticity[point] += (2.0 * spin - @vorticity[point]) * 0.04 }
-}
+pub fn Broth.swirl(edit self, spin: F64) { @spin += (spin - @spin) * 0.04 }
 
 pub fn Broth.tick(edit self) {
+  @spin *= persistence
   @carry_eddies()
+  @keep_spin()
   @solve_stream()
   for point in side..side * (side - 1) {
     @east[point] = (@stream[point + side] - @stream[point - side]) / (2.0 * cell)
@@ -70,15 +67,25 @@ pub fn Broth.tick(edit self) {
   }
 }
 
-// Each point takes the vorticity of the broth that's just upstream.
+// Each point takes the vorticity of the broth that's just upstream. The way there has to
+// follow the current's curve, or tight eddies would shrink away.
 fn Broth.carry_eddies(edit self) {
   var carried = List.filled(side * side, 0.0)
   for point in wet_points {
-    upstream = place_of(point) - vec(@east[point], @south[point]) * tick_seconds
+    halfway = place_of(point) - vec(@east[point], @south[point]) * (tick_seconds / 2.0)
+    upstream = place_of(point) - @velocity(halfway) * tick_seconds
     carried[point] = sample(@vorticity, upstream) * persistence
   }
 
   @vorticity = carried
+}
+
+// So coarse a grid leaks angular momentum, enough to turn a stirred bowl the wrong way. So the spin
+// is counted separately, and the currents are steered toward it.
+fn Broth.keep_spin(edit self) {
+  momentum = wet_points.sum(point => place_of(point).cross(vec(@east[point], @south[point])))
+  correction = 0.2 * (@spin - momentum / inertia)
+  for point in wet_points { @vorticity[point] += correction }
 }
 
 fn Broth.solve_stream(edit self) {

@@ -5,10 +5,10 @@ test "a swirl turns the broth clockwise, and then dies away" {
     broth.tick()
   }
 
-  expect 0.75 < broth.spin() < 1.0
+  expect 0.75 < broth.spin < 1.0
   expect distance(broth.velocity(vec(200.0, 0.0)), vec(0.0, 175.0)) < 15.0
   for _ in 0..900 { broth.tick() }
-  expect broth.spin().abs() < 0.01
+  expect broth.spin.abs() < 0.01
 }
 
 test "a stroke drags broth with it, which flows back on either side" {
