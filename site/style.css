@@ -38,8 +38,15 @@ h1 { margin: 0; font-size: 2.6rem; font-weight: 400; line-height: 1; color: var(
 h1 span { white-space: nowrap }
 h1 em { font-size: 0.6em; color: var(--cream) }
 
-.bowl { grid-area: bowl; position: relative; align-self: center; border-radius: 50%; user-select: none; -webkit-user-select: none;
-  box-shadow: 1.2rem 1.8rem 3rem rgb(0 0 0 / 0.6), 0.2rem 0.4rem 0.6rem rgb(0 0 0 / 0.5) }
+.bowl {
+  grid-area: bowl;
+  position: relative;
+  align-self: center;
+  border-radius: 50%;
+  user-select: none;
+  -webkit-user-select: none;
+  box-shadow: 1.2rem 1.8rem 3rem rgb(0 0 0 / 0.6), 0.2rem 0.4rem 0.6rem rgb(0 0 0 / 0.5);
+}
 
 .bowl canvas {
   display: block;
@@ -52,6 +59,31 @@ h1 em { font-size: 0.6em; color: var(--cream) }
 
 .bowl canvas:focus-visible { outline: none }
 .bowl:has(:focus-visible) { outline: 2px solid var(--gold); outline-offset: 4px }
+
+.steam { position: absolute; inset: 0; pointer-events: none }
+
+.steam i {
+  position: absolute;
+  width: 45%;
+  height: 55%;
+  background:
+    radial-gradient(22% 48% at 35% 50%, rgb(255 245 230 / 0.13), transparent),
+    radial-gradient(30% 32% at 62% 34%, rgb(255 245 230 / 0.1), transparent);
+  opacity: 0;
+}
+
+.steam i:nth-child(1) { inset: 30% auto auto 10% }
+.steam i:nth-child(2) { inset: 38% auto auto 42%; --delay: -4s; --curl: -35deg }
+.steam i:nth-child(3) { inset: 12% auto auto 32%; --delay: -7.5s }
+
+@media (prefers-reduced-motion: no-preference) {
+  .steam i { animation: steam 11s linear var(--delay, 0s) infinite }
+}
+
+@keyframes steam {
+  35% { opacity: 1 }
+  to { transform: translate(10%, -40%) rotate(var(--curl, 40deg)) scale(1.5) }
+}
 
 .utensils { position: absolute; inset: 0; z-index: 1; width: 100%; height: 100%; overflow: visible; pointer-events: none }
 .utensil { filter: drop-shadow(12px 22px 5px rgb(0 0 0 / 0.35)) }

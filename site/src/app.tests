@@ -69,6 +69,9 @@ test "a flick of the knife cuts, even if it's over before the next frame" {
   tab.pointer_down()
   point(tab, middle.normalize_or_zero() * -430.0)
   tab.pointer_up()
+  unscratched = color(tab, origin)
+  wait(100ms)
+  expect color(tab, origin).b > unscratched.b + 20
   wait(1s)
   expect tally(tab)[0] > 48 and tally(tab)[1] == 900
 }

@@ -26,6 +26,7 @@ pub view Bowl() {
       on.keyup={steering.release(event)}
       on.blur={steering.release_all()}
     ></canvas>
+    <div class="steam"><i></i><i></i><i></i></div>
     <Utensils/>
   </div>
 }

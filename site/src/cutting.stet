@@ -26,7 +26,7 @@ pub type Cut {
 pub fn slice(edit hand: Hand, drops: [Drop]) -> List<Cut> {
   var cuts = List<Cut>()
   if hand.tool != :knife { return cuts }
-  last_tip = hand.tip - hand.velocity * tick_seconds
+  last_tip = hand.last_tip()
   for drop in drops {
     if drop.body.contains(hand.tip) {
       if not hand.entries.has(drop.id) { hand.entries[drop.id] = last_tip - drop.body.center }
@@ -38,6 +38,12 @@ pub fn slice(edit hand: Hand, drops: [Drop]) -> List<Cut> {
   }
 
   cuts
+}
+
+// The scratch that a moving knife leaves on the surface.
+pub fn wake(hand: Hand) -> Splash? {
+  if hand.tool != :knife or hand.last_tip() == hand.tip { return none }
+  Splash { cause: :sliced(hand.last_tip()), at: hand.tip, radius: 2.0 }
 }
 
 // A stroke only counts if it gets past the middle, so a knife that backs out again does nothing.

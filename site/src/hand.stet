@@ -39,6 +39,8 @@ pub fn Hand.move(edit self) {
   @velocity = step / tick_seconds
 }
 
+pub fn Hand.last_tip(self) -> Vec { @tip - @velocity * tick_seconds }
+
 pub fn Hand.is_done(self) -> Bool { @is_lifting and distance(@tip, in_bowl(@aim)) < 0.01 }
 
 fn in_bowl(at: Vec) -> Vec { limited(at, bowl_radius) }

@@ -22,18 +22,19 @@ pub fn toggle() {
 pub fn play_new(splashes: [Splash]) {
   if not @is_on { return }
   context = @audio else return
-  for i, splash in splashes.filter(splash => splash.age == 0) {
-    if i < most_notes_at_once { play(context, note_for(splash)) }
+  for i, note in splashes.filter(splash => splash.age == 0).filter_map(note_for) {
+    if i < most_notes_at_once { play(context, note) }
   }
 }
 
-fn note_for(splash: Splash) -> Note {
+fn note_for(splash: Splash) -> Note? {
   pitch = 2400.0 / splash.radius.sqrt()
   match splash.cause {
     :joined(_, _) => Note { from: 0.7 * pitch, to: 1.5 * pitch, seconds: 0.22, volume: 0.2 }
     :parted(_, _) => Note { from: 1.8 * pitch, to: 1.1 * pitch, seconds: 0.09, volume: 0.09 }
     :dripped => Note { from: pitch, to: 1.8 * pitch, seconds: 0.09, volume: 0.06 }
     :tossed => Note { from: 2.0 * pitch, to: 2.2 * pitch, seconds: 0.04, volume: 0.03 }
+    :sliced(_) => none
   }
 }
 

@@ -91,6 +91,7 @@ fn Soup.move_hands(edit self) {
 
     towing.catch_drop(edit hand, @slick.drops)
     @cuts.append(cutting.slice(edit hand, @slick.drops))
+    if cutting.wake(hand) is some(scratch) { @splashes.push(scratch) }
   }
 
   for hand in @hands.values() { sprinkling.sprinkle(edit self, hand) }
