@@ -56,6 +56,11 @@ fn cut_along(drop: Drop, start: Vec, end: Vec) -> Cut? {
 
   chord = try Chord.of(drop.body.nodes, line)
   if chord.middle().abs() > half_stroke { return none }
+  Cut.across(drop, line)
+}
+
+fn Cut.across(drop: Drop, line: Line) -> Cut? {
+  chord = try Chord.of(drop.body.nodes, line)
   Cut {
     drop: drop.id,
     line,
@@ -65,24 +70,30 @@ fn cut_along(drop: Drop, start: Vec, end: Vec) -> Cut? {
   }
 }
 
-// Squeezes the drop's ring for one tick. The line drifts with the drop.
-pub fn Cut.pinch(edit self, slick: Slick, edit rings: [List<Node>]) {
+// Moves the cuts on by one tick. Each line drifts with its drop. Two pinches in one drop would run
+// into each other, so a later cut waits its turn.
+pub fn advance(edit cuts: [Cut], slick: Slick, edit rings: [List<Node>]) {
+  var busy = Set<DropId>()
+  for edit cut in cuts {
+    at = slick.find(cut.drop) else continue
+    if not busy.has(cut.drop) { cut.pinch(edit rings[at]) }
+    busy.add(cut.drop)
+    cut.line.through += slick.drops[at].body.velocity * tick_seconds
+  }
+}
+
+fn Cut.pinch(edit self, edit nodes: [Node]) {
   @ticks_left -= 1
-  at = slick.find(@drop) else return
-  chord = Chord.of(rings[at], @line) else return
+  chord = Chord.of(nodes, @line) else return
 
   // The waist is timed to close just after it snaps, so that its two sides never run into each
   // other.
-  chord.pinch(edit rings[at], @reach, F64(@ticks_left + 2) * tick_seconds)
-  chord.dam(edit rings[at], @fraction)
-  @line.through += slick.drops[at].body.velocity * tick_seconds
+  chord.pinch(edit nodes, @reach, F64(@ticks_left + 2) * tick_seconds)
+  chord.dam(edit nodes, @fraction)
+  if chord.length() < thread { @ticks_left = 0 }
 }
 
-pub fn Cut.is_due(self, slick: Slick) -> Bool {
-  at = slick.find(@drop) else return true
-  chord = Chord.of(slick.drops[at].body.nodes, @line) else return true
-  @ticks_left <= 0 or chord.length() < thread
-}
+pub fn Cut.is_due(self, slick: Slick) -> Bool { @ticks_left <= 0 or slick.find(@drop) is none }
 
 // It's none if the drop has been swallowed meanwhile, or has slipped off the line.
 pub fn Cut.finish(self, edit slick: Slick) -> Splash? {
@@ -93,8 +104,15 @@ pub fn Cut.finish(self, edit slick: Slick) -> Splash? {
   parting.divide(edit slick, at, halves)
 }
 
-// When a drop parts with other cuts still under way, they go on in both of its pieces.
-pub fn pass_on(edit cuts: List<Cut>, cause: Cause) {
+// When a drop parts with other cuts still under way, they start again on whichever pieces they
+// cross.
+pub fn pass_on(edit cuts: List<Cut>, slick: Slick, cause: Cause) {
   :parted(rest, piece) = cause else return
-  cuts.append(cuts.filter(cut => cut.drop == rest).map(cut => Cut { ..cut, drop: piece }))
+  lines = cuts.filter(cut => cut.drop == rest).map(cut => cut.line)
+  cuts.retain(cut => cut.drop != rest)
+  for drop in slick.drops {
+    if drop.id == rest or drop.id == piece {
+      cuts.append(lines.filter_map(line => Cut.across(drop, line)))
+    }
+  }
 }

@@ -29,11 +29,12 @@ test "a drop narrows at the cut before it parts" {
 }
 
 test "a second stroke that comes while the first is pinching makes quarters" {
-  var soup = bowl_of([(400, origin)])
-  drag(edit soup, :knife, vec(-200.0, 0.0), vec(200.0, 0.0), ticks: 2)
-  drag(edit soup, :knife, vec(0.0, -200.0), vec(0.0, 200.0), ticks: 8)
+  var soup = bowl_of([(each(400, 900), origin)])
+  slant = each(0.0, 40.0, -80.0)
+  drag(edit soup, :knife, vec(-280.0, slant), vec(280.0, 0.0), ticks: 2)
+  drag(edit soup, :knife, vec(0.0, -280.0), vec(-slant, 280.0), ticks: each(4, 8, 16))
   run(edit soup, 60)
-  expect soup.slick.drops.size == 4
+  expect soup.slick.drops.size == 4 and amounts(soup)[0] >= 25
 }
 
 test "a knife that misses or backs out cuts nothing, and a single unit can't be cut" {

@@ -4,8 +4,8 @@ import ./trials { amounts, bowl_of, run }
 
 test "a whirlpool presses two drops together, and they merge after 45 ticks of it" {
   var soup = bowl_of([(90, vec(-120.0, 0.0)), (70, vec(120.0, 0.0))]), ticks_pressed = 0
-  soup.swirl()
-  for _ in 0..600 {
+  for tick in 0..600 {
+    if tick < 200 { soup.swirl() }
     soup.tick()
     ticks_pressed += soup.presses.size
   }

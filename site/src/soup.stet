@@ -20,8 +20,8 @@ const speck_count = 220
 const speck_range = bowl_radius - 12.0
 
 // A swirl of the bowl lasts this long, and works up to this many radians a second.
-const ticks_per_swirl = 150
-const swirl_spin = 1.5
+const ticks_per_swirl = 100
+const swirl_spin = 0.75
 
 pub data Soup {
   slick: Slick = Slick(),
@@ -47,7 +47,7 @@ pub fn Soup.clear(seed: Int) -> Soup {
 
 // Sets the broth turning a little, as if the bowl had just been put down.
 pub fn Soup.nudge(edit self) {
-  for _ in 0..5 { @broth.swirl(swirl_spin) }
+  for _ in 0..10 { @broth.swirl(swirl_spin) }
 }
 
 pub fn Soup.swirl(edit self) { @swirl_ticks_left = ticks_per_swirl }
@@ -114,7 +114,7 @@ fn Soup.move_broth(edit self) {
 fn Soup.move_oil(edit self) {
   var rings = drift.carried(@slick.drops, @broth)
   for _, hand in @hands { towing.tow(hand, @slick, edit rings) }
-  for edit cut in @cuts { cut.pinch(@slick, edit rings) }
+  cutting.advance(edit @cuts, @slick, edit rings)
   @presses = crowding.jostle(@slick.drops, edit rings)
   @slick.press(@presses.map(press => press.pair))
   for at, nodes in take rings {
@@ -152,6 +152,6 @@ fn Soup.move_garnish(edit self) {
 
 fn Soup.add_splash(edit self, splash: Splash) {
   for _, edit hand in @hands { towing.keep_hold(edit hand, @slick, splash.cause) }
-  cutting.pass_on(edit @cuts, splash.cause)
+  cutting.pass_on(edit @cuts, @slick, splash.cause)
   @splashes.push(splash)
 }

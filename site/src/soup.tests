@@ -1,11 +1,12 @@
 import ./physics/plane { heading, vec }
 import ./trials { bowl_of, run }
 
-test "a swirl carries a drop round clockwise, and draws it in" {
+test "swirling carries a drop round clockwise, and draws it in" {
   var soup = bowl_of([(20, vec(300.0, 0.0))])
   soup.swirl()
-  run(edit soup, 90)
+  run(edit soup, 120)
   expect soup.slick.drops[0].body.center.y > 150.0
+  soup.swirl()
   run(edit soup, 300)
   expect soup.slick.drops[0].body.center.length() < 200.0
 }

@@ -8,7 +8,8 @@ pub type Cause =
   | joined(kept: DropId, lost: DropId)
   | parted(rest: DropId, piece: DropId)
   | dripped
-  | tossed | sliced(from: Vec)
+  | tossed
+  | sliced(from: Vec)
 
 // `radius` is that of whatever made it, and `age` is in ticks.
 pub data Splash { cause: Cause, at: Vec, radius: F64, age: Int = 0 }

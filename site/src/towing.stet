@@ -23,15 +23,8 @@ const meniscus_reach = 22.0
 const meniscus_pull = 380.0
 
 pub fn catch_drop(edit hand: Hand, drops: [Drop]) {
-  if hand.tool != :chopstick or hand.hold is not none { return }
-  var least = catching_gap
-  for drop in drops {
-    if distance(hand.tip, drop.body.center) > drop.body.reach + catching_gap { continue }
-    gap = ring.nearest(drop.body.nodes, hand.tip).gap
-    if gap < least {
-      hand.hold = hold_on(drop, hand.tip)
-      least = gap
-    }
+  if hand.tool == :chopstick and hand.hold is none {
+    hand.hold = nearest_hold(drops, hand.tip, catching_gap)
   }
 }
 
@@ -44,15 +37,24 @@ pub fn keep_hold(edit hand: Hand, slick: Slick, cause: Cause) {
     else => return
   }
 
-  tip = hand.tip
-  nearest = slick.drops
-    .filter(drop => heirs.has(drop.id))
-    .min_by(drop => ring.nearest(drop.body.nodes, tip).gap.to_int_clamped())
-  hand.hold = nearest.map(drop => hold_on(drop, tip))
+  hand.hold = nearest_hold(slick.drops.filter(drop => heirs.has(drop.id)), hand.tip, F64.infinity())
 }
 
-fn hold_on(drop: Drop, tip: Vec) -> Hold {
-  Hold { drop: drop.id, offset: limited(tip - drop.body.center, 0.7 * radius_of(drop.oil)) }
+// A hold on the drop whose edge is nearest to the tip, if that's within the gap.
+fn nearest_hold(drops: [Drop], tip: Vec, widest_gap: F64) -> Hold? {
+  var hold: Hold? = none, least = widest_gap
+  for drop in drops {
+    if distance(tip, drop.body.center) > drop.body.reach + widest_gap { continue }
+    gap = ring.nearest(drop.body.nodes, tip).gap
+    if gap >= least { continue }
+    least = gap
+    hold = Hold {
+      drop: drop.id,
+      offset: limited(tip - drop.body.center, 0.7 * radius_of(drop.oil)),
+    }
+  }
+
+  hold
 }
 
 // Pulls on the ring of the drop that a hand is holding, if there is one.

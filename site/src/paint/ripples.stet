@@ -15,7 +15,11 @@ pub fn paint_ripples(pen: Pen, splashes: [Splash]) {
   pen.clip()
   pen.line_cap = :butt
   for splash in splashes {
-    if splash.cause is :sliced(from) { paint_scratch(pen, from, splash) } else { paint_ripple(pen, splash) }
+    if splash.cause is :sliced(from) {
+      paint_scratch(pen, from, splash)
+    } else {
+      paint_ripple(pen, splash)
+    }
   }
 
   pen.restore()
