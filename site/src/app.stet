@@ -1,12 +1,12 @@
 import icons { Icon }
 import widgets/shortcuts
 import widgets/toasts
-import ./sound
+import ./bowl_view { Bowl }
 import ./help { Help }
+import ./meal
+import ./sound
 import ./specials { Specials }
 import ./toolbox { Toolbox }
-import ./bowl_view { Bowl }
-import ./meal
 
 view Page() {
   var shows_help = false

@@ -1,11 +1,11 @@
 // The canvas, the pointer on it, and the loop that keeps it painted.
 import browser
-import ./steering
-import ./paint/bowl { outer_radius }
-import ./physics/plane { Vec, vec }
-import ./utensils { Utensils }
 import ./meal
+import ./paint/bowl { outer_radius }
 import ./paint/scene { Scene }
+import ./physics/plane { Vec, vec }
+import ./steering
+import ./utensils { Utensils }
 
 // A larger canvas would cost more to paint than it gained in sharpness.
 const most_pixels = 1600

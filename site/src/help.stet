@@ -1,7 +1,7 @@
 // The keyboard's shortcuts, and the dialog that explains them and the soup.
 import widgets/dialog
 import widgets/shortcuts { Command }
-import ./hand { Tool }
+import ./soup/hand { Tool }
 import ./toolbox
 
 pub type Shortcut = choose(Tool) | swirl | help

@@ -1,10 +1,10 @@
 // The state of the page: the soup that's on the table.
 import widgets/toasts
-import ./sound
-import ./serving { serve }
-import ./hand { Tool }
 import ./physics/plane { Vec, tick_seconds }
-import ./soup { Soup }
+import ./sound
+import ./soup/hand { Tool }
+import ./soup/serving { serve }
+import ./soup/soup { Soup }
 
 // On a slow machine, or after the tab has been hidden, the soup loses time and doesn't race.
 const most_ticks_per_frame = 3

@@ -1,6 +1,6 @@
 // The small noises that the soup makes. Larger drops sound deeper.
 import browser
-import ./splash { Splash }
+import ./soup/splash { Splash }
 
 // A crowd of drops that merge at once would only be a din.
 const most_notes_at_once = 3

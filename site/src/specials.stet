@@ -3,8 +3,8 @@ import icons { Icon }
 import json { Json }
 import storage
 import widgets/toasts
-import ./goals { Goal }
 import ./meal
+import ./soup/goals { Goal }
 
 data Card { stamps: List<Goal> = [] }
 Card is Json

@@ -1,4 +1,4 @@
-import ./hand { Tool }
+import ./soup/hand { Tool }
 
 // A picture of a tool, in a square of 32 units.
 pub view ToolIcon(tool: Tool) {

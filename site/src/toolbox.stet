@@ -1,11 +1,11 @@
 // The choice of utensil, and a line on how to use the one that's chosen.
-import ./tool_icons { ToolIcon }
-import ./parting { most_drops }
-import ./rules/slick { capacity }
-import ./sprinkling { has_room_for }
-import ./soup { Soup }
-import ./hand { Tool }
 import ./meal
+import ./rules/slick { capacity }
+import ./soup/hand { Tool }
+import ./soup/parting { most_drops }
+import ./soup/soup { Soup }
+import ./soup/sprinkling { has_room_for }
+import ./tool_icons { ToolIcon }
 
 pub table label(tool: Tool) -> Str {
   :chopstick => "Chopstick"

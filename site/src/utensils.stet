@@ -1,9 +1,9 @@
 // The utensils are drawn over the canvas, so that their handles can stick out past the bowl.
-import ./tool_icons { ToolIcon }
-import ./hand { Tool }
 import ./meal
 import ./paint/bowl { outer_radius }
 import ./physics/plane { Vec }
+import ./soup/hand { Tool }
+import ./tool_icons { ToolIcon }
 
 pub view Utensils() {
   <svg

@@ -2,7 +2,7 @@
 import browser
 import math { tau }
 import random { Rng }
-import ../physics/plane { Vec, bowl_radius, heading, origin, scatter, vec }
+import ../physics/plane { Vec, heading, origin, scatter, vec }
 import ./brush { Pen, fill, glow, stroke, toward_light, trace_circle }
 
 // The picture runs past the waterline, so that it has no soft edge when it's enlarged.

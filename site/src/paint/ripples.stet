@@ -2,8 +2,8 @@
 import browser
 import ../physics/plane { Vec, bowl_radius, origin }
 import ../rules/films { ticks_to_drain }
-import ../soup { Soup }
-import ../splash { Splash, ticks_per_ripple }
+import ../soup/soup { Soup }
+import ../soup/splash { Splash, ticks_per_ripple }
 import ./brush { Pen, glow, stroke, trace_circle }
 
 const ticks_per_scratch = 18

@@ -1,14 +1,14 @@
 // The whole picture. What never moves is painted once, and kept until the canvas changes size.
 import browser
-import ./garnishes { GarnishPaints, paint_garnishes }
-import ./ripples { paint_films, paint_ripples }
-import ./specks { paint_specks }
 import ../physics/plane { bowl_radius, origin }
-import ../soup { Soup }
+import ../soup/soup { Soup }
 import ./bowl { outer_radius, paint_bowl, paint_waterline }
 import ./brush { Pen, sheet, stamp, trace_circle }
 import ./depths { depths_reach, paint_depths }
+import ./garnishes { GarnishPaints, paint_garnishes }
 import ./oil { OilPaints, paint_oil }
+import ./ripples { paint_films, paint_ripples }
+import ./specks { paint_specks }
 
 // Enlarging so small a picture blurs it, as cloudy broth would.
 const murky_pixels = 210

@@ -2,7 +2,7 @@
 import browser
 import ../physics/broth { Broth }
 import ../physics/plane { Vec }
-import ../soup { Soup }
+import ../soup/soup { Soup }
 import ./brush { Pen, stroke }
 
 const streak_seconds = 0.06

@@ -1,7 +1,7 @@
 // The currents in the broth, on a coarse grid. What's stored is how fast the broth turns at each
 // point, its vorticity. The velocities come from that by way of a stream function, so the broth
 // neither piles up nor runs through the wall.
-import ./plane { Vec, bowl_radius, distance, falloff, limited, origin, tick_seconds, vec }
+import ./plane { Vec, bowl_radius, distance, falloff, limited, tick_seconds, vec }
 
 const side = 45
 const cell = 20.0

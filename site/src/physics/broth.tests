@@ -1,3 +1,5 @@
+import ./plane { origin }
+
 test "a swirl turns the broth clockwise, and then dies away" {
   var broth = Broth()
   for _ in 0..120 {

@@ -1,8 +1,8 @@
 // Where a straight line runs through a ring, and how to pinch the ring shut along it.
-import ./tension
 import ./fission { Parting }
 import ./plane { Vec, distance, falloff }
 import ./ring { Node, after }
+import ./tension
 
 // `along` is a unit vector.
 pub data Line { through: Vec, along: Vec }

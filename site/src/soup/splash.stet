@@ -1,6 +1,6 @@
 // Something that has just happened on the surface, and is still sending out a ripple.
-import ./physics/plane { Vec }
-import ./rules/films { DropId }
+import ../physics/plane { Vec }
+import ../rules/films { DropId }
 
 pub const ticks_per_ripple = 45
 

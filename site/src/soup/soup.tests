@@ -1,4 +1,5 @@
-import ./physics/plane { heading, vec }
+import ../physics/plane { heading, vec }
+import ../rules/slick { Oil }
 import ./trials { bowl_of, run }
 
 test "swirling carries a drop round clockwise, and draws it in" {
@@ -13,7 +14,7 @@ test "swirling carries a drop round clockwise, and draws it in" {
 
 test "stirring in circles with the spoon draws the oil to the middle, in either direction" {
   (spin, radius) = each((2.0, 280.0), (-3.0, 200.0), (4.0, 280.0))
-  var soup = bowl_of(List.filled_by(6, i => (slick.Oil(20), heading(F64(i)) * 280.0)))
+  var soup = bowl_of(List.filled_by(6, i => (Oil(20), heading(F64(i)) * 280.0)))
   soup.dip(0, :spoon, vec(radius, 0.0))
   for tick in 0..480 {
     soup.aim(0, heading(spin * F64(tick) * tick_seconds) * radius)

@@ -1,9 +1,9 @@
 // Helpers for the tests that set up a bowl and let it run.
+import ../physics/body { Body }
+import ../physics/measure { radius_of }
+import ../physics/plane { Vec }
+import ../rules/slick { Oil }
 import ./hand { Tool }
-import ./physics/body { Body }
-import ./physics/measure { radius_of }
-import ./physics/plane { Vec }
-import ./rules/slick { Oil }
 import ./soup { Soup }
 
 pub fn bowl_of(drops: [(Oil, Vec)]) -> Soup {

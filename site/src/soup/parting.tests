@@ -1,4 +1,4 @@
-import ./physics/plane { origin, vec }
+import ../physics/plane { origin, vec }
 import ./trials { amounts, bowl_of, drag }
 
 test "whisking with the spoon tears a great lens apart, but gentle stirring doesn't" {

@@ -1,10 +1,10 @@
 // Which drops are touching, and which of those are being pressed together.
-import ./physics/contact { Side, collide, cushion }
-import ./physics/neighbors { Disc }
-import ./physics/plane { Vec }
-import ./physics/ring { Node }
-import ./rules/films { Pair }
-import ./rules/slick { Drop }
+import ../physics/contact { Side, collide, cushion }
+import ../physics/neighbors { Disc }
+import ../physics/plane { Vec }
+import ../physics/ring { Node }
+import ../rules/films { Pair }
+import ../rules/slick { Drop }
 
 // Drops that merely rest against each other squeeze the cushion less than this, and never merge.
 const pressing_depth = 0.6

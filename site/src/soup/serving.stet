@@ -1,11 +1,11 @@
 // What a fresh bowl comes with.
 import math { tau }
-import ./physics/body { Body }
-import ./physics/garnish { Kind, Piece }
-import ./physics/measure { radius_of }
-import ./physics/plane { Vec, bowl_radius, distance, scatter }
-import ./physics/ring { Node }
-import ./rules/slick { Oil }
+import ../physics/body { Body }
+import ../physics/garnish { Kind, Piece }
+import ../physics/measure { radius_of }
+import ../physics/plane { Vec, bowl_radius, distance, scatter }
+import ../physics/ring { Node }
+import ../rules/slick { Oil }
 import ./soup { Soup }
 
 // How many drops there are of each size. They come to 900 units in 48 drops.

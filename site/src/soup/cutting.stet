@@ -1,11 +1,11 @@
 // The knife. Once it has passed through a drop, the drop pinches in along its path and comes apart.
+import ../physics/chord { Chord, Line }
+import ../physics/plane { Vec, distance, tick_seconds }
+import ../physics/ring { Node }
+import ../rules/films { DropId }
+import ../rules/slick { Drop, Slick }
 import ./hand { Hand }
 import ./parting
-import ./physics/chord { Chord, Line }
-import ./physics/plane { Vec, distance, tick_seconds }
-import ./physics/ring { Node }
-import ./rules/films { DropId }
-import ./rules/slick { Drop, Slick }
 import ./splash { Cause, Splash }
 
 // A waist that's this thin snaps.

@@ -1,7 +1,7 @@
-import ./physics/body { Body }
-import ./physics/measure { radius_of }
-import ./physics/plane { vec }
-import ./physics/ring
+import ../physics/body { Body }
+import ../physics/measure { radius_of }
+import ../physics/plane { vec }
+import ../physics/ring
 
 // A large drop on the left and a small one on the right, with this much broth between them.
 fn two_drops(gap: F64) -> List<Drop> {

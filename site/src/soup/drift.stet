@@ -1,9 +1,9 @@
 // How the currents carry the oil.
-import ./physics/body { Body }
-import ./physics/broth { Broth }
-import ./physics/plane { Vec, limited, tick_seconds }
-import ./physics/ring { Node }
-import ./rules/slick { Drop }
+import ../physics/body { Body }
+import ../physics/broth { Broth }
+import ../physics/plane { Vec, limited, tick_seconds }
+import ../physics/ring { Node }
+import ../rules/slick { Drop }
 
 // The nodes of each drop, after the broth has dragged on them for a tick.
 pub fn carried(drops: [Drop], broth: Broth) -> List<List<Node>> {

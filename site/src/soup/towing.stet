@@ -1,12 +1,12 @@
 // Oil clings to a chopstick, so the first drop that it touches follows it about.
-import ./rules/films { DropId }
-import ./splash { Cause }
-import ./physics/measure { radius_of }
+import ../physics/body { Body }
+import ../physics/measure { radius_of }
+import ../physics/plane { Vec, distance, falloff, limited, tick_seconds }
+import ../physics/ring { Node }
+import ../rules/films { DropId }
+import ../rules/slick { Drop, Slick }
 import ./hand { Hand, Hold }
-import ./physics/body { Body }
-import ./physics/plane { Vec, distance, falloff, limited, tick_seconds }
-import ./physics/ring { Node }
-import ./rules/slick { Drop, Slick }
+import ./splash { Cause }
 
 // The tip catches a drop from this far outside its edge.
 const catching_gap = 7.0

@@ -1,13 +1,13 @@
 // Adding oil and garnishes to the bowl, for as long as a hand is held over it.
 import math { tau }
+import ../physics/body { Body }
+import ../physics/garnish { Kind, Piece }
+import ../physics/measure { radius_of }
+import ../physics/plane { Vec, bowl_radius, limited, scatter }
+import ../physics/ring { Node }
+import ../rules/slick { capacity }
 import ./hand { Hand }
 import ./parting { most_drops }
-import ./physics/body { Body }
-import ./physics/garnish { Kind, Piece }
-import ./physics/measure { radius_of }
-import ./physics/plane { Vec, bowl_radius, limited, scatter }
-import ./physics/ring { Node }
-import ./rules/slick { capacity }
 import ./soup { Soup }
 import ./splash { Splash }
 

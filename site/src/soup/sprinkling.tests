@@ -1,5 +1,5 @@
+import ../physics/plane { origin, vec }
 import ./hand { Tool }
-import ./physics/plane { origin, vec }
 import ./trials { bowl_of, drag, run }
 
 test "a tap adds one drip, or one piece of the garnish that was chosen" {

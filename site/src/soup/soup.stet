@@ -1,20 +1,20 @@
 // Everything in the bowl. This knows nothing about the page.
 import random { Rng }
-import ./sprinkling
-import ./physics/garnish { Piece }
-import ./cutting { Cut }
-import ./parting
-import ./hand { Hand, Tool }
-import ./towing
-import ./merging
-import ./splash { Splash, ticks_per_ripple }
+import ../physics/body { Body }
+import ../physics/broth { Broth }
+import ../physics/garnish { Piece }
+import ../physics/plane { Vec, bowl_radius, scatter, tick_seconds }
+import ../physics/tension
+import ../rules/slick { Slick }
 import ./crowding { Press }
+import ./cutting { Cut }
 import ./drift
-import ./physics/broth { Broth }
-import ./physics/tension
-import ./physics/body { Body }
-import ./physics/plane { Vec, bowl_radius, scatter, tick_seconds }
-import ./rules/slick { Slick }
+import ./hand { Hand, Tool }
+import ./merging
+import ./parting
+import ./splash { Splash, ticks_per_ripple }
+import ./sprinkling
+import ./towing
 
 const speck_count = 220
 const speck_range = bowl_radius - 12.0

@@ -1,7 +1,7 @@
 // Things to try for, and how near a bowl is to each.
 import json { Json }
-import ./physics/garnish { Kind, Piece }
-import ./physics/neighbors { Disc }
+import ../physics/garnish { Kind, Piece }
+import ../physics/neighbors { Disc }
 import ./soup { Soup }
 
 pub table Goal | title: Str       | task: Str {

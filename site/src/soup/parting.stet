@@ -1,7 +1,7 @@
 // Parts a drop in two at a neck.
-import ./physics/fission { Parting }
-import ./physics/measure { radius_of }
-import ./rules/slick { Slick }
+import ../physics/fission { Parting }
+import ../physics/measure { radius_of }
+import ../rules/slick { Slick }
 import ./splash { Splash }
 
 // With more drops than this, the page couldn't keep up.

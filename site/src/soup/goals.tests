@@ -1,5 +1,5 @@
-import ./physics/plane { heading, origin, vec }
-import ./physics/ring { Node }
+import ../physics/plane { heading, vec }
+import ../physics/ring { Node }
 import ./serving { serve }
 import ./trials { bowl_of, drag, run }
 

@@ -1,8 +1,8 @@
 // Joins the drops whose film has drained.
+import ../physics/fusion { fuse }
+import ../physics/measure { radius_of }
+import ../rules/slick { Slick }
 import ./crowding { Press }
-import ./physics/fusion { fuse }
-import ./physics/measure { radius_of }
-import ./rules/slick { Slick }
 import ./splash { Splash }
 
 // The larger drop keeps its id, and so its films with its other neighbors.

@@ -1,5 +1,6 @@
+import ../physics/plane { heading, origin, vec }
+import ../rules/slick { Oil }
 import ./serving { serve }
-import ./physics/plane { heading, origin, vec }
 import ./trials { amounts, bowl_of, drag, run }
 
 test "a stroke through the middle halves a drop for good, at any speed" {
@@ -82,9 +83,8 @@ test "a drop that's carried across a still knife is cut" {
 }
 
 test "cutting and pouring stop at 500 drops" {
-  var soup = bowl_of(
-    List.filled_by(498, i => (slick.Oil(2), heading(F64(i) * 2.39996) * (F64(i).sqrt() * 17.0)))
-  )
+  var soup =
+    bowl_of(List.filled_by(498, i => (Oil(2), heading(F64(i) * 2.39996) * (F64(i).sqrt() * 17.0))))
   drag(edit soup, :knife, vec(-400.0, 0.0), vec(400.0, 0.0))
   drag(edit soup, :oil, vec(0.0, -300.0), vec(0.0, 300.0))
   expect soup.slick.drops.size == 500

@@ -1,6 +1,6 @@
 // A utensil that's in the soup. There's one for each finger or pointer that's down.
-import ./physics/plane { Vec, bowl_radius, distance, limited, origin, tick_seconds }
-import ./rules/films { DropId }
+import ../physics/plane { Vec, bowl_radius, distance, limited, origin, tick_seconds }
+import ../rules/films { DropId }
 
 // `wake` is how far round it a utensil drags the broth, and `grip` is how firmly.
 pub table Tool | wake: F64 | grip: F64 | top_speed: F64 {

@@ -1,4 +1,4 @@
-import ./physics/plane { origin, vec }
+import ../physics/plane { origin, vec }
 import ./trials { amounts, bowl_of, drag, run }
 
 test "the chopstick catches a drop on its way, and leaves it where it's let go" {

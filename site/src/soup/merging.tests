@@ -1,5 +1,5 @@
+import ../physics/plane { vec }
 import ./serving { serve }
-import ./physics/plane { vec }
 import ./trials { amounts, bowl_of, run }
 
 test "a whirlpool presses two drops together, and they merge after 45 ticks of it" {

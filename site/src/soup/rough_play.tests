@@ -1,10 +1,10 @@
 // Several hands do random things at once, and the bowl is checked after every tick.
 import random { Rng }
+import ../physics/measure { area_of, radius_of }
+import ../physics/plane { bowl_radius, scatter }
+import ../physics/ring
+import ../rules/films { Pair }
 import ./hand { Tool }
-import ./physics/measure { area_of, radius_of }
-import ./physics/plane { bowl_radius, scatter }
-import ./physics/ring
-import ./rules/films { Pair }
 import ./serving { serve }
 import ./soup { Soup }
 import ./trials { amounts, run }
