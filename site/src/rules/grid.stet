@@ -79,21 +79,11 @@ proof fn meeting_edges_overlap(
   claim not is_before(a.x, b.x, c.x, d.x) and not is_before(a.y, b.y, c.y, d.y)
   claim not is_to_one_side(a, b, c, d)
 
-  mix_is_between(a.x, b.x, s, whole)
-  mix_is_between(c.x, d.x, t, whole)
-  mix_is_between(a.y, b.y, s, whole)
-  mix_is_between(c.y, d.y, t, whole)
-
-  // The shared point is on the line through a and b, so a mix of the sides of c and d is 0.
+  // The shared point is on the line through a and b.
   across = (c.x - a.x) * (whole - t) + (d.x - a.x) * t
   down = (c.y - a.y) * (whole - t) + (d.y - a.y) * t
-  prove across == (b.x - a.x) * s and down == (b.y - a.y) * s
   prove (b.x - a.x) * down - (b.y - a.y) * across == 0
-  prove side(a, b, c) * (whole - t) + side(a, b, d) * t == 0
-  mix_is_between(side(a, b, c), side(a, b, d), t, whole)
-}
 
-proof fn mix_is_between(from: Int, to: Int, part: Int, whole: Int) {
-  require 0 <= part <= whole
-  claim min(from, to) * whole <= from * (whole - part) + to * part <= max(from, to) * whole
+  // So a mix of the sides of c and d is 0, and they can't have the same sign.
+  prove side(a, b, c) * (whole - t) + side(a, b, d) * t == 0
 }
