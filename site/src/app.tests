@@ -174,3 +174,18 @@ test "on a phone, the bowl and every tool fit on the screen" {
 
   expect shows_oil(tab, find_large_circle(tab))
 }
+
+test "a right click pours nothing, and a pour that's let go outside the bowl stops" {
+  set_time_limit(240s)
+  tab = open_page()
+  tab.click("Oil")
+  tab.right_click(css("canvas"))
+  wait(200ms)
+  expect tally(tab)[1] == 900
+  point(tab, origin)
+  tab.pointer_down()
+  point(tab, vec(700.0, 0.0))
+  tab.pointer_up()
+  wait(600ms)
+  expect 903 <= tally(tab)[1] <= 909
+}
