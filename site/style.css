@@ -155,3 +155,8 @@ h1 em { font-size: 0.6em; color: var(--cream) }
   .actions { grid-template-columns: repeat(auto-fit, minmax(7.5rem, 1fr)); margin-top: 0 }
   .specials { order: 1 }
 }
+
+@media (height < 44rem) {
+  .counter > aside { gap: 0.75rem }
+  .tally dd { line-height: 1.15 }
+}

@@ -44,3 +44,7 @@ small, .so-far { font-size: 0.72rem; color: #65563f }
 @keyframes stamp {
   from { opacity: 0; scale: 3 }
 }
+
+@media (height < 44rem) {
+  li { padding: 0.2rem 0 }
+}
