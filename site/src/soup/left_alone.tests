@@ -1,7 +1,12 @@
 // What becomes of the garnishes in a bowl that nobody touches.
+import math { tau }
+import random
 import ../physics/garnish { Kind, Piece, gap }
-import ../physics/plane { Vec, origin, vec }
+import ../physics/measure { radius_of }
+import ../physics/plane { Vec, distance, heading, origin, scatter, vec }
 import ../physics/ring { Node }
+import ../rules/slick { Oil }
+import ./hand { Tool }
 import ./serving { serve }
 import ./soup { Soup }
 import ./trials { amounts, bowl_of, drag, run }
@@ -28,14 +33,35 @@ fn count_strays(pieces: [Piece]) -> Int {
 
 fn are_rafted(one: Piece, other: Piece) -> Bool { one.kind == other.kind and gap(one, other) < 3.0 }
 
-// Every piece is at the rim after three minutes and through the next, and the circles are as they
-// were.
+// Lets time pass, in which no piece may move by more than a quarter of a ring's radius at a tick.
+fn drift(edit soup: Soup, ticks: Int) {
+  for _ in 0..ticks {
+    starts = soup.pieces.map(piece => piece.node.at)
+    soup.tick()
+    for i, piece in soup.pieces { expect distance(piece.node.at, starts[i]) < 3.0 }
+  }
+}
+
+// A piece may lean on a circle's edge, but no more.
+fn is_clear_of_oil(soup: Soup, piece: Piece) -> Bool {
+  soup.slick.drops.all(
+    drop => distance(piece.node.at, drop.body.center)
+      > radius_of(drop.oil) + piece.kind.radius - 2.0
+  )
+}
+
+// Every piece drifts to the rim within three minutes, and lies there in the broth for the next.
+// The circles are left as they were.
 fn expect_gathering(edit soup: Soup) {
   circles = amounts(soup)
-  run(edit soup, 3 * minute)
+
+  // Pieces that have landed on each other spring apart first.
+  run(edit soup, second)
+  drift(edit soup, 3 * minute - second)
   for _ in 0..=60 {
     expect count_strays(soup.pieces) == 0
-    run(edit soup, second)
+    expect soup.pieces.all(piece => is_clear_of_oil(soup, piece))
+    drift(edit soup, second)
   }
 
   expect amounts(soup) == circles
@@ -90,4 +116,52 @@ test "two of a kind have time to raft in open broth" {
   run(edit soup, 7 * second)
   expect are_rafted(soup.pieces[0], soup.pieces[1])
   expect soup.pieces.all(piece => piece.node.at.length() < 200.0)
+}
+
+test "a few more pinches reach the rim, wherever they're sprinkled" {
+  set_time_limit(120s)
+  seed = each(10..16)
+  var soup = serve(seed), rng = random.new(seed)
+  if rng.chance(0.5) { soup.nudge() }
+  for _ in 0..5 {
+    at = scatter(edit rng, 420.0)
+    drag(
+      edit soup,
+      if rng.chance(0.5) { Tool.sesame } else { Tool.scallion },
+      at,
+      at,
+      ticks: second,
+    )
+  }
+
+  expect_gathering(edit soup)
+}
+
+test "no fence of circles holds garnishes back, even one with no gap wide enough for a seed" {
+  set_time_limit(120s)
+  var rng = random.new(each(0..6))
+  oil = Oil(rng.between(1, 40))
+  posts = rng.between(12, 24)
+  fence_radius = F64(posts) * (2.0 * radius_of(oil) + 6.0) / tau
+  var soup =
+    bowl_of(List.filled_by(posts, i => (oil, heading(tau * F64(i) / F64(posts)) * fence_radius)))
+  for kind in Kind.all {
+    float(
+      edit soup,
+      kind,
+      List.filled_by(rng.between(1, 6), _ => scatter(edit rng, fence_radius / 2.0)),
+    )
+  }
+
+  expect_gathering(edit soup)
+}
+
+test "garnishes that are exactly balanced in the middle still find the rim" {
+  set_time_limit(120s)
+  var soup = bowl_of([])
+  float(edit soup, :sesame, [origin])
+
+  // The seed is alone, or else shut in by rings.
+  float(edit soup, :scallion, List.filled_by(each(0, 5), i => heading(tau * F64(i) / 5.0) * 20.5))
+  expect_gathering(edit soup)
 }
