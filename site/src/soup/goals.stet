@@ -1,7 +1,7 @@
 // Things to try for, and how near a bowl is to each.
 import json { Json }
 import ../physics/garnish { Kind, Piece }
-import ../physics/neighbors { Disc }
+import ../physics/rafts
 import ./soup { Soup }
 
 pub table Goal | title: Str       | task: Str {
@@ -35,25 +35,7 @@ fn count_at_rim(pieces: [Piece], kind: Kind) -> Int {
   pieces.count(piece => piece.kind == kind and piece.gap_to_wall() < touching_gap)
 }
 
-// A raft is pieces of one kind that touch, directly or through others of that kind.
 fn largest_raft(pieces: [Piece], kind: Kind) -> Int {
-  discs = pieces
-    .filter(piece => piece.kind == kind)
-    .map(piece => Disc { center: piece.node.at, radius: kind.radius + touching_gap / 2.0 })
-  var leaders = List.filled_by(discs.size, i => i), sizes = List.filled(discs.size, 1)
-  for (i, j) in neighbors.overlapping(discs) {
-    (one, other) = (leader_of(leaders, i), leader_of(leaders, j))
-    if one == other { continue }
-    leaders[other] = one
-    sizes[one] += sizes[other]
-  }
-
-  sizes.max() else 0
-}
-
-// Each piece points to another in its raft, and in the end to one that points to itself.
-fn leader_of(leaders: [Int], piece: Int) -> Int {
-  var leader = piece
-  while leaders[leader] != leader { leader = leaders[leader] }
-  leader
+  alike = pieces.filter(piece => piece.kind == kind)
+  rafts.among(alike, touching_gap).map(raft => raft.size).max() else 0
 }
