@@ -25,6 +25,10 @@ S swirls the bowl, and ? shows the help. Without a pointer, tab to the bowl, mov
 
 A bowl holds up to 2,400 units of oil, 500 circles, 80 rings and 220 seeds. A circle of one unit can't be cut.
 
+Left alone, every garnish reaches the rim within three minutes, which means that it touches the wall or is in a raft that does. Once the broth is calm, pieces have about ten seconds to form rafts before they drift outward. One that's held up wades through, over the oil if there's no way round. A raft can shed a piece as it settles, and that piece finds its own way back.
+
+A bowl is too crowded for that only when circles lie within a ring's width of the wall, as none does in a fresh bowl: those can keep pieces from the rim, or wedge them against their edges.
+
 ## The rules that it keeps
 
 **Oil comes in whole units, and joining or cutting keeps the total.** This is proved. Every drop has at least one unit, and the drops always add up to what was poured. A joined drop has exactly the oil of the two that made it, and the two parts of a cut one have exactly its oil. That a cut shares the oil out by area, and that a drop settles to the area that its oil calls for, are only tested.
@@ -33,13 +37,15 @@ A bowl holds up to 2,400 units of oil, 500 circles, 80 rings and 220 seeds. A ci
 
 **An outline never crosses itself.** This is checked for every new shape, and the check is proved: in any outline, two edges that aren't neighbors have no point in common. The physics can propose a tangled shape, and then its loop is snipped off, or the drop is made round again. That this leaves no drop stuck is only tested. The page draws the checked outline edge for edge, except that a small drop that's nearly round is drawn as a circle.
 
-Everything else is only tested: that drops pull themselves round, quiver and pinch apart, the currents, the garnishes, that each special can be reached, and the page's controls and figures. One test has three hands play at random at the same time. No test hears the sound.
+**A fresh bowl that's left alone keeps its 48 circles and 900 units, and every garnish ends up at the rim.** It's proved that moving the garnishes leaves the oil and the currents exactly as they were. That the circles stay apart by themselves, and that the garnishes arrive without jumping or resting on oil, are only tested.
+
+Everything else is only tested: that drops pull themselves round, quiver and pinch apart, the currents, how garnishes raft, that each special can be reached, and the page's controls and figures. One test has three hands play at random at the same time. No test hears the sound.
 
 ## The code
 
 In site/src:
 
-- rules/ has the three rules and their proofs.
+- rules/ has the first three rules and their proofs.
 - physics/ has shapes, tension, currents and garnishes.
 - soup/ puts those together into a bowl that moves on a tick at a time. Start at `Soup.tick`.
 - paint/ draws it.

@@ -4,7 +4,7 @@
 import ./body { Body }
 import ./neighbors { Disc }
 import ./plane { Vec, bowl_radius, distance, falloff, heading, limited, origin, tick_seconds }
-import ./ring { Node }
+import ./ring { Nearest, Node }
 import ./tension { keep_within }
 
 // `lift` is how far a piece raises the surface.
@@ -13,8 +13,18 @@ pub table Kind | radius: F64 | lift: F64 {
   sesame       | 5.2         | -0.7
 }
 
+// How a piece is getting on toward the rim. One that's wading pushes through whatever is in its
+// way. It's moored once it gets there, and wades straight back if it comes loose.
+pub type Passage = adrift(ticks_stalled: Int) | wading | moored
+
 // `angle` is the way that it points, and `age` is the ticks since it was sprinkled.
-pub data Piece { kind: Kind, node: Node, angle: F64 = 0.0, age: Int = 0 }
+pub data Piece {
+  kind: Kind,
+  node: Node,
+  angle: F64 = 0.0,
+  age: Int = 0,
+  passage: Passage = :adrift(0),
+}
 
 const bend_reach = 70.0
 const attraction = 110.0
@@ -26,6 +36,10 @@ const steepest_slope = 75.0
 const wall_reach = 110.0
 const wall_slope = 60.0
 const bowl_slope = 3.0
+
+// How hard a drop pushes on a piece that's wading. That's enough to steer it round, if there's
+// room.
+const dome_slope = 120.0
 
 // Moves the pieces on by one tick, once the current has dragged on them.
 pub fn advance(edit pieces: [Piece]) {
@@ -86,10 +100,17 @@ fn bump(edit pieces: [Piece], i: Size, j: Size) {
 
 // A drop's edge pushes a piece along. A piece that has landed on top slides off the dome.
 pub fn Piece.give_way_to(edit self, drop: Body) {
-  if distance(@node.at, drop.center) > drop.reach + @kind.radius { return }
-  spot = ring.nearest(drop.nodes, @node.at)
-  if spot.gap >= @kind.radius { return }
+  spot = @contact_with(drop) else return
   leaving = spot.normal.dot(@node.velocity - drop.nodes[spot.edge].velocity)
   wanted = min(20.0 * (@kind.radius - spot.gap), 70.0)
-  @node.velocity += spot.normal * max(wanted - leaving, 0.0)
+  var push = max(wanted - leaving, 0.0)
+  if @passage is :wading { push = min(push, dome_slope * tick_seconds) }
+  @node.velocity += spot.normal * push
+}
+
+// The nearest point of a drop's edge, if the piece touches the drop or is on top of it.
+pub fn Piece.contact_with(self, drop: Body) -> Nearest? {
+  if distance(@node.at, drop.center) > drop.reach + @kind.radius { return none }
+  spot = ring.nearest(drop.nodes, @node.at)
+  if spot.gap < @kind.radius { spot } else { none }
 }

@@ -42,11 +42,11 @@ fn drift(edit soup: Soup, ticks: Int) {
   }
 }
 
-// A piece may lean on a circle's edge, but no more.
+// A large raft can lean a piece into a circle's edge, but its middle stays well over the broth.
 fn is_clear_of_oil(soup: Soup, piece: Piece) -> Bool {
   soup.slick.drops.all(
     drop => distance(piece.node.at, drop.body.center)
-      > radius_of(drop.oil) + piece.kind.radius - 2.0
+      > radius_of(drop.oil) + piece.kind.radius - 3.0
   )
 }
 

@@ -9,6 +9,7 @@ import ../rules/slick { Slick }
 import ./crowding { Press }
 import ./cutting { Cut }
 import ./drift
+import ./gathering
 import ./hand { Hand, Tool }
 import ./merging
 import ./parting
@@ -142,12 +143,17 @@ fn Soup.part_drops(edit self) {
 }
 
 fn Soup.move_garnish(edit self) {
+  // Garnishes move neither oil nor broth, so they can't press two drops together.
+  claim identical(@slick, old @slick) and identical(@broth, old @broth)
+
   for edit piece in @pieces {
     piece.node.velocity = drift.dragged(piece.node.velocity, @broth.velocity(piece.node.at))
     for drop in @slick.drops { piece.give_way_to(drop.body) }
   }
 
+  starts = @pieces.map(piece => piece.node.at)
   garnish.advance(edit @pieces)
+  gathering.gather(edit @pieces, starts, @broth, @slick.drops)
 }
 
 fn Soup.add_splash(edit self, splash: Splash) {
