@@ -44,3 +44,19 @@ test "a piece that lands on oil slides off it" {
   settle(edit pieces, 200, drop: Body.round(origin, 100.0))
   expect 111.0 < pieces[0].node.at.length() < 150.0
 }
+
+test "rafts of different kinds shun each other, however large they are" {
+  (rings, seeds) = (each(1, 3, 5), each(1, 4, 8))
+  var pieces = List<Piece>()
+  for (kind, side, toward) in [(Kind.scallion, rings, -1.0), (Kind.sesame, seeds, 1.0)] {
+    for i in 0..side * side {
+      place = vec(toward * F64(2 * (i / side) + 1), F64(2 * (i % side) + 1 - side))
+      pieces.push(Piece { kind, node: Node { at: place * kind.radius } })
+    }
+  }
+
+  settle(edit pieces, 200)
+  for one in pieces {
+    expect pieces.all(other => other.kind == one.kind or gap(one, other) > 40.0)
+  }
+}
