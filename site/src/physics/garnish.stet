@@ -49,7 +49,7 @@ pub fn advance(edit pieces: [Piece]) {
   })
 
   pairs = neighbors.overlapping(discs)
-  for i, slope in slopes(pieces, pairs) { pieces[i].slide(limited(slope, steepest_slope)) }
+  for i, slope in slopes(pieces, pairs) { pieces[i].slide(slope) }
   for (i, j) in pairs { bump(edit pieces, i, j) }
   for edit piece in pieces {
     keep_within(edit piece.node, bowl_radius - piece.kind.radius)
@@ -63,18 +63,23 @@ pub fn gap(one: Piece, other: Piece) -> F64 {
 
 pub fn Piece.gap_to_wall(self) -> F64 { bowl_radius - @node.at.length() - @kind.radius }
 
-// The pull on each piece from the bends that its neighbors make.
+// The pull on each piece from the bends that its neighbors make. Its own kind's is limited apart
+// from the other's, which a large raft would otherwise drown out.
 fn slopes(pieces: [Piece], pairs: [(Size, Size)]) -> List<Vec> {
-  var pulls = List.filled(pieces.size, origin)
+  var alike = List.filled(pieces.size, origin), unlike = List.filled(pieces.size, origin)
   for (i, j) in pairs {
     likeness = pieces[i].kind.lift * pieces[j].kind.lift
     strength = attraction * likeness * falloff(gap(pieces[i], pieces[j]), bend_reach)
     pull = (pieces[j].node.at - pieces[i].node.at).normalize_or_zero() * strength
+    edit pulls = if likeness > 0.0 { alike } else { unlike }
     pulls[i] += pull
     pulls[j] -= pull
   }
 
-  pulls
+  List.filled_by(
+    pieces.size,
+    i => limited(alike[i], steepest_slope) + limited(unlike[i], steepest_slope),
+  )
 }
 
 fn Piece.slide(edit self, slope: Vec) {
