@@ -103,6 +103,17 @@ test "scallions show up green where they're sprinkled, and the page says when th
   expect seen.count(shade => shade.g > shade.r) >= 4
 }
 
+test "a bowl that's left for three minutes shows its rings at the rim, and the same figures" {
+  set_time_limit(10m)
+  tab = open_page()
+  wait(3m)
+  expect tally(tab) == [48, 900, 190]
+  open_broth = List.filled_by(600, i => color(tab, heading(F64(i) * 2.4) * (F64(i).sqrt() * 10.0)))
+  expect not open_broth.any(shade => shade.g > shade.r)
+  rim = List.filled_by(314, i => color(tab, heading(F64(i) / 50.0) * 380.0))
+  expect rim.count(shade => shade.g > shade.r) >= 4
+}
+
 test "slicing to a hundred circles earns a stamp, which outlasts the bowl and the page" {
   set_time_limit(240s)
   tab = open_page()
