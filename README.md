@@ -25,9 +25,9 @@ S swirls the bowl, and ? shows the help. Without a pointer, tab to the bowl, mov
 
 A bowl holds up to 2,400 units of oil, 500 circles, 80 rings and 220 seeds. A circle of one unit can't be cut.
 
-Left alone, every garnish reaches the rim within three minutes, which means that it touches the wall or is in a raft that does. Once the broth is calm, pieces have about ten seconds to form rafts before they drift outward. One that's held up wades through, over the oil if there's no way round. A raft can shed a piece as it settles, and that piece finds its own way back.
+In a fresh bowl that's left alone, even after more pinches, every garnish reaches the rim within three minutes, which means that it touches the wall or is in a raft that does. Once the broth is calm, pieces have about ten seconds to form rafts before they drift outward. One that's held up wades through, over the oil if there's no way round. A raft can shed a piece as it settles, and that piece finds its own way back.
 
-A bowl is too crowded for that only when circles lie within a ring's width of the wall, as none does in a fresh bowl: those can keep pieces from the rim, or wedge them against their edges.
+A bowl can be too crowded for that once circles lie within a ring's width of the wall, since pieces may then be held behind them or wedged between them.
 
 ## The rules that it keeps
 
