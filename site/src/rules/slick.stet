@@ -11,6 +11,10 @@ pub type Oil = Int where 1 <= it <= capacity
 
 pub data Drop { id: DropId, oil: Oil, body: Body }
 
+pub spec fn has_drop(drops: [Drop], id: DropId) -> Bool {
+  any drop in drops { drop.id == id }
+}
+
 pub type Slick {
   pub readonly drops: List<Drop>,
   pub readonly films: Films,
@@ -34,7 +38,12 @@ pub fn Slick.new() -> Slick {
 }
 
 // Where a drop is in `drops`.
-pub fn Slick.find(self, id: DropId) -> Int? { @drops.find_where(drop => drop.id == id) }
+pub fn Slick.find(self, id: DropId) -> Int? {
+  claim (result is none) == not has_drop(@drops, id)
+  claim if result is some(at) { 0 <= at < @drops.size and @drops[at].id == id }
+
+  @drops.find_where(drop => drop.id == id)
+}
 
 // The oil in the largest drop, or 0 if there are none.
 pub fn Slick.largest(self) -> Int {
@@ -52,6 +61,10 @@ pub fn Slick.largest(self) -> Int {
 pub fn Slick.pour(edit self, oil: Oil, take body: Body) -> Bool {
   claim result == (old @poured + oil <= capacity)
   claim if result { @poured == old @poured + oil } else { identical(self, old self) }
+  claim if result {
+    identical(@drops, old @drops + [Drop { id: old @next_id, oil, body }])
+  }
+
   claim identical(@films, old @films)
 
   if @poured + oil > capacity { return false }
@@ -66,6 +79,8 @@ pub fn Slick.top_up(edit self, at: Int, oil: Oil) {
   require 0 <= at < @drops.size and @poured + oil <= capacity
   claim @poured == old @poured + oil and @drops[at].oil == old @drops[at].oil + oil
   claim @drops.size == old @drops.size and identical(@films, old @films)
+  claim @drops[at].id == old @drops[at].id and identical(@drops[at].body, old @drops[at].body)
+  claim every i, drop in old @drops { i == at or identical(@drops[i], drop) }
 
   @drops[at].oil += oil
   @poured += oil
@@ -75,6 +90,11 @@ pub fn Slick.reshape(edit self, at: Int, take body: Body) {
   require 0 <= at < @drops.size
   claim @drops.size == old @drops.size and identical(@films, old @films)
   claim every i, drop in old @drops { @drops[i].id == drop.id and @drops[i].oil == drop.oil }
+  claim every i, drop in old @drops {
+    identical(@drops[i].body, if i == at { body } else { drop.body })
+  }
+
+  claim @poured == old @poured
 
   @drops[at].body = body
 }
@@ -95,7 +115,14 @@ pub fn Slick.join(edit self, kept: Int, lost: Int, take body: Body) -> Bool {
   claim if not result { identical(self, old self) }
   claim if result { @drops.size == old @drops.size - 1 }
   claim if result {
-    @drops[if kept < lost { kept } else { kept - 1 }].oil == keeper.oil + loser.oil
+    joined = @drops[place_without(kept, lost)]
+    joined.id == keeper.id and joined.oil == keeper.oil + loser.oil and identical(joined.body, body)
+  }
+
+  claim if result {
+    every i, drop in old @drops {
+      i == kept or i == lost or identical(@drops[place_without(i, lost)], drop)
+    }
   }
 
   claim @poured == old @poured and identical(@films, old @films)
@@ -108,11 +135,19 @@ pub fn Slick.join(edit self, kept: Int, lost: Int, take body: Body) -> Bool {
   true
 }
 
+// Where the drop that was at `at` is, once the one at `lost` has been taken out of the list.
+spec fn place_without(at: Int, lost: Int) -> Int {
+  if at < lost { at } else { at - 1 }
+}
+
 // Moves `share` units out of a drop and into a new one, which comes last in `drops`.
 pub fn Slick.divide(edit self, at: Int, share: Oil, take rest: Body, take piece: Body) {
   require 0 <= at < @drops.size and share < @drops[at].oil
   claim @drops.size == old @drops.size + 1
   claim @drops[at].oil == old @drops[at].oil - share and @drops[@drops.size - 1].oil == share
+  claim @drops[at].id == old @drops[at].id
+  claim identical(@drops[at].body, rest) and identical(@drops[@drops.size - 1].body, piece)
+  claim every i, drop in old @drops { i == at or identical(@drops[i], drop) }
   claim @poured == old @poured and identical(@films, old @films)
 
   @drops[at].oil -= share
