@@ -10,6 +10,8 @@ pub type DropId = Int
 pub data Pair { low: DropId, high: DropId }
 
 pub fn Pair.new(one: DropId, other: DropId) -> Pair {
+  claim (result.low, result.high) == if one <= other { (one, other) } else { (other, one) }
+
   Pair { low: min(one, other), high: max(one, other) }
 }
 
@@ -26,6 +28,10 @@ pub fn Films.new() -> Films {
 pub fn Films.loss(self, pair: Pair) -> Int { @losses.get(pair) else 0 }
 
 pub fn Films.is_drained(self, pair: Pair) -> Bool { @loss(pair) == ticks_to_drain }
+
+pub spec fn Films.are_full_around(self, drop: DropId) -> Bool {
+  every other: DropId { @loss(Pair(drop, other)) == 0 }
+}
 
 // The films after one more tick, in which these pairs were pressed together.
 pub fn Films.after_tick(self, pressed: [Pair]) -> Films {

@@ -15,6 +15,10 @@ pub spec fn has_drop(drops: [Drop], id: DropId) -> Bool {
   any drop in drops { drop.id == id }
 }
 
+pub spec fn has_both(drops: [Drop], pair: Pair) -> Bool {
+  has_drop(drops, pair.low) and has_drop(drops, pair.high)
+}
+
 pub type Slick {
   pub readonly drops: List<Drop>,
   pub readonly films: Films,
@@ -28,6 +32,10 @@ pub type Slick {
   claim every drop in @drops { drop.id < @next_id }
   claim every later in 0..@drops.size {
     every earlier in 0..later { @drops[earlier].id != @drops[later].id }
+  }
+  // No film starts to drain before both of its drops have been made.
+  claim every pair: Pair {
+    if @films.loss(pair) > 0 { pair.low < @next_id and pair.high < @next_id }
   }
 
 pub fn Slick.new() -> Slick {
@@ -61,6 +69,7 @@ pub fn Slick.largest(self) -> Int {
 pub fn Slick.pour(edit self, oil: Oil, take body: Body) -> Bool {
   claim result == (old @poured + oil <= capacity)
   claim if result { @poured == old @poured + oil } else { identical(self, old self) }
+  claim if result { @films.are_full_around(@drops[@drops.size - 1].id) }
   claim if result {
     identical(@drops, old @drops + [Drop { id: old @next_id, oil, body }])
   }
@@ -101,6 +110,7 @@ pub fn Slick.reshape(edit self, at: Int, take body: Body) {
 
 // Lets one tick pass, in which these pairs were pressed together. Nothing else drains a film.
 pub fn Slick.press(edit self, pressed: [Pair]) {
+  proved require every pair in pressed { has_both(@drops, pair) }
   claim identical(self, Slick { ..old self, films: (old @films).after_tick(pressed) })
 
   @films = @films.after_tick(pressed)
@@ -147,6 +157,7 @@ pub fn Slick.divide(edit self, at: Int, share: Oil, take rest: Body, take piece:
   claim @drops[at].oil == old @drops[at].oil - share and @drops[@drops.size - 1].oil == share
   claim @drops[at].id == old @drops[at].id
   claim identical(@drops[at].body, rest) and identical(@drops[@drops.size - 1].body, piece)
+  claim @films.are_full_around(@drops[@drops.size - 1].id)
   claim every i, drop in old @drops { i == at or identical(@drops[i], drop) }
   claim @poured == old @poured and identical(@films, old @films)
 

@@ -26,6 +26,20 @@ test "dividing a drop shares its oil out" {
   expect amounts_in(slick) == [7, 4, 2]
 }
 
+test "a new drop doesn't inherit the drained film of one that has been swallowed" {
+  var slick = slick_of([5, 7])
+  for _ in 0..45 { slick.press([Pair(0, 1)]) }
+  expect slick.join(0, 1, any_body())
+  is_cut_off = each(true, false)
+  if is_cut_off {
+    slick.divide(0, 7, any_body(), any_body())
+  } else {
+    expect slick.pour(7, any_body())
+  }
+
+  expect not slick.join(0, 1, any_body())
+}
+
 test "the bowl takes oil up to its capacity" {
   var slick = slick_of([2399])
   expect not slick.pour(2, any_body())

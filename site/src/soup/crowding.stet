@@ -4,7 +4,7 @@ import ../physics/neighbors { Disc }
 import ../physics/plane { Vec }
 import ../physics/ring { Node }
 import ../rules/films { Pair }
-import ../rules/slick { Drop }
+import ../rules/slick { Drop, has_both }
 
 // Drops that merely rest against each other squeeze the cushion less than this, and never merge.
 const pressing_depth = 0.6
@@ -13,6 +13,8 @@ pub data Press { pair: Pair, at: Vec }
 
 // Pushes apart the rings of the drops that touch, and returns where they're pressed together.
 pub fn jostle(drops: [Drop], edit rings: [List<Node>]) -> List<Press> {
+  claim every press in result { has_both(drops, press.pair) }
+
   discs =
     drops.map(drop => Disc { center: drop.body.center, radius: drop.body.reach + cushion / 2.0 })
   var presses = List<Press>()
