@@ -1,8 +1,7 @@
 // The choice of utensil, and a line on how to use the one that's chosen.
 import ./meal
-import ./rules/slick { capacity }
+import ./rules/slick { capacity, most_drops }
 import ./soup/hand { Tool }
-import ./soup/parting { most_drops }
 import ./soup/soup { Soup }
 import ./soup/sprinkling { has_room_for }
 import ./tool_icons { ToolIcon }

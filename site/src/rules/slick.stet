@@ -6,6 +6,9 @@ import ./films { DropId, Films, Pair }
 // With more oil than this, the drops would have no room to move.
 pub const capacity = 2400
 
+// With more drops than this, the page couldn't keep up.
+pub const most_drops = 500
+
 // Oil is measured in whole units.
 pub type Oil = Int where 1 <= it <= capacity
 
@@ -27,7 +30,8 @@ pub type Slick {
 }
   // Every unit that was ever poured is in some drop.
   claim @drops.sum(drop => drop.oil) == @poured
-  claim 0 <= @poured <= capacity
+  // The limits are written out as README.md gives them, so that a slip in a constant is caught.
+  claim 0 <= @poured <= 2400 and @drops.size <= 500
   // No two drops share an id, so none can be taken for another that has been pressed.
   claim every drop in @drops { drop.id < @next_id }
   claim every later in 0..@drops.size {
@@ -67,7 +71,7 @@ pub fn Slick.largest(self) -> Int {
 
 // Adds a drop, unless the bowl has no room for it.
 pub fn Slick.pour(edit self, oil: Oil, take body: Body) -> Bool {
-  claim result == (old @poured + oil <= capacity)
+  claim result == (old @poured + oil <= 2400 and old @drops.size < 500)
   claim if result { @poured == old @poured + oil } else { identical(self, old self) }
   claim if result { @films.are_full_around(@drops[@drops.size - 1].id) }
   claim if result {
@@ -76,7 +80,7 @@ pub fn Slick.pour(edit self, oil: Oil, take body: Body) -> Bool {
 
   claim identical(@films, old @films)
 
-  if @poured + oil > capacity { return false }
+  if @poured + oil > capacity or @drops.size >= most_drops { return false }
   @drops.push(Drop { id: @next_id, oil, body })
   @next_id += 1
   @poured += oil
@@ -153,6 +157,7 @@ spec fn place_without(at: Int, lost: Int) -> Int {
 // Moves `share` units out of a drop and into a new one, which comes last in `drops`.
 pub fn Slick.divide(edit self, at: Int, share: Oil, take rest: Body, take piece: Body) {
   require 0 <= at < @drops.size and share < @drops[at].oil
+  proved require @drops.size < most_drops
   claim @drops.size == old @drops.size + 1
   claim @drops[at].oil == old @drops[at].oil - share and @drops[@drops.size - 1].oil == share
   claim @drops[at].id == old @drops[at].id

@@ -45,3 +45,11 @@ test "the bowl takes oil up to its capacity" {
   expect not slick.pour(2, any_body())
   expect slick.pour(1, any_body())
 }
+
+test "the bowl takes 500 drops, and then only has room for another after a join" {
+  var slick = slick_of(List.filled(500, Oil(1)))
+  expect slick.drops.size == 500 and not slick.pour(1, any_body())
+  for _ in 0..45 { slick.press([Pair(0, 499)]) }
+  expect slick.join(0, 499, any_body())
+  expect slick.pour(1, any_body())
+}

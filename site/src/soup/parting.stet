@@ -1,11 +1,8 @@
 // Parts a drop in two at a neck.
 import ../physics/fission { Parting }
 import ../physics/measure { radius_of }
-import ../rules/slick { Slick }
+import ../rules/slick { Slick, most_drops }
 import ./splash { Splash }
-
-// With more drops than this, the page couldn't keep up.
-pub const most_drops = 500
 
 pub fn part_if_thin(edit slick: Slick, at: Int) -> Splash? {
   neck = try fission.find_neck(slick.drops[at].body.nodes, slick.drops[at].oil)
@@ -13,6 +10,8 @@ pub fn part_if_thin(edit slick: Slick, at: Int) -> Splash? {
 }
 
 pub fn divide(edit slick: Slick, at: Int, take parting: Parting) -> Splash? {
+  claim slick.drops.size == min(old slick.drops.size + 1, 500)
+
   if slick.drops.size >= most_drops { return none }
   slick.divide(at, parting.share, parting.rest, parting.piece)
   Splash {

@@ -7,7 +7,6 @@ import ../physics/plane { Vec, bowl_radius, limited, scatter }
 import ../physics/ring { Node }
 import ../rules/slick { capacity }
 import ./hand { Hand }
-import ./parting { most_drops }
 import ./soup { Soup }
 import ./splash { Splash }
 
@@ -39,10 +38,8 @@ fn drip(edit soup: Soup, tip: Vec) {
   if soup.slick.drops.find_where(drop => drop.body.contains(at)) is some(beneath) {
     soup.slick.top_up(beneath, oil)
   } else {
-    if soup.slick.drops.size >= most_drops { return }
-
     // It lands as a bead, and then spreads.
-    _ = soup.slick.pour(oil, Body.round(at, radius / 2.0))
+    if not soup.slick.pour(oil, Body.round(at, radius / 2.0)) { return }
   }
 
   soup.splashes.push(Splash { cause: :dripped, at, radius })
