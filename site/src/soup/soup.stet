@@ -68,6 +68,10 @@ pub fn Soup.lift(edit self, pointer: Int) {
 }
 
 pub fn Soup.tick(edit self) {
+  // No oil is ever lost, and only the Oil tool adds any.
+  claim @slick.poured >= old @slick.poured
+  claim is_down(old @hands, :oil) or @slick.poured == old @slick.poured
+
   @age_splashes()
   @move_hands()
   @move_broth()
@@ -78,12 +82,19 @@ pub fn Soup.tick(edit self) {
   @hands.retain((_, hand) => not hand.is_done())
 }
 
+spec fn is_down(hands: Map<Int, Hand>, tool: Tool) -> Bool {
+  any _, hand in hands { hand.tool == tool }
+}
+
 fn Soup.age_splashes(edit self) {
   for edit splash in @splashes { splash.age += 1 }
   @splashes.retain(splash => splash.age < ticks_per_ripple)
 }
 
 fn Soup.move_hands(edit self) {
+  claim @slick.poured >= old @slick.poured
+  claim is_down(old @hands, :oil) or identical(@slick, old @slick)
+
   for _, edit hand in @hands {
     hand.move()
     if hand.tool.grip > 0.0 {
@@ -113,6 +124,8 @@ fn Soup.move_broth(edit self) {
 }
 
 fn Soup.move_oil(edit self) {
+  claim @slick.poured == old @slick.poured
+
   var rings = drift.carried(@slick.drops, @broth)
   for _, hand in @hands { towing.tow(hand, @slick, edit rings) }
   cutting.advance(edit @cuts, @slick, edit rings)
@@ -125,12 +138,16 @@ fn Soup.move_oil(edit self) {
 }
 
 fn Soup.merge_drops(edit self) {
+  claim @slick.poured == old @slick.poured
+
   for press in copy @presses {
     if merging.merge_if_drained(edit @slick, press) is some(splash) { @add_splash(splash) }
   }
 }
 
 fn Soup.part_drops(edit self) {
+  claim @slick.poured == old @slick.poured
+
   while @cuts.find_where(cut => cut.is_due(@slick)) is some(due) {
     cut = @cuts.remove(due)
     if cut.finish(edit @slick) is some(splash) { @add_splash(splash) }

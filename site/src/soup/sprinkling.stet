@@ -31,6 +31,10 @@ pub fn has_room_for(soup: Soup, kind: Kind) -> Bool {
 
 // A drip that falls on oil has no broth to drain, so it swells the drop that it lands in.
 fn drip(edit soup: Soup, tip: Vec) {
+  spec total = old soup.slick.poured
+  claim total <= soup.slick.poured <= total + 9
+  claim if old soup.slick.drops.size < 500 { soup.slick.poured >= min(total + 3, 2400) }
+
   oil = min(soup.rng.between(3, 9), capacity - soup.slick.poured)
   if oil == 0 { return }
   radius = radius_of(oil)
