@@ -15,19 +15,35 @@ pub fn Pair.new(one: DropId, other: DropId) -> Pair {
   Pair { low: min(one, other), high: max(one, other) }
 }
 
-// How many ticks' worth of broth each film has lost. A full film isn't listed.
-pub type Films { losses: Map<Pair, Int> }
+pub type Films {
+  // How many ticks' worth of broth each film has lost. A full film isn't listed.
+  losses: Map<Pair, Int>,
+  // The pairs that were pressed together in each tick so far.
+  history: ProofOnly<List<List<Pair>>>,
+}
   claim every _, loss in @losses { 0 < loss <= ticks_to_drain }
+  claim every pair, loss in @losses { loss <= @history.count(pressed => pressed.has(pair)) }
+
+pub spec fn Films.ticks_pressed(self, pair: Pair) -> Int {
+  @history.count(pressed => pressed.has(pair))
+}
 
 pub fn Films.new() -> Films {
-  claim every pair: Pair { result.loss(pair) == 0 }
+  claim every pair: Pair { result.loss(pair) == 0 and result.ticks_pressed(pair) == 0 }
 
-  Films { losses: Map() }
+  Films { losses: Map(), history: proof_only([]) }
 }
 
 pub fn Films.loss(self, pair: Pair) -> Int { @losses.get(pair) else 0 }
 
-pub fn Films.is_drained(self, pair: Pair) -> Bool { @loss(pair) == ticks_to_drain }
+pub fn Films.is_drained(self, pair: Pair) -> Bool {
+  claim result == (@loss(pair) == 45)
+
+  // However the ticks went, a film hasn't drained unless its own pair was pressed in 45 of them.
+  claim if result { @ticks_pressed(pair) >= 45 }
+
+  @loss(pair) == ticks_to_drain
+}
 
 pub spec fn Films.are_full_around(self, drop: DropId) -> Bool {
   every other: DropId { @loss(Pair(drop, other)) == 0 }
@@ -40,30 +56,15 @@ pub fn Films.after_tick(self, pressed: [Pair]) -> Films {
     pressed.has(pair) or result.loss(pair) == max(@loss(pair) - 1, 0)
   }
 
+  claim every pair: Pair {
+    result.ticks_pressed(pair) == @ticks_pressed(pair) + Int(pressed.has(pair))
+  }
+
   var losses = Map<Pair, Int>()
   for pair, loss in @losses {
     if loss > 1 { losses[pair] = loss - 1 }
   }
 
   for pair in pressed { losses[pair] = min(@loss(pair) + 1, ticks_to_drain) }
-  Films { losses }
-}
-
-// The films after a whole history of ticks. However that went, a film is never drained unless its
-// own two drops were pressed together for 45 ticks in all.
-pub fn Films.after(history: [List<Pair>]) -> Films {
-  claim every pair: Pair {
-    if result.is_drained(pair) { history.count(pressed => pressed.has(pair)) >= 45 }
-  }
-
-  var films = Films()
-  for at, pressed in history {
-    invariant every pair: Pair {
-      films.loss(pair) <= history[..at].count(tick => tick.has(pair))
-    }
-
-    films = films.after_tick(pressed)
-  }
-
-  films
+  Films { losses, history: proof_only(@history + [pressed]) }
 }

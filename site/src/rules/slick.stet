@@ -44,7 +44,9 @@ pub type Slick {
 
 pub fn Slick.new() -> Slick {
   claim result.poured == 0
-  claim every pair: Pair { result.films.loss(pair) == 0 }
+  claim every pair: Pair {
+    result.films.loss(pair) == 0 and result.films.ticks_pressed(pair) == 0
+  }
 
   Slick { drops: [], films: Films(), poured: 0, next_id: 0 }
 }

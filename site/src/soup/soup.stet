@@ -5,8 +5,9 @@ import ../physics/broth { Broth }
 import ../physics/garnish { Piece }
 import ../physics/plane { Vec, bowl_radius, scatter, tick_seconds }
 import ../physics/tension
+import ../rules/films { Pair }
 import ../rules/slick { Slick }
-import ./crowding { Press }
+import ./crowding { Press, is_pressed }
 import ./cutting { Cut }
 import ./drift
 import ./gathering
@@ -72,6 +73,18 @@ pub fn Soup.tick(edit self) {
   claim @slick.poured >= old @slick.poured
   claim is_down(old @hands, :oil) or @slick.poured == old @slick.poured
 
+  // A film drains by one step if this tick reports its pair as pressed, and otherwise refills by one.
+  claim every pair: Pair {
+    step = if is_pressed(@presses, pair) { 1 } else { -1 }
+    @slick.films.loss(pair) == ((old @slick.films).loss(pair) + step).clamp(0, 45)
+  }
+
+  // So `ticks_pressed` counts just the ticks that have reported a pair as pressed.
+  claim every pair: Pair {
+    @slick.films.ticks_pressed(pair)
+      == (old @slick.films).ticks_pressed(pair) + Int(is_pressed(@presses, pair))
+  }
+
   @age_splashes()
   @move_hands()
   @move_broth()
@@ -92,7 +105,7 @@ fn Soup.age_splashes(edit self) {
 }
 
 fn Soup.move_hands(edit self) {
-  claim @slick.poured >= old @slick.poured
+  claim @slick.poured >= old @slick.poured and identical(@slick.films, old @slick.films)
   claim is_down(old @hands, :oil) or identical(@slick, old @slick)
 
   for _, edit hand in @hands {
@@ -125,6 +138,7 @@ fn Soup.move_broth(edit self) {
 
 fn Soup.move_oil(edit self) {
   claim @slick.poured == old @slick.poured
+  claim identical(@slick.films, (old @slick.films).after_tick(@presses.map(press => press.pair)))
 
   var rings = drift.carried(@slick.drops, @broth)
   for _, hand in @hands { towing.tow(hand, @slick, edit rings) }
@@ -138,7 +152,7 @@ fn Soup.move_oil(edit self) {
 }
 
 fn Soup.merge_drops(edit self) {
-  claim @slick.poured == old @slick.poured
+  claim @slick.poured == old @slick.poured and identical(@slick.films, old @slick.films)
 
   for press in copy @presses {
     if merging.merge_if_drained(edit @slick, press) is some(splash) { @add_splash(splash) }
@@ -146,7 +160,7 @@ fn Soup.merge_drops(edit self) {
 }
 
 fn Soup.part_drops(edit self) {
-  claim @slick.poured == old @slick.poured
+  claim @slick.poured == old @slick.poured and identical(@slick.films, old @slick.films)
 
   while @cuts.find_where(cut => cut.is_due(@slick)) is some(due) {
     cut = @cuts.remove(due)
