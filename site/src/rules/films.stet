@@ -7,13 +7,15 @@ pub const ticks_to_drain = 45
 pub type DropId = Int
 
 // Two drops, which make the same pair in either order.
-pub data Pair { low: DropId, high: DropId }
+pub data Pair { low: DropId, high: DropId } where low <= high
 
 pub fn Pair.new(one: DropId, other: DropId) -> Pair {
   claim (result.low, result.high) == if one <= other { (one, other) } else { (other, one) }
 
   Pair { low: min(one, other), high: max(one, other) }
 }
+
+pub spec fn Pair.has(self, drop: DropId) -> Bool { drop == @low or drop == @high }
 
 pub type Films {
   // How many ticks' worth of broth each film has lost. A full film isn't listed.
@@ -46,7 +48,7 @@ pub fn Films.is_drained(self, pair: Pair) -> Bool {
 }
 
 pub spec fn Films.are_full_around(self, drop: DropId) -> Bool {
-  every other: DropId { @loss(Pair(drop, other)) == 0 }
+  every pair: Pair { not pair.has(drop) or @loss(pair) == 0 }
 }
 
 // The films after one more tick, in which these pairs were pressed together.

@@ -22,6 +22,10 @@ pub spec fn has_both(drops: [Drop], pair: Pair) -> Bool {
   has_drop(drops, pair.low) and has_drop(drops, pair.high)
 }
 
+pub spec fn keeps_every_drop(before: [Drop], after: [Drop]) -> Bool {
+  after.size >= before.size and every i, drop in before { after[i].id == drop.id }
+}
+
 pub type Slick {
   pub readonly drops: List<Drop>,
   pub readonly films: Films,

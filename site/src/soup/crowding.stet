@@ -11,10 +11,6 @@ const pressing_depth = 0.6
 
 pub data Press { pair: Pair, at: Vec }
 
-pub spec fn is_pressed(presses: [Press], pair: Pair) -> Bool {
-  any press in presses { press.pair == pair }
-}
-
 // Pushes apart the rings of the drops that touch, and returns where they're pressed together.
 pub fn jostle(drops: [Drop], edit rings: [List<Node>]) -> List<Press> {
   claim every press in result { has_both(drops, press.pair) }

@@ -1,12 +1,20 @@
 // Joins the drops whose film has drained.
 import ../physics/fusion { fuse }
 import ../physics/measure { radius_of }
-import ../rules/slick { Slick }
+import ../rules/slick { Slick, has_both, has_drop }
 import ./crowding { Press }
 import ./splash { Splash }
 
 // The larger drop keeps its id, and so its films with its other neighbors.
 pub fn merge_if_drained(edit slick: Slick, press: Press) -> Splash? {
+  spec is_drained = old slick.films.is_drained(press.pair)
+  claim slick.poured == old slick.poured and identical(slick.films, old slick.films)
+  claim if is_drained { not has_both(slick.drops, press.pair) }
+  claim every drop in slick.drops { has_drop(old slick.drops, drop.id) }
+  claim every drop in old slick.drops {
+    has_drop(slick.drops, drop.id) or (is_drained and press.pair.has(drop.id))
+  }
+
   if not slick.films.is_drained(press.pair) { return none }
 
   // Either drop may have been swallowed earlier in this tick.

@@ -5,9 +5,9 @@ import ../physics/broth { Broth }
 import ../physics/garnish { Piece }
 import ../physics/plane { Vec, bowl_radius, scatter, tick_seconds }
 import ../physics/tension
-import ../rules/films { Pair }
-import ../rules/slick { Slick }
-import ./crowding { Press, is_pressed }
+import ../rules/films { Films, Pair }
+import ../rules/slick { Slick, has_both, has_drop, keeps_every_drop }
+import ./crowding { Press }
 import ./cutting { Cut }
 import ./drift
 import ./gathering
@@ -73,16 +73,20 @@ pub fn Soup.tick(edit self) {
   claim @slick.poured >= old @slick.poured
   claim is_down(old @hands, :oil) or @slick.poured == old @slick.poured
 
-  // A film drains by one step if this tick reports its pair as pressed, and otherwise refills by one.
-  claim every pair: Pair {
-    step = if is_pressed(@presses, pair) { 1 } else { -1 }
-    @slick.films.loss(pair) == ((old @slick.films).loss(pair) + step).clamp(0, 45)
+  // Every film moves on by just one step, and only drains if its pair is among the presses.
+  claim have_stepped(old @slick.films, @slick.films, @presses)
+
+  // No drop vanishes unless it's being pressed against another, and those two have been pressed
+  // together in 45 ticks.
+  claim every drop in old @slick.drops {
+    has_drop(@slick.drops, drop.id) or any press in @presses {
+      press.pair.has(drop.id) and @slick.films.ticks_pressed(press.pair) >= 45
+    }
   }
 
-  // So `ticks_pressed` counts just the ticks that have reported a pair as pressed.
+  // Two drops whose film has drained don't both outlast the tick.
   claim every pair: Pair {
-    @slick.films.ticks_pressed(pair)
-      == (old @slick.films).ticks_pressed(pair) + Int(is_pressed(@presses, pair))
+    if @slick.films.is_drained(pair) { not has_both(@slick.drops, pair) }
   }
 
   @age_splashes()
@@ -99,6 +103,14 @@ spec fn is_down(hands: Map<Int, Hand>, tool: Tool) -> Bool {
   any _, hand in hands { hand.tool == tool }
 }
 
+spec fn have_stepped(before: Films, after: Films, presses: [Press]) -> Bool {
+  every pair: Pair {
+    is_pressed = any press in presses { press.pair == pair }
+    after.loss(pair) == (before.loss(pair) + if is_pressed { 1 } else { -1 }).clamp(0, 45)
+      and after.ticks_pressed(pair) == before.ticks_pressed(pair) + Int(is_pressed)
+  }
+}
+
 fn Soup.age_splashes(edit self) {
   for edit splash in @splashes { splash.age += 1 }
   @splashes.retain(splash => splash.age < ticks_per_ripple)
@@ -106,6 +118,7 @@ fn Soup.age_splashes(edit self) {
 
 fn Soup.move_hands(edit self) {
   claim @slick.poured >= old @slick.poured and identical(@slick.films, old @slick.films)
+  claim keeps_every_drop(old @slick.drops, @slick.drops)
   claim is_down(old @hands, :oil) or identical(@slick, old @slick)
 
   for _, edit hand in @hands {
@@ -138,7 +151,8 @@ fn Soup.move_broth(edit self) {
 
 fn Soup.move_oil(edit self) {
   claim @slick.poured == old @slick.poured
-  claim identical(@slick.films, (old @slick.films).after_tick(@presses.map(press => press.pair)))
+  claim have_stepped(old @slick.films, @slick.films, @presses)
+  claim keeps_every_drop(old @slick.drops, @slick.drops)
 
   var rings = drift.carried(@slick.drops, @broth)
   for _, hand in @hands { towing.tow(hand, @slick, edit rings) }
@@ -152,7 +166,17 @@ fn Soup.move_oil(edit self) {
 }
 
 fn Soup.merge_drops(edit self) {
+  claim identical(@presses, old @presses)
   claim @slick.poured == old @slick.poured and identical(@slick.films, old @slick.films)
+  claim every drop in old @slick.drops {
+    has_drop(@slick.drops, drop.id) or any press in @presses {
+      press.pair.has(drop.id) and @slick.films.is_drained(press.pair)
+    }
+  }
+
+  claim every press in @presses {
+    if @slick.films.is_drained(press.pair) { not has_both(@slick.drops, press.pair) }
+  }
 
   for press in copy @presses {
     if merging.merge_if_drained(edit @slick, press) is some(splash) { @add_splash(splash) }
@@ -160,7 +184,12 @@ fn Soup.merge_drops(edit self) {
 }
 
 fn Soup.part_drops(edit self) {
+  claim identical(@presses, old @presses)
   claim @slick.poured == old @slick.poured and identical(@slick.films, old @slick.films)
+  claim keeps_every_drop(old @slick.drops, @slick.drops)
+  claim every i in old @slick.drops.size..@slick.drops.size {
+    @slick.films.are_full_around(@slick.drops[i].id)
+  }
 
   while @cuts.find_where(cut => cut.is_due(@slick)) is some(due) {
     cut = @cuts.remove(due)
@@ -175,7 +204,7 @@ fn Soup.part_drops(edit self) {
 
 fn Soup.move_garnish(edit self) {
   // Garnishes move neither oil nor broth, so they can't press two drops together.
-  claim identical(@slick, old @slick) and identical(@broth, old @broth)
+  claim identical(self, Soup { ..old self, pieces: @pieces })
 
   for edit piece in @pieces {
     piece.node.velocity = drift.dragged(piece.node.velocity, @broth.velocity(piece.node.at))
