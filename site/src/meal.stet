@@ -53,7 +53,7 @@ pub fn swirl() {
 pub action serve_fresh() {
   restart if running
 
-  if @is_touched or @cleared_away is none { @cleared_away = Soup { ..@soup, hands: Map() } }
+  if @is_touched or @cleared_away is none { @cleared_away = @soup.without_hands() }
   @soup = fresh_soup()
   @is_touched = false
   is_undone = await toasts.show_with_button("Here's a fresh bowl.", "Undo", duration: 6s)

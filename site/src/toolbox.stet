@@ -3,7 +3,6 @@ import ./meal
 import ./rules/slick { capacity, most_drops }
 import ./soup/hand { Tool }
 import ./soup/soup { Soup }
-import ./soup/sprinkling { has_room_for }
 import ./tool_icons { ToolIcon }
 
 pub table label(tool: Tool) -> Str {
@@ -30,9 +29,9 @@ fn obstacle(tool: Tool, soup: Soup) -> Text? {
     :oil if soup.slick.poured == capacity => "That's all the oil that the bowl can hold."
     :oil | :knife if soup.slick.drops.size >= most_drops =>
       "There's no room for more circles. Join some first."
-    :scallion if not has_room_for(soup, :scallion) =>
+    :scallion if not soup.has_room_for(:scallion) =>
       "That was the last of the scallion. A fresh bowl brings more."
-    :sesame if not has_room_for(soup, :sesame) =>
+    :sesame if not soup.has_room_for(:sesame) =>
       "That was the last of the sesame. A fresh bowl brings more."
     else => none
   }

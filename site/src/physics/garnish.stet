@@ -26,6 +26,10 @@ pub data Piece {
   passage: Passage = :adrift(0),
 }
 
+pub spec fn have_same_kinds(before: [Piece], after: [Piece]) -> Bool {
+  after.size == before.size and every i, piece in before { after[i].kind == piece.kind }
+}
+
 const bend_reach = 70.0
 const attraction = 110.0
 
@@ -43,6 +47,8 @@ const dome_slope = 120.0
 
 // Moves the pieces on by one tick, once the current has dragged on them.
 pub fn advance(edit pieces: [Piece]) {
+  claim have_same_kinds(old pieces, pieces)
+
   discs = pieces.map(piece => Disc {
     center: piece.node.at,
     radius: piece.kind.radius + bend_reach / 2.0,

@@ -2,7 +2,7 @@
 // in the way or by other pieces, so a piece that stays stalled is moved on regardless.
 import ../physics/body { Body }
 import ../physics/broth { Broth }
-import ../physics/garnish { Passage, Piece }
+import ../physics/garnish { Passage, Piece, have_same_kinds }
 import ../physics/plane { Vec, bowl_radius, heading, origin, tick_seconds }
 import ../physics/rafts
 import ../rules/slick { Drop }
@@ -27,6 +27,8 @@ const leaning_depth = 1.0
 
 // Finishes a tick for pieces that have just moved from `starts`.
 pub fn gather(edit pieces: [Piece], starts: [Vec], broth: Broth, drops: [Drop]) {
+  claim have_same_kinds(old pieces, pieces)
+
   for raft in rafts.among(pieces, mooring_gap) {
     is_at_rim = raft.any(i => pieces[i].gap_to_wall() < mooring_gap)
 

@@ -12,11 +12,11 @@ test "each goal counts its own thing" {
 
   // Three seeds in a chain, a pair that only a ring links to them, and one at the wall.
   for x in [0.0, 22.0, 11.0, 57.0, 68.0, -394.0] {
-    soup.pieces.push(Piece { kind: :sesame, node: Node { at: vec(x, 0.0) } })
+    soup.add_piece(Piece { kind: :sesame, node: Node { at: vec(x, 0.0) } })
   }
 
   for x in [39.5, 363.0, 387.0] {
-    soup.pieces.push(Piece { kind: :scallion, node: Node { at: vec(x, 0.0) } })
+    soup.add_piece(Piece { kind: :scallion, node: Node { at: vec(x, 0.0) } })
   }
 
   expect figures(soup) == [(30, 35), (2, 100), (2, 300), (3, 50), (1, 30)]

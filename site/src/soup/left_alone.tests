@@ -15,7 +15,7 @@ const second = 60
 const minute = 60 * second
 
 fn float(edit soup: Soup, kind: Kind, places: [Vec]) {
-  for at in places { soup.pieces.push(Piece { kind, node: Node { at } }) }
+  for at in places { soup.add_piece(Piece { kind, node: Node { at } }) }
 }
 
 // The pieces that neither touch the wall nor are in a raft that does. This finds rafts in its own

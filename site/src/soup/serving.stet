@@ -31,7 +31,7 @@ pub fn serve(seed: Int) -> Soup {
     middle = open_broth(edit soup, pinch_radius / 2.0)
     for _ in 0..count {
       at = middle + scatter(edit soup.rng, pinch_radius)
-      soup.pieces.push(Piece { kind, node: Node { at }, angle: soup.rng.float() * tau })
+      soup.add_piece(Piece { kind, node: Node { at }, angle: soup.rng.float() * tau })
     }
   }
 

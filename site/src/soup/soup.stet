@@ -2,7 +2,7 @@
 import random { Rng }
 import ../physics/body { Body }
 import ../physics/broth { Broth }
-import ../physics/garnish { Piece }
+import ../physics/garnish { Kind, Piece, have_same_kinds }
 import ../physics/plane { Vec, bowl_radius, scatter, tick_seconds }
 import ../physics/tension
 import ../rules/films { Films, Pair }
@@ -25,26 +25,49 @@ const speck_range = bowl_radius - 12.0
 const ticks_per_swirl = 100
 const swirl_spin = 0.75
 
-pub data Soup {
-  slick: Slick = Slick(),
-  broth: Broth = Broth(),
-  pieces: List<Piece> = [],
-  // Bits of pepper, which go wherever the broth does.
-  specks: List<Vec>,
-  // Where drops were pressed together in the last tick.
-  presses: List<Press> = [],
-  cuts: List<Cut> = [],
-  splashes: List<Splash> = [],
-  // Each is known by the number of its pointer.
-  hands: Map<Int, Hand> = Map(),
-  swirl_ticks_left: Int = 0,
-  rng: Rng,
+table most_pieces(kind: Kind) -> Int {
+  :scallion => 80
+  :sesame   => 220
 }
+
+pub type Soup {
+  pub slick: Slick = Slick(),
+  pub broth: Broth = Broth(),
+  pub readonly pieces: List<Piece> = [],
+  // Bits of pepper, which go wherever the broth does.
+  pub specks: List<Vec>,
+  // Where drops were pressed together in the last tick.
+  pub presses: List<Press> = [],
+  pub cuts: List<Cut> = [],
+  pub splashes: List<Splash> = [],
+  // Each is known by the number of its pointer.
+  pub hands: Map<Int, Hand> = Map(),
+  pub swirl_ticks_left: Int = 0,
+  pub rng: Rng,
+}
+  // The limits are written out as README.md gives them, so that a slip in the table is caught.
+  claim @pieces.count(piece => piece.kind == :scallion) <= 80
+  claim @pieces.count(piece => piece.kind == :sesame) <= 220
 
 pub fn Soup.clear(seed: Int) -> Soup {
   var rng = random.new(seed)
   specks = List.filled_by(speck_count, _ => scatter(edit rng, speck_range))
   Soup { specks, rng }
+}
+
+pub fn Soup.has_room_for(self, kind: Kind) -> Bool {
+  spec limit = if kind == :scallion { 80 } else { 220 }
+  claim result == (@pieces.count(piece => piece.kind == kind) < limit)
+
+  @pieces.count(piece => piece.kind == kind) < most_pieces(kind)
+}
+
+pub fn Soup.add_piece(edit self, piece: Piece) {
+  require @has_room_for(piece.kind)
+  claim identical(self, Soup { ..old self, pieces: @pieces })
+  claim identical(@pieces, old @pieces + [piece])
+
+  @pieces.push(piece)
 }
 
 // Sets the broth turning a little, as if the bowl had just been put down.
@@ -68,6 +91,8 @@ pub fn Soup.lift(edit self, pointer: Int) {
   if edit @hands.get(pointer) is some(hand) { hand.is_lifting = true }
 }
 
+pub fn Soup.without_hands(self) -> Soup { Soup { ..self, hands: Map() } }
+
 pub fn Soup.tick(edit self) {
   // No oil is ever lost, and only the Oil tool adds any.
   claim @slick.poured >= old @slick.poured
@@ -88,6 +113,9 @@ pub fn Soup.tick(edit self) {
   claim every pair: Pair {
     if @slick.films.is_drained(pair) { not has_both(@slick.drops, pair) }
   }
+
+  // Every piece stays in the bowl and keeps its kind, and a new one comes only from its own tool.
+  claim are_only_sprinkled(old @pieces, @pieces, old @hands)
 
   @age_splashes()
   @move_hands()
@@ -111,6 +139,16 @@ spec fn have_stepped(before: Films, after: Films, presses: [Press]) -> Bool {
   }
 }
 
+spec fn are_only_sprinkled(before: [Piece], after: [Piece], hands: Map<Int, Hand>) -> Bool {
+  after.size >= before.size and every i, piece in after {
+    if i < before.size {
+      piece.kind == before[i].kind
+    } else {
+      is_down(hands, if piece.kind == :scallion { Tool.scallion } else { Tool.sesame })
+    }
+  }
+}
+
 fn Soup.age_splashes(edit self) {
   for edit splash in @splashes { splash.age += 1 }
   @splashes.retain(splash => splash.age < ticks_per_ripple)
@@ -120,6 +158,7 @@ fn Soup.move_hands(edit self) {
   claim @slick.poured >= old @slick.poured and identical(@slick.films, old @slick.films)
   claim keeps_every_drop(old @slick.drops, @slick.drops)
   claim is_down(old @hands, :oil) or identical(@slick, old @slick)
+  claim are_only_sprinkled(old @pieces, @pieces, old @hands)
 
   for _, edit hand in @hands {
     hand.move()
@@ -205,6 +244,7 @@ fn Soup.part_drops(edit self) {
 fn Soup.move_garnish(edit self) {
   // Garnishes move neither oil nor broth, so they can't press two drops together.
   claim identical(self, Soup { ..old self, pieces: @pieces })
+  claim have_same_kinds(old @pieces, @pieces)
 
   for edit piece in @pieces {
     piece.node.velocity = drift.dragged(piece.node.velocity, @broth.velocity(piece.node.at))

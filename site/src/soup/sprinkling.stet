@@ -10,11 +10,6 @@ import ./hand { Hand }
 import ./soup { Soup }
 import ./splash { Splash }
 
-pub table most_pieces(kind: Kind) -> Int {
-  :scallion => 80
-  :sesame   => 220
-}
-
 // Each starts at once, so that the briefest tap adds something.
 pub fn sprinkle(edit soup: Soup, hand: Hand) {
   match hand.tool {
@@ -23,10 +18,6 @@ pub fn sprinkle(edit soup: Soup, hand: Hand) {
     :sesame if hand.age % 3 == 0 => toss(edit soup, :sesame, hand.tip)
     else => {}
   }
-}
-
-pub fn has_room_for(soup: Soup, kind: Kind) -> Bool {
-  soup.pieces.count(piece => piece.kind == kind) < most_pieces(kind)
 }
 
 // A drip that falls on oil has no broth to drain, so it swells the drop that it lands in.
@@ -50,10 +41,10 @@ fn drip(edit soup: Soup, tip: Vec) {
 }
 
 fn toss(edit soup: Soup, kind: Kind, tip: Vec) {
-  if not has_room_for(soup, kind) { return }
+  if not soup.has_room_for(kind) { return }
   throw = scatter(edit soup.rng, 26.0)
   at = limited(tip + throw, bowl_radius - kind.radius)
-  soup.pieces.push(Piece {
+  soup.add_piece(Piece {
     kind,
     node: Node { at, velocity: throw * 2.5 },
     angle: soup.rng.float() * tau,

@@ -1,6 +1,6 @@
-import ../physics/plane { origin, vec }
+import ../physics/plane { heading, origin, vec }
 import ./hand { Tool }
-import ./trials { bowl_of, drag, run }
+import ./trials { amounts, bowl_of, drag, run }
 
 test "a tap adds one drip, or one piece of the garnish that was chosen" {
   var soup = bowl_of([])
@@ -30,4 +30,17 @@ test "garnish that's sprinkled beyond the rim lands in the bowl, up to its limit
   drag(edit soup, :scallion, vec(460.0, -300.0), vec(460.0, 300.0), ticks: 700)
   run(edit soup, 1)
   expect soup.pieces.size == 80 and soup.pieces.all(piece => piece.gap_to_wall() > -0.001)
+}
+
+test "many hands that sprinkle at once stop at exactly each limit" {
+  var soup = bowl_of([])
+
+  // Neither limit is a multiple of seven, so each is reached partway through a tick.
+  for pointer in 0..21 {
+    soup.dip(pointer, [Tool.oil, :scallion, :sesame][pointer % 3], heading(F64(pointer)) * 250.0)
+  }
+
+  run(edit soup, 420)
+  expect Kind.all.map(kind => soup.pieces.count(piece => piece.kind == kind)) == [80, 220]
+  expect amounts(soup).sum() == 2400
 }
