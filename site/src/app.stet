@@ -4,9 +4,20 @@ import widgets/toasts
 import ./bowl_view { Bowl }
 import ./help { Help }
 import ./meal
+import ./rules/slick { Slick }
 import ./sound
+import ./soup/serving { serve }
+import ./soup/soup { Soup }
 import ./specials { Specials }
 import ./toolbox { Toolbox }
+
+// No handler goes around `Soup.tick` and its claims, except to serve a fresh bowl.
+claim never uses Slick.press except [Soup.tick]
+claim never uses Slick.join except [Soup.tick]
+claim never uses Slick.divide except [Soup.tick]
+claim never uses Slick.top_up except [Soup.tick]
+claim never uses Slick.pour except [Soup.tick, serve]
+claim never uses Soup.add_piece except [Soup.tick, serve]
 
 view Page() {
   var shows_help = false
