@@ -10,12 +10,23 @@ pub const fewest_corners = 4
 pub type Flaw = too_few_corners | crossing(earlier: Int, later: Int)
 
 pub type Outline { pub readonly corners: List<Corner> }
-  claim @corners.size >= fewest_corners
+  claim @corners.size >= 4
   claim every later in 0..@corners.size {
-    every earlier in first_stranger(@corners, later)..later - 1 {
-      never_meet(@corners[earlier], @corners[earlier + 1], @corners[later], end_of(@corners, later))
+    every earlier in 0..later {
+      are_neighbors(earlier, later, @corners.size)
+        or never_meet(
+          @corners[earlier],
+          @corners[earlier + 1],
+          @corners[later],
+          end_of(@corners, later),
+        )
     }
   }
+
+// The check has its own way to skip neighbors, so that a slip there can't weaken the claim too.
+spec fn are_neighbors(one: Int, other: Int, edges: Int) -> Bool {
+  (one - other).abs() == 1 or (one - other).abs() == edges - 1
+}
 
 pub fn Outline.new(take corners: List<Corner>) -> Outline fails Flaw {
   claim succeeds == (corners.size >= fewest_corners and is_clear_up_to(corners, corners.size))
