@@ -91,6 +91,22 @@ test "oil pours until the button is let go, and no longer" {
   expect tally(tab)[1] == total
 }
 
+test "a bowl that was cleared away in the middle of a pour doesn't go on pouring after Undo" {
+  set_time_limit(240s)
+  tab = open_page()
+  tab.click("Oil")
+  point(tab, origin)
+  tab.pointer_down()
+  wait(300ms)
+  total = tally(tab)[1]
+  tab.press_in("Fresh bowl", "enter")
+  tab.pointer_up()
+  expect total > 900 and tally(tab)[1] == 900
+  tab.press_in("Undo", "enter")
+  wait(500ms)
+  expect tally(tab)[1] == total
+}
+
 test "scallions show up green where they're sprinkled, and the page says when they run out" {
   set_time_limit(240s)
   tab = open_page()
@@ -101,6 +117,22 @@ test "scallions show up green where they're sprinkled, and the page says when th
   expect tab.texts(css(".hint")) == ["That was the last of the scallion. A fresh bowl brings more."]
   seen = List.filled_by(20, i => color(tab, vec(380.0, F64(i) * 5.0 - 50.0)))
   expect seen.count(shade => shade.g > shade.r) >= 4
+}
+
+// A film's 45 ticks only last three quarters of a second if the page runs 60 ticks a second. The
+// 196 seeds that fill a fresh bowl take 586 ticks, which is 9.8 seconds.
+test "the soup keeps the same pace on a slow screen and a fast one" {
+  set_time_limit(240s)
+  frame_rate = each(20, 50, 144)
+  tab = open_page()
+  tab.set_frame_rate(frame_rate)
+  tab.click("Sesame")
+  point(tab, origin)
+  tab.pointer_down()
+  wait(9600ms)
+  expect tab.texts(css(".hint"))[0].starts_with("Hold to sprinkle.")
+  wait(300ms)
+  expect tab.texts(css(".hint")) == ["That was the last of the sesame. A fresh bowl brings more."]
 }
 
 test "a bowl that's left for three minutes shows its rings at the rim, and the same figures" {
