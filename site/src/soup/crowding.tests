@@ -1,6 +1,6 @@
 import ../physics/body { Body }
 import ../physics/measure { radius_of }
-import ../physics/plane { vec }
+import ../physics/plane { origin, vec }
 import ../physics/ring
 
 // A large drop on the left and a small one on the right, with this much broth between them.
@@ -23,4 +23,17 @@ test "drops that are apart, or only just touch, aren't pressed" {
   drops = two_drops(each(2.8, 10.0))
   var rings = drops.map(drop => drop.body.nodes)
   expect jostle(drops, edit rings).is_empty()
+}
+
+test "of the drops within a long drop's reach, only the one against its flank is pressed" {
+  oval = ring.circle(origin, 100.0, 64).map(node => Node { at: vec(node.at.x, node.at.y / 4.0) })
+  radius = radius_of(5)
+  drops = [
+    Drop { id: 4, oil: 5, body: Body.round(vec(0.0, -35.0 - radius), radius) },
+    Drop { id: 9, oil: 78, body: Body.of(oval) else panic("an oval doesn't cross itself") },
+    Drop { id: 2, oil: 5, body: Body.round(vec(0.0, 25.5 + radius), radius) },
+  ]
+
+  var rings = drops.map(drop => drop.body.nodes)
+  expect jostle(drops, edit rings).map(press => press.pair) == [Pair(2, 9)]
 }
