@@ -31,13 +31,23 @@ A bowl can be too crowded for that once circles lie within a ring's width of the
 
 ## The rules that it keeps
 
-**Oil comes in whole units, and joining or cutting keeps the total.** This is proved. Every drop has at least one unit, and the drops always add up to what was poured. A joined drop has exactly the oil of the two that made it, and the two parts of a cut one have exactly its oil. That a cut shares the oil out by area, and that a drop settles to the area that its oil calls for, are only tested.
+**Oil comes in whole units, and joining or cutting keeps the total.** This is proved. Every drop has at least one unit, and the drops always add up to what was poured. No tick lowers that total, and none raises it unless an Oil tool is down. A joined drop has exactly the oil of the two that made it, and the two parts of a cut one have exactly its oil. A join, a cut or a pour leaves every other drop as it was. That a cut shares the oil out by area, that a drop settles to the area that its oil calls for, and that letting go lifts the Oil tool, are only tested.
 
-**Two drops merge only after being pressed together for long enough.** It's proved that a join is refused unless the film between those two drops has drained, and that no film drains until that pair has been reported as pressed on 45 ticks, which is three quarters of a second. A film refills as fast as it drains, so a pause loses some of the progress. Deciding which drops are pressed is physics, and is only tested. Oil that's poured straight onto a drop has no film to drain, so it swells that drop at once.
+**Two drops merge only after being pressed together for long enough.** It's proved that no drop vanishes in a tick unless that tick reports it as pressed against another, and that pair has been reported as pressed on at least 45 ticks. A new drop starts with full films. Each tick drains a pressed pair's film by one step of 45 and refills every other by one, so a pause loses some of the progress. A join is refused unless the film between those two drops has drained, and once it has, they don't both outlast the tick.
 
-**An outline never crosses itself.** This is checked for every new shape, and the check is proved: in any outline, two edges that aren't neighbors have no point in common. The physics can propose a tangled shape, and then its loop is snipped off, or the drop is made round again. That this leaves no drop stuck is only tested. The page draws the checked outline edge for edge, except that a small drop that's nearly round is drawn as a circle.
+That proof stops at the report. Deciding which drops are pressed is physics, and is only tested. So is the page's pace of 60 ticks a second, which makes 45 of them three quarters of a second. Oil that's poured straight onto a drop has no film to drain, so it swells that drop at once.
+
+**An outline never crosses itself.** This is checked for every new shape, and the check is proved: in any outline, two edges that aren't neighbors have no point in common. The physics can propose a tangled shape, and then its loop is snipped off, or the drop is made round again. That this leaves no drop stuck is only tested. The page draws the checked outline edge for edge, except that a small drop that's nearly round is drawn as a circle. No proof covers the drawing.
+
+**A bowl never holds more than 2,400 units, 500 circles, 80 rings or 220 seeds.** This is proved of every bowl. That the tools can fill one right up to each limit is only tested.
+
+**No garnish is lost or changes its kind.** This is proved of every tick, and so is that a tick adds a ring or a seed only while that tool is down. That the pieces stay inside the wall is only tested.
 
 **A fresh bowl that's left alone keeps its 48 circles and 900 units, and every garnish ends up at the rim.** It's proved that moving the garnishes leaves the oil and the currents exactly as they were. That the circles stay apart by themselves, and that the garnishes arrive without jumping or resting on oil, are only tested.
+
+The page runs the very `Soup.tick` that these proofs are about. The compiler checks that nothing else on the page pours, joins or cuts oil, drains a film or adds a garnish, except to serve a fresh bowl. It doesn't stop a handler from replacing the whole bowl, or all of its oil at once. Fresh bowl and Undo replace the bowl, and are only tested.
+
+No proof says that a tick ends, or that it never panics. Indexes, arithmetic and `require` lines are checked at run time wherever they aren't proved. So is that a chopstick's drop is still in the bowl.
 
 Everything else is only tested: that drops pull themselves round, quiver and pinch apart, the currents, how garnishes raft, that each special can be reached, and the page's controls and figures. One test has three hands play at random at the same time. No test hears the sound.
 
@@ -45,9 +55,9 @@ Everything else is only tested: that drops pull themselves round, quiver and pin
 
 In site/src:
 
-- rules/ has the first three rules and their proofs.
+- rules/ has the oil, the films and the outlines, with their proofs.
 - physics/ has shapes, tension, currents and garnishes.
-- soup/ puts those together into a bowl that moves on a tick at a time. Start at `Soup.tick`.
+- soup/ puts those together into a bowl that moves on a tick at a time. Start at `Soup.tick` and its claims.
 - paint/ draws it.
 - The files at the top are the page, whose state is in meal.stet.
 

@@ -102,7 +102,7 @@ pub fn Soup.tick(edit self) {
   claim have_stepped(old @slick.films, @slick.films, @presses)
 
   // No drop vanishes unless it's being pressed against another, and those two have been pressed
-  // together in 45 ticks.
+  // together on at least 45 ticks.
   claim every drop in old @slick.drops {
     has_drop(@slick.drops, drop.id) or any press in @presses {
       press.pair.has(drop.id) and @slick.films.ticks_pressed(press.pair) >= 45
@@ -114,7 +114,7 @@ pub fn Soup.tick(edit self) {
     if @slick.films.is_drained(pair) { not has_both(@slick.drops, pair) }
   }
 
-  // Every piece stays in the bowl and keeps its kind, and a new one comes only from its own tool.
+  // No piece is lost or changes its kind, and a new one comes only from its own tool.
   claim are_only_sprinkled(old @pieces, @pieces, old @hands)
 
   @age_splashes()
