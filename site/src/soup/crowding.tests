@@ -37,3 +37,17 @@ test "of the drops within a long drop's reach, only the one against its flank is
   var rings = drops.map(drop => drop.body.nodes)
   expect jostle(drops, edit rings).map(press => press.pair) == [Pair(2, 9)]
 }
+
+test "a drop in open broth isn't pressed by a sharp point that's far from it" {
+  // A whisk draws drops out into points like this arrowhead's barbs.
+  corners = [vec(120.0, 0.0), vec(-40.0, 40.0), vec(0.0, 0.0), vec(-40.0, -40.0)]
+  arrowhead = Body.of(corners.map(at => Node { at })) else panic("it doesn't cross itself")
+  drops = [
+    Drop { id: 0, oil: 48, body: arrowhead },
+    Drop { id: 1, oil: 3, body: Body.round(vec(-75.0, -80.0), radius_of(3)) },
+  ]
+
+  var rings = drops.map(drop => drop.body.nodes)
+  expect jostle(drops, edit rings).is_empty()
+  expect rings == drops.map(drop => drop.body.nodes)
+}
