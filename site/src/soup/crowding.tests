@@ -1,7 +1,9 @@
+import random
 import ../physics/body { Body }
 import ../physics/measure { radius_of }
-import ../physics/plane { origin, vec }
+import ../physics/plane { origin, scatter, vec }
 import ../physics/ring
+import ../physics/surveying { gap_between, gap_to, jagged_ring }
 
 // A large drop on the left and a small one on the right, with this much broth between them.
 fn two_drops(gap: F64) -> List<Drop> {
@@ -50,4 +52,19 @@ test "a drop in open broth isn't pressed by a sharp point that's far from it" {
   var rings = drops.map(drop => drop.body.nodes)
   expect jostle(drops, edit rings).is_empty()
   expect rings == drops.map(drop => drop.body.nodes)
+}
+
+test "a drop of any shape presses a bead that's against it, and none that's clear of it" (
+  seed: Int,
+) {
+  var rng = random.new(seed)
+  jagged = Body.of(jagged_ring(edit rng)) else panic("a star doesn't cross itself")
+  for _ in 0..50 {
+    bead = Body.round(scatter(edit rng, 160.0), radius_of(3))
+    drops = [Drop { id: 0, oil: 200, body: jagged }, Drop { id: 1, oil: 3, body: bead }]
+    var rings = drops.map(drop => drop.body.nodes)
+    is_pressed = not jostle(drops, edit rings).is_empty()
+    if gap_between(jagged.nodes, bead.nodes) > 3.0 { expect not is_pressed }
+    if bead.nodes.any(node => gap_to(jagged.nodes, node.at) < 2.0) { expect is_pressed }
+  }
 }

@@ -3,7 +3,9 @@ import random { Rng }
 import ../physics/measure { area_of, radius_of }
 import ../physics/plane { bowl_radius, scatter }
 import ../physics/ring
+import ../physics/surveying { gap_between }
 import ../rules/films { Pair }
+import ../rules/slick { Slick }
 import ./hand { Tool }
 import ./serving { serve }
 import ./soup { Soup }
@@ -23,13 +25,26 @@ fn fidget(edit soup: Soup, edit rng: Rng, tools: [Tool]) {
   }
 }
 
+// The cushion is 3 thick, and a third drop can shove one of the two by 5 before they're compared.
+// A drop that's poured during the tick has no earlier shape to measure.
+fn expect_touching(before: Slick, pair: Pair) {
+  low = before.find(pair.low) else return
+  high = before.find(pair.high) else return
+  expect gap_between(before.drops[low].body.nodes, before.drops[high].body.nodes) < 8.0
+}
+
 // Plays for a while, and keeps its own count of how long each pair was pressed before it merged.
 fn play(edit soup: Soup, seed: Int, tools: [Tool], ticks: Int) {
   var rng = random.new(seed), ticks_pressed = Map<Pair, Int>()
   for _ in 0..ticks {
     fidget(edit soup, edit rng, tools)
+    before = copy soup.slick
     soup.tick()
-    for press in soup.presses { ticks_pressed.get_or_insert(press.pair, 0) += 1 }
+    for press in soup.presses {
+      expect_touching(before, press.pair)
+      ticks_pressed.get_or_insert(press.pair, 0) += 1
+    }
+
     for splash in soup.splashes {
       if splash.cause is :joined(kept, lost) {
         expect (ticks_pressed.get(Pair(kept, lost)) else 0) >= 45
