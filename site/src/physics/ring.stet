@@ -78,28 +78,18 @@ pub fn contains(nodes: [Node], point: Vec) -> Bool {
 pub data Nearest { edge: Size, fraction: F64, normal: Vec, gap: F64 }
 
 pub fn nearest(nodes: [Node], point: Vec) -> Nearest {
-  corner = nearest_node(nodes, point)
-  forward = nodes[after(nodes, corner)].at - nodes[before(nodes, corner)].at
-  edge = if forward.dot(point - nodes[corner].at) > 0.0 { corner } else { before(nodes, corner) }
-  start = nodes[edge].at
-  along = nodes[after(nodes, edge)].at - start
-  fraction = (along.dot(point - start) / max(along.length_squared(), 1e-9)).clamp(0.0, 1.0)
-  away = point - (start + along * fraction)
-  normal = -along.perpendicular().normalize_or_zero()
-  Nearest {
-    edge,
-    fraction,
-    normal,
-    gap: if normal.dot(away) < 0.0 { -away.length() } else { away.length() },
-  }
-}
-
-pub fn nearest_node(nodes: [Node], point: Vec) -> Size {
-  var best: Size = 0, least = F64.infinity()
+  var edge: Size = 0, fraction = 0.0, least = F64.infinity()
   for i, node in nodes {
-    squared = (node.at - point).length_squared()
-    if squared < least { (best, least) = (i, squared) }
+    along = nodes[after(nodes, i)].at - node.at
+    offset = point - node.at
+    share = (along.dot(offset) / max(along.length_squared(), 1e-9)).clamp(0.0, 1.0)
+    squared = (offset - along * share).length_squared()
+    if squared < least { (edge, fraction, least) = (i, share, squared) }
   }
 
-  best
+  // Past a sharp corner, a point can be behind its nearest edge and still be outside the ring.
+  gap = if contains(nodes, point) { -least.sqrt() } else { least.sqrt() }
+  away = point - nodes[edge].at.mix(nodes[after(nodes, edge)].at, fraction)
+  normal = if gap.abs() > 1e-6 { away / gap } else { outward(nodes, edge) }
+  Nearest { edge, fraction, normal, gap }
 }

@@ -8,7 +8,7 @@ import ./ring { Node }
 pub fn jagged_ring(edit rng: Rng) -> List<Node> {
   count = rng.between(5, 24)
   List.filled_by(count, i => Node {
-    at: heading(tau * (F64(i) + 0.8 * rng.float()) / F64(count)) * (5.0 + 145.0 * rng.float())
+    at: heading(tau * (F64(i) + 0.8 * rng.float()) / F64(count)) * (5.0 + 145.0 * rng.float()),
   })
 }
 
@@ -21,7 +21,9 @@ pub fn gap_to(nodes: [Node], point: Vec) -> F64 {
     turn += start.cross(end).atan2(start.dot(end))
     least = min(least, start.length())
     is_abreast = start.dot(end - start) < 0.0 and end.dot(end - start) > 0.0
-    if is_abreast { least = min(least, start.cross(end).abs() / distance(start, end)) }
+    if is_abreast {
+      least = min(least, start.cross(end).abs() / distance(start, end))
+    }
   }
 
   if turn.abs() > pi { -least } else { least }
