@@ -1,5 +1,5 @@
 import ../physics/plane { origin, vec }
-import ./trials { amounts, bowl_of, drag, run }
+import ./trials { amounts, bowl_of, drag, oil_in_view, run }
 
 test "the chopstick catches a drop on its way, and leaves it where it's let go" {
   var soup = bowl_of([(each(1, 30, 300), vec(-100.0, 0.0))])
@@ -31,4 +31,16 @@ test "two chopsticks squeeze their drops into one, and both keep hold of it" {
   run(edit soup, 90)
   expect amounts(soup) == [80]
   expect soup.hands.all((_, hand) => hand.hold?.drop == soup.slick.drops[0].id)
+}
+
+test "a drop that has been wrapped round the held one doesn't vanish when they join" {
+  var soup = bowl_of([(450, vec(-110.0, 0.0)), (450, vec(150.0, 0.0))])
+  soup.dip(0, :chopstick, vec(-110.0, 0.0))
+  for tick in 0..60 {
+    soup.aim(0, vec(-110.0 + 17.0 * F64(tick), 0.0))
+    soup.tick()
+    expect oil_in_view(soup) > 850.0
+  }
+
+  expect amounts(soup) == [900]
 }

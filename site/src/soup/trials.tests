@@ -1,7 +1,8 @@
 // Helpers for the tests that set up a bowl and let it run.
 import ../physics/body { Body }
-import ../physics/measure { radius_of }
+import ../physics/measure { area_per_unit, radius_of }
 import ../physics/plane { Vec }
+import ../physics/ring
 import ../rules/slick { Oil }
 import ./hand { Tool }
 import ./soup { Soup }
@@ -17,6 +18,11 @@ pub fn run(edit soup: Soup, ticks: Int) {
 }
 
 pub fn amounts(soup: Soup) -> List<Int> { soup.slick.drops.map(drop => Int(drop.oil)).sorted() }
+
+// How many units of oil there seem to be, going by the area that the drops cover.
+pub fn oil_in_view(soup: Soup) -> F64 {
+  soup.slick.drops.sum(drop => ring.area(drop.body.nodes)) / area_per_unit
+}
 
 // Draws a utensil along a line, holds it at the end for `linger` ticks, and lifts it.
 pub fn drag(edit soup: Soup, tool: Tool, from: Vec, to: Vec, ticks: Int = 20, linger: Int = 0) {
