@@ -1,4 +1,6 @@
-import ./plane { heading, origin }
+import math { tau }
+import random
+import ./plane { Vec, heading, origin, vec }
 
 test "two circles fuse into a peanut that covers both, whichever way they lie" {
   toward = heading(F64(each(0..7)))
@@ -8,4 +10,50 @@ test "two circles fuse into a peanut that covers both, whichever way they lie" {
   expect fused.contains(large.center) and fused.contains(small.center) and fused.contains(origin)
   expect not fused.contains(toward.perpendicular() * 30.0)
   expect ring.area(fused.nodes).is_near(ring.area(large.nodes) + ring.area(small.nodes), 150.0)
+}
+
+// The drop that lies between a shore and the line x = `back`, after a whirlpool has turned it by
+// `twist` radians for each unit from the middle.
+fn twisted(shore: [Vec], back: F64, twist: F64) -> Body {
+  (first, last) = (shore[0], shore[shore.size - 1])
+  turns = [last, vec(back, last.y), vec(back, first.y), first]
+  var corners: List<Vec> = copy shore
+  for side in 0..3 {
+    for step in 1..20 {
+      corners.push(turns[side].mix(turns[side + 1], F64(step) / 20.0))
+    }
+  }
+
+  nodes =
+    corners.map(at => Node { at: heading(at.y.atan2(at.x) + twist * at.length()) * at.length() })
+  Body.of(nodes) else panic("it has an inside")
+}
+
+fn expect_winding_drops_to_fuse(seed: Int) {
+  var rng = random.new(seed)
+  (depth, waves, phase) = (rng.float() * 90.0, rng.float() * 3.0, rng.float() * tau)
+  twist = rng.float() / 60.0
+  seam = List.filled_by(
+    41,
+    i => vec(depth * (phase + tau * waves * F64(i) / 40.0).sin(), 6.0 * F64(i) - 120.0),
+  )
+  large = twisted(seam, -160.0, twist)
+  small = twisted(seam.map(at => at + vec(0.5 + 2.0 * rng.float(), 0.0)).reversed(), 130.0, twist)
+  both = ring.area(large.nodes) + ring.area(small.nodes)
+  expect both.is_near(290.0 * 240.0, 1500.0)
+  expect ring.area(fuse(large, small).nodes) > 0.95 * both
+}
+
+test "two drops keep their area as they fuse, however the seam between them winds" (seed: Int) {
+  expect_winding_drops_to_fuse(seed)
+}
+
+test "that goes for a seam whose bend would be cut off by a wide opening" {
+  expect_winding_drops_to_fuse(-81792618402)
+}
+
+test "a drop that's right inside another leaves it as it was" {
+  large = Body.round(origin, 100.0)
+  small = Body.round(vec(each(0.0, 40.0, 70.0), 0.0), 20.0)
+  expect fuse(large, small).nodes == large.nodes
 }

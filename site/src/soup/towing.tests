@@ -1,4 +1,8 @@
-import ../physics/plane { origin, vec }
+import math { tau }
+import random
+import ../physics/measure { radius_of }
+import ../physics/plane { heading, origin, scatter, vec }
+import ../rules/slick { Oil }
 import ./trials { amounts, bowl_of, drag, oil_in_view, run }
 
 test "the chopstick catches a drop on its way, and leaves it where it's let go" {
@@ -43,4 +47,26 @@ test "a drop that has been wrapped round the held one doesn't vanish when they j
   }
 
   expect amounts(soup) == [900]
+}
+
+test "however two drops are pushed together, their join covers what they both did" (seed: Int) {
+  var rng = random.new(seed)
+  sizes: List<Oil> = [1, 3, 8, 18, 40, 110, 190, 450, 800]
+  (held, other) = (sizes[rng.below(sizes.size)], sizes[rng.below(sizes.size)])
+  way = heading(rng.float() * tau)
+  start = way * -(radius_of(held) + 5.0)
+  var soup = bowl_of([(held, start), (other, way * (radius_of(other) + 5.0))])
+  end = way * 400.0 + scatter(edit rng, 80.0)
+  stroke_ticks = F64(rng.between(5, 120))
+  soup.dip(0, :chopstick, start)
+  for tick in 0..120 {
+    (count, seen) = (soup.slick.drops.size, oil_in_view(soup))
+    soup.aim(0, start.mix(end, min(F64(tick) / stroke_ticks, 1.0)))
+    soup.tick()
+
+    // Opening two outlines trims a little from each.
+    if soup.slick.drops.size < count {
+      expect seen - oil_in_view(soup) < 2.0 + F64(min(held, other)) / 5.0 + seen / 100.0
+    }
+  }
 }
