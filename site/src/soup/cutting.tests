@@ -1,3 +1,5 @@
+import math { tau }
+import random
 import ../physics/plane { heading, origin, vec }
 import ../rules/slick { Oil }
 import ./serving { serve }
@@ -107,4 +109,23 @@ test "in a bowl of 500 drops, the knife leaves a lens whole" {
     soup.tick()
     expect oil_in_view(soup) > 1350.0
   }
+}
+
+test "near the limit, two strokes make as many pieces as there's room for, and hide no oil" {
+  set_time_limit(120s)
+  room = each(0..5)
+  var rng = random.new(each(0..3))
+  oil = Oil(rng.between(100, 900))
+  var soup = nearly_full_bowl(oil, room)
+  way = heading(rng.float() * tau) * 200.0
+  for stroke in [way, way.perpendicular()] {
+    drag(edit soup, :knife, -stroke, stroke, ticks: rng.between(1, 3))
+  }
+
+  for _ in 0..70 {
+    soup.tick()
+    expect F64(soup.slick.poured) - oil_in_view(soup) < F64(oil) / 10.0
+  }
+
+  expect soup.slick.drops.size == min(503 - room, 500)
 }
