@@ -3,7 +3,7 @@ import ../physics/chord { Chord, Line }
 import ../physics/plane { Vec, distance, tick_seconds }
 import ../physics/ring { Node }
 import ../rules/films { DropId }
-import ../rules/slick { Drop, Slick }
+import ../rules/slick { Drop, Slick, most_drops }
 import ./hand { Hand }
 import ./parting
 import ./splash { Cause, Splash }
@@ -72,7 +72,10 @@ fn Cut.across(drop: Drop, line: Line) -> Cut? {
 
 // Moves the cuts on by one tick. Each line drifts with its drop. Two pinches in one drop would run
 // into each other, so a later cut waits its turn.
-pub fn advance(edit cuts: [Cut], slick: Slick, edit rings: [List<Node>]) {
+pub fn advance(edit cuts: List<Cut>, slick: Slick, edit rings: [List<Node>]) {
+  // A drop with no room to part mustn't be pinched, or its sides would cross and lose it a lobe.
+  cuts.truncate(most_drops - slick.drops.size)
+
   var busy = Set<DropId>()
   for edit cut in cuts {
     at = slick.find(cut.drop) else continue
