@@ -184,6 +184,23 @@ test "the keyboard alone can drizzle oil, and stops when the focus leaves the bo
   expect total > 940 and tally(tab)[1] == total
 }
 
+test "a knife that's held by the keyboard doesn't slash across to where the mouse is" {
+  set_time_limit(240s)
+  tab = open_page()
+  tab.press("2")
+  tab.focus(css("canvas"))
+  tab.key_down("right")
+  wait(2s)
+  tab.key_up("right")
+  tab.key_down("space")
+  point(tab, vec(-390.0, 0.0))
+  tab.key_down("up")
+  wait(150ms)
+  tab.key_up("up")
+  wait(1s)
+  expect tally(tab)[0] == 48
+}
+
 test "the help opens by its key, and closes again" {
   set_time_limit(240s)
   tab = open_page()
