@@ -1,6 +1,6 @@
 import test_tabs { css, wait }
-import ./looking { color, find_large_circle, open_page, pixel, point, shows_oil, tally }
-import ./physics/plane { heading, origin, vec }
+import ./looking { color, dipped_tip, find_large_circle, open_page, pixel, point, shows_oil, tally }
+import ./physics/plane { distance, heading, origin, vec }
 
 // These paint every frame in Chromium, perhaps without a GPU, so each has a long time limit.
 with test_tabs
@@ -199,6 +199,30 @@ test "a knife that's held by the keyboard doesn't slash across to where the mous
   tab.key_up("up")
   wait(1s)
   expect tally(tab)[0] == 48
+}
+
+test "while Space is held, only the arrow keys move the utensil, whatever other pointers do" {
+  set_time_limit(240s)
+  tab = open_page()
+  point(tab, vec(100.0, 100.0))
+  tab.focus(css("canvas"))
+  tab.key_down("space")
+  for (key, way) in [("left", vec(-1.0, 0.0)), ("down", vec(0.0, 1.0)), ("right", vec(1.0, 0.0))] {
+    start = dipped_tip(tab)
+    match key {
+      "left" => point(tab, vec(-200.0, -300.0))
+      "down" => tab.hover("Swirl")
+      else => tab.tap(css("canvas"))
+    }
+
+    tab.key_down(key)
+    wait(500ms)
+    tab.key_up(key)
+    wait(100ms)
+
+    // It glides 110 in half a second, less the frame that it takes to start.
+    expect distance(dipped_tip(tab), start + way * 100.0) < 15.0
+  }
 }
 
 test "the help opens by its key, and closes again" {

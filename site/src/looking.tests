@@ -1,7 +1,7 @@
 // Helpers for page tests, which find the oil as a person does, by looking at the canvas.
 import test_tabs { BrowserTab, TestColor, css, open_blank_tab, wait }
 import ./paint/bowl { outer_radius }
-import ./physics/plane { Vec, heading }
+import ./physics/plane { Vec, heading, vec }
 
 // A small window and few frames keep the tests quick. The soup still runs at its full speed.
 pub fn open_page() -> BrowserTab {
@@ -26,6 +26,13 @@ pub fn pixel(tab: BrowserTab, at: Vec) -> Vec {
 pub fn point(tab: BrowserTab, at: Vec) {
   place = pixel(tab, at)
   tab.point_at(css("canvas"), place.x, place.y)
+}
+
+// Where the one utensil that's in the soup is drawn.
+pub fn dipped_tip(tab: BrowserTab) -> Vec {
+  shift = tab.attribute(css(".utensil.dipped"), "transform") else panic("it has no place")
+  numbers = shift.replace("translate(", "").replace(")", "").split(' ').list().filter_map(word => word.to_float())
+  vec(numbers[0], numbers[1])
 }
 
 pub fn color(tab: BrowserTab, at: Vec) -> TestColor {
