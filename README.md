@@ -9,6 +9,16 @@ It's written in Stet, whose pages are experimental. It has only been tried in Ch
     stet prove
     stet release        # writes the site to site/dist
 
+## Open questions
+
+SPEC.md doesn't settle these. Each says what the page does today, and what it could do instead.
+
+- **Should a bowl be kept for longer?** A reload loses it. After Fresh bowl, Undo brings it back for six seconds, but not if the new bowl is touched and then replaced too. It could be saved, as the stamps are.
+- **Should an outline bounce off itself?** When several fingers whisk a large lens, its edges can cross. The snip that mends this can hide a lobe or fill in a bay, until the drop regains its area a moment later. The tally stays right. Stopping that would take a new kind of collision.
+- **Must garnishes reach the rim of a crowded bowl?** Among hundreds of circles, one or two can stay behind or on top of the oil. They could push the circles aside, but might then press two together.
+- **Should Spring wreath count a ring whose raft is at the rim?** It counts only those that touch the wall, so 80 rings that have all gathered can show 21/30.
+- **Should a drip wait before it joins the circle that it lands on?** It swells that circle at once, since no broth lies between them.
+
 ## How to play
 
 Pick a tool, and drag in the bowl with a mouse or with several fingers.
@@ -23,7 +33,7 @@ Pick a tool, and drag in the bowl with a mouse or with several fingers.
 
 S swirls the bowl, and ? shows the help. Without a pointer, tab to the bowl, move with the arrow keys and hold Space. The card of house specials has five things to try for. Its stamps are kept in your browser, but the bowl isn't.
 
-A bowl holds up to 2,400 units of oil, 500 circles, 80 rings and 220 seeds. A circle of one unit can't be cut.
+A bowl holds up to 2,400 units of oil, 500 circles, 80 rings and 220 seeds. A circle of one unit can't be cut, and the knife does nothing once there are 500.
 
 In a fresh bowl that's left alone, even after more pinches, every garnish reaches the rim within three minutes, which means that it touches the wall or is in a raft that does. Once the broth is calm, pieces have about ten seconds to form rafts before they drift outward. One that's held up wades through, over the oil if there's no way round. A raft can shed a piece as it settles, and that piece finds its own way back.
 
@@ -31,11 +41,11 @@ A bowl can be too crowded for that once circles lie within a ring's width of the
 
 ## The rules that it keeps
 
-**Oil comes in whole units, and joining or cutting keeps the total.** This is proved. Every drop has at least one unit, and the drops always add up to what was poured. No tick lowers that total, and none raises it unless an Oil tool is down. A joined drop has exactly the oil of the two that made it, and the two parts of a cut one have exactly its oil. A join, a cut or a pour leaves every other drop as it was. That a cut shares the oil out by area, that a drop settles to the area that its oil calls for, and that letting go lifts the Oil tool, are only tested.
+**Oil comes in whole units, and joining or cutting keeps the total.** This is proved. Every drop has at least one unit, and the drops always add up to what was poured. No tick lowers that total, and none raises it unless an Oil tool is down. A joined drop has exactly the oil of the two that made it, and the two parts of a cut one have exactly its oil. A join, a cut or a pour leaves every other drop as it was. That a cut shares the oil out by area, that a drop settles to the area that its oil calls for, that a join keeps both drops in view, and that letting go lifts the Oil tool, are only tested.
 
 **Two drops merge only after being pressed together for long enough.** It's proved that no drop vanishes in a tick unless that tick reports it as pressed against another, and that pair has been reported as pressed on at least 45 ticks. A new drop starts with full films. Each tick drains a pressed pair's film by one step of 45 and refills every other by one, so a pause loses some of the progress. A join is refused unless the film between those two drops has drained, and once it has, they don't both outlast the tick.
 
-That proof stops at the report. Deciding which drops are pressed is physics, and is only tested. So is the page's pace of 60 ticks a second, which makes 45 of them three quarters of a second. Oil that's poured straight onto a drop has no film to drain, so it swells that drop at once.
+That proof stops at the report. Deciding which drops are pressed is physics, and is only tested, against a plain measure of the gap between them. So is the page's pace of 60 ticks a second, which makes 45 of them three quarters of a second. Oil that's poured straight onto a drop has no film to drain, so it swells that drop at once.
 
 **An outline never crosses itself.** This is checked for every new shape, and the check is proved: in any outline, two edges that aren't neighbors have no point in common. The physics can propose a tangled shape, and then its loop is snipped off, or the drop is made round again. That this leaves no drop stuck is only tested. The page draws the checked outline edge for edge, except that a small drop that's nearly round is drawn as a circle. No proof covers the drawing.
 
@@ -45,7 +55,7 @@ That proof stops at the report. Deciding which drops are pressed is physics, and
 
 **A fresh bowl that's left alone keeps its 48 circles and 900 units, and every garnish ends up at the rim.** It's proved that moving the garnishes leaves the oil and the currents exactly as they were. That the circles stay apart by themselves, and that the garnishes arrive without jumping or resting on oil, are only tested.
 
-The page runs the very `Soup.tick` that these proofs are about. The compiler checks that nothing else on the page pours, joins or cuts oil, drains a film or adds a garnish, except to serve a fresh bowl. It doesn't stop a handler from replacing the whole bowl, or all of its oil at once. Fresh bowl and Undo replace the bowl, and are only tested.
+The page runs the very `Soup.tick` that these proofs are about. The compiler checks that nothing else on the page calls the functions that pour, join or cut oil, drain a film or add a garnish, except to serve a fresh bowl. It knows those by name, so a new one has to be added to the list in app.stet. It doesn't stop a handler from reshaping a drop, or from replacing the whole bowl or all of its oil at once. Fresh bowl and Undo replace the bowl, and are only tested.
 
 No proof says that a tick ends, or that it never panics. Indexes, arithmetic and `require` lines are checked at run time wherever they aren't proved. So is that a chopstick's drop is still in the bowl.
 
