@@ -31,7 +31,12 @@ pub fn point(tab: BrowserTab, at: Vec) {
 // Where the one utensil that's in the soup is drawn.
 pub fn dipped_tip(tab: BrowserTab) -> Vec {
   shift = tab.attribute(css(".utensil.dipped"), "transform") else panic("it has no place")
-  numbers = shift.replace("translate(", "").replace(")", "").split(' ').list().filter_map(word => word.to_float())
+  numbers = shift
+    .replace("translate(", "")
+    .replace(")", "")
+    .split(' ')
+    .list()
+    .filter_map(word => word.to_float())
   vec(numbers[0], numbers[1])
 }
 
