@@ -9,16 +9,6 @@ It's written in Stet, whose pages are experimental. It has only been tried in Ch
     stet prove
     stet release        # writes the site to site/dist
 
-## Open questions
-
-SPEC.md doesn't settle these. Each says what the page does today, and what it could do instead.
-
-- **Should a bowl be kept for longer?** A reload loses it. After Fresh bowl, Undo brings it back for six seconds, but not if the new bowl is touched and then replaced too. It could be saved, as the stamps are.
-- **Should an outline bounce off itself?** When several fingers whisk a large lens, its edges can cross. The snip that mends this can hide a lobe or fill in a bay, until the drop regains its area a moment later. The tally stays right. Stopping that would take a new kind of collision.
-- **Must garnishes reach the rim of a crowded bowl?** Among hundreds of circles, one or two can stay behind or on top of the oil. They could push the circles aside, but might then press two together.
-- **Should Spring wreath count a ring whose raft is at the rim?** It counts only those that touch the wall, so 80 rings that have all gathered can show 21/30.
-- **Should a drip wait before it joins the circle that it lands on?** It swells that circle at once, since no broth lies between them.
-
 ## How to play
 
 Pick a tool, and drag in the bowl with a mouse or with several fingers.
@@ -28,16 +18,18 @@ Pick a tool, and drag in the bowl with a mouse or with several fingers.
 | 1 | Chopstick | Tows the first circle that it touches. Press that against another until they join. |
 | 2 | Knife | Sweep through a circle, and it pinches in two. |
 | 3 | Spoon | Stir in circles to gather the oil, or whisk to tear it. |
-| 4 | Oil | Swells the circle under it, or drizzles new ones. |
+| 4 | Oil | Swells the circle under it at once, or drizzles new ones. |
 | 5, 6 | Scallion, Sesame | Each kind rafts with its own, shuns the other, and ends up at the rim. |
 
-S swirls the bowl, and ? shows the help. Without a pointer, tab to the bowl, move with the arrow keys and hold Space. The card of house specials has five things to try for. Its stamps are kept in your browser, but the bowl isn't.
+S swirls the bowl, and ? shows the help. Without a pointer, tab to the bowl, move with the arrow keys and hold Space. The card of house specials has five things to try for. Its stamps are kept in your browser, but a reload loses the bowl.
+
+After Fresh bowl, Undo brings back the last bowl for six seconds. It keeps one bowl only, so if the new one is touched and then replaced too, the first is gone.
 
 A bowl holds up to 2,400 units of oil, 500 circles, 80 rings and 220 seeds. A circle of one unit can't be cut, and the knife does nothing once there are 500.
 
 In a fresh bowl that's left alone, even after more pinches, every garnish reaches the rim within three minutes, which means that it touches the wall or is in a raft that does. Once the broth is calm, pieces have about ten seconds to form rafts before they drift outward. One that's held up wades through, over the oil if there's no way round. A raft can shed a piece as it settles, and that piece finds its own way back.
 
-A bowl can be too crowded for that once circles lie within a ring's width of the wall, since pieces may then be held behind them or wedged between them.
+A bowl can be too crowded for that once circles lie within a ring's width of the wall, since a few pieces may then be held behind them, wedged between them or left on top of the oil.
 
 ## The rules that it keeps
 
