@@ -17,6 +17,8 @@ pub type Body {
   pub readonly velocity: Vec,
   // How far the farthest node is from the center.
   pub readonly reach: F64,
+  // The ring's area, as a whole number so that claims can add it up.
+  pub readonly area: Size,
 }
 
 // Makes a body of a ring, after snipping off any loops in it. It's none if too little is left.
@@ -28,11 +30,13 @@ pub fn Body.of(take nodes: List<Node>) -> Body? {
     return Body.of(without_loop(nodes, earlier / 2, later / 2))
   }
 
-  if not (ring.area(nodes) > 0.0) { return none }
+  covered = ring.area(nodes)
+  if not (covered > 0.0) { return none }
+  area = try Size.of(try covered.round().to_int())
   middle = ring.mean(nodes)
   var reach = 0.0
   for node in nodes { reach = max(reach, distance(node.at, middle.at)) }
-  Body { nodes, outline, center: middle.at, velocity: middle.velocity, reach }
+  Body { nodes, outline, center: middle.at, velocity: middle.velocity, reach, area }
 }
 
 pub fn Body.round(center: Vec, radius: F64) -> Body {

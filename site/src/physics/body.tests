@@ -10,6 +10,11 @@ test "a round body's outline runs through the middle of each edge" {
   }
 }
 
+test "a body's area is that of its ring, to the nearest whole number" {
+  corners = [vec(0.0, 0.0), vec(30.5, 0.0), vec(30.5, 10.5), vec(0.0, 20.5)]
+  expect Body.of(corners.map(at => Node { at }))?.area == 473
+}
+
 test "a twist in a ring is snipped off, and the rest is kept" {
   var nodes = ring.circle(origin, 50.0, 20)
   nodes.swap(4, 5)

@@ -26,6 +26,9 @@ pub spec fn keeps_every_drop(before: [Drop], after: [Drop]) -> Bool {
   after.size >= before.size and every i, drop in before { after[i].id == drop.id }
 }
 
+// The area that the drops cover, of which a unit of oil calls for 100.
+pub spec fn in_view(drops: [Drop]) -> Int { drops.sum(drop => drop.body.area) }
+
 pub type Slick {
   pub readonly drops: List<Drop>,
   pub readonly films: Films,

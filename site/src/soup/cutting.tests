@@ -4,7 +4,7 @@ import ../physics/plane { heading, origin, vec }
 import ../rules/slick { Oil }
 import ./serving { serve }
 import ./soup { Soup }
-import ./trials { amounts, bowl_of, drag, oil_in_view, run }
+import ./trials { amounts, bowl_of, drag, nearly_full_bowl, oil_in_view, run }
 
 test "a stroke through the middle halves a drop for good, at any speed" {
   oil = each(2, 30, 400, 2400)
@@ -91,15 +91,6 @@ test "cutting and pouring stop at 500 drops" {
   drag(edit soup, :knife, vec(-400.0, 0.0), vec(400.0, 0.0))
   drag(edit soup, :oil, vec(0.0, -300.0), vec(0.0, 300.0))
   expect soup.slick.drops.size == 500
-}
-
-// One drop in the middle, and enough single units round it to leave room for this many more.
-fn nearly_full_bowl(oil: Oil, room: Int) -> Soup {
-  singles = List.filled_by(
-    499 - room,
-    i => (Oil(1), heading(F64(i) * 2.39996) * (F64(i) * 200.0 + 52000.0).sqrt()),
-  )
-  bowl_of([(oil, origin)] + singles)
 }
 
 test "in a bowl of 500 drops, the knife leaves a lens whole" {

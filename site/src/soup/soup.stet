@@ -6,7 +6,7 @@ import ../physics/garnish { Kind, Piece, have_same_kinds }
 import ../physics/plane { Vec, bowl_radius, scatter, tick_seconds }
 import ../physics/tension
 import ../rules/films { Films, Pair }
-import ../rules/slick { Slick, has_both, has_drop, keeps_every_drop }
+import ../rules/slick { Slick, has_both, has_drop, in_view, keeps_every_drop }
 import ./crowding { Press }
 import ./cutting { Cut }
 import ./drift
@@ -98,6 +98,12 @@ pub fn Soup.tick(edit self) {
   claim @slick.poured >= old @slick.poured
   claim is_down(old @hands, :oil) or @slick.poured == old @slick.poured
 
+  // Unless oil is poured or two drops join, the area in view changes by a twentieth of the bowl's
+  // oil at most. A unit covers 100.
+  claim @slick.poured > old @slick.poured
+    or has_join(@slick.films, @presses)
+    or 20 * (in_view(@slick.drops) - in_view(old @slick.drops)).abs() <= 100 * @slick.poured
+
   // Every film moves on by just one step, and only drains if its pair is among the presses.
   claim have_stepped(old @slick.films, @slick.films, @presses)
 
@@ -129,6 +135,10 @@ pub fn Soup.tick(edit self) {
 
 spec fn is_down(hands: Map<Int, Hand>, tool: Tool) -> Bool {
   any _, hand in hands { hand.tool == tool }
+}
+
+spec fn has_join(films: Films, presses: [Press]) -> Bool {
+  any press in presses { films.is_drained(press.pair) }
 }
 
 spec fn have_stepped(before: Films, after: Films, presses: [Press]) -> Bool {

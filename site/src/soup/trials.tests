@@ -1,7 +1,7 @@
 // Helpers for the tests that set up a bowl and let it run.
 import ../physics/body { Body }
 import ../physics/measure { area_per_unit, radius_of }
-import ../physics/plane { Vec }
+import ../physics/plane { Vec, heading, origin }
 import ../physics/ring
 import ../rules/slick { Oil }
 import ./hand { Tool }
@@ -11,6 +11,15 @@ pub fn bowl_of(drops: [(Oil, Vec)]) -> Soup {
   var soup = Soup.clear(1)
   for (oil, at) in drops { expect soup.slick.pour(oil, Body.round(at, radius_of(oil))) }
   soup
+}
+
+// One drop in the middle, and enough single units round it to leave room for this many more.
+pub fn nearly_full_bowl(oil: Oil, room: Int) -> Soup {
+  singles = List.filled_by(
+    499 - room,
+    i => (Oil(1), heading(F64(i) * 2.39996) * (F64(i) * 200.0 + 52000.0).sqrt()),
+  )
+  bowl_of([(oil, origin)] + singles)
 }
 
 pub fn run(edit soup: Soup, ticks: Int) {
