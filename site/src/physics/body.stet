@@ -3,7 +3,8 @@
 import math { pi, tau }
 import ../rules/grid { Coordinate, Corner, grid_limit }
 import ../rules/outline { Outline }
-import ./plane { Vec, bowl_radius, distance, limited, vec }
+import ./measure { scrap_area }
+import ./plane { Vec, bowl_radius, distance, limited, origin, vec }
 import ./ring { Node }
 
 const grid_steps_per_unit = 1024.0
@@ -21,13 +22,16 @@ pub type Body {
   pub readonly area: Size,
 }
 
-// Makes a body of a ring, after snipping off any loops in it. It's none if too little is left.
-pub fn Body.of(take nodes: List<Node>) -> Body? {
+// Makes a body of a ring, after snipping off any loops in it. It's none if too little is left, or
+// if the snips would hide or fill in more than `leeway` of area.
+pub fn Body.of(take nodes: List<Node>, leeway: F64 = scrap_area) -> Body? {
   outline = Outline(rounded(nodes)) catch flaw {
     :crossing(earlier, later) = flaw else return none
 
     // The outline has two edges for each of the ring's.
-    return Body.of(without_loop(nodes, earlier / 2, later / 2))
+    kept = without_loop(nodes, earlier / 2, later / 2)
+    change = (ring.area(kept) - ring.area(nodes)).abs()
+    return if change <= leeway { Body.of(kept, leeway: leeway - change) } else { none }
   }
 
   covered = ring.area(nodes)
@@ -50,6 +54,11 @@ pub fn Body.beaded(self) -> Body {
   Body.round(limited(@center, bowl_radius - radius), radius)
 }
 
+// The same shape, with nothing in it moving.
+pub fn Body.halted(self) -> Body {
+  Body { ..self, nodes: @nodes.map(node => Node { at: node.at }), velocity: origin }
+}
+
 // How far apart a drop's nodes should be. A large drop bends gently, and so needs fewer.
 pub fn node_spacing(radius: F64) -> F64 { min(0.7 * radius, 8.0 + radius / 40.0) }
 
@@ -63,14 +72,7 @@ pub fn position(corner: Corner) -> Vec { vec(F64(corner.x), F64(corner.y)) / gri
 // Cuts off each corner of a ring. That's done before the check and not while painting, so the line
 // that's drawn is the very one that's known not to cross itself.
 fn rounded(nodes: [Node]) -> List<Corner> {
-  var corners = List<Corner>()
-  for i, node in nodes {
-    next = nodes[ring.after(nodes, i)]
-    corners.push(snap(node.at.mix(next.at, 0.25)))
-    corners.push(snap(node.at.mix(next.at, 0.75)))
-  }
-
-  corners
+  List.filled_by(2 * nodes.size, i => snap(ring.rounded_corner(nodes, i).at))
 }
 
 fn snap(point: Vec) -> Corner { Corner { x: to_grid(point.x), y: to_grid(point.y) } }

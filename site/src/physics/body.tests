@@ -21,6 +21,13 @@ test "a twist in a ring is snipped off, and the rest is kept" {
   expect Body.of(nodes)?.nodes.size == 18
 }
 
+test "a twist that would lose more than a scrap makes no body, unless that's allowed" {
+  circle = ring.circle(origin, 50.0, 20)
+  nodes = circle[..12] + circle[12..].reversed()
+  expect Body.of(nodes) is none
+  expect Body.of(nodes, leeway: F64.infinity())?.nodes.size == 12
+}
+
 test "a ring that's inside out, or has a node that's nowhere, makes no body" {
   var nodes = ring.circle(origin, 50.0, 4)
   expect Body.of(nodes.reversed()) is none

@@ -2,7 +2,7 @@
 import math { tau }
 import ./body { Body, node_spacing }
 import ./contact { cushion }
-import ./measure { area_per_unit, radius_of }
+import ./measure { radius_of, scrap_area }
 import ./plane { Vec }
 import ./ring { Node }
 
@@ -70,5 +70,5 @@ fn is_roundish(nodes: [Node], oil: Int) -> Bool {
 }
 
 fn holds_a_drop(nodes: [Node], from: Size, to: Size) -> Bool {
-  ring.area(ring.arc(nodes, from, to)) > 3.0 * area_per_unit
+  ring.area(ring.arc(nodes, from, to)) > scrap_area
 }

@@ -16,7 +16,7 @@ pub fn fuse(large: Body, small: Body) -> Body {
   for widest in [0.5, 0.0] {
     large_edge = free_edge(large.nodes, facing, small.nodes, widest)
     small_edge = free_edge(small.nodes, closest, large.nodes, widest)
-    fused = Body.of(large_edge + small_edge) else continue
+    fused = Body.of(large_edge + small_edge, leeway: F64.infinity()) else continue
     if ring.area(fused.nodes) > ring.area(best.nodes) { best = fused }
   }
 

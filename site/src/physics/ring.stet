@@ -27,6 +27,12 @@ pub fn between(a: Node, b: Node, fraction: F64) -> Node {
   Node { at: a.at.mix(b.at, fraction), velocity: a.velocity.mix(b.velocity, fraction) }
 }
 
+// A ring is drawn with its corners cut off, which leaves two new ones on each of its edges.
+pub fn rounded_corner(nodes: [Node], corner: Size) -> Node {
+  edge = corner / 2
+  between(nodes[edge], nodes[after(nodes, edge)], if corner % 2 == 0 { 0.25 } else { 0.75 })
+}
+
 // The nodes from `first` round to `last`, with both of those.
 pub fn arc(nodes: [Node], first: Int, last: Int) -> List<Node> {
   count = (last - first).floor_mod(nodes.size) + 1

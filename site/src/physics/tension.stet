@@ -14,6 +14,7 @@ const viscosity = 0.3
 const spreading_speed = 110.0
 
 // Moves a ring on by one tick, once the forces from outside have been added to its velocities.
+// Each node keeps its place in the list.
 pub fn advance(take nodes: List<Node>, oil: Int) -> List<Node> {
   radius = radius_of(oil)
   tighten(edit nodes, radius)
@@ -26,7 +27,7 @@ pub fn advance(take nodes: List<Node>, oil: Int) -> List<Node> {
   even_out(edit nodes)
   restore_area(edit nodes, area_of(oil))
   for edit node in nodes { keep_within(edit node, bowl_radius - 1.0) }
-  respaced(nodes, node_spacing(radius))
+  nodes
 }
 
 // Stops a node at the wall, along which it can still slide.
@@ -93,7 +94,8 @@ fn even_out(edit nodes: [Node]) {
 }
 
 // Leaves out nodes where they're crowded, and adds some where the edge has been stretched.
-fn respaced(nodes: [Node], spacing: F64) -> List<Node> {
+pub fn respaced(nodes: [Node], oil: Int) -> List<Node> {
+  spacing = node_spacing(radius_of(oil))
   var kept = List<Node>(), spare = nodes.size - 8, skipped_last = false
   for i, node in nodes {
     next = nodes[after(nodes, i)]

@@ -6,6 +6,8 @@ fn oval(oil: Int, stretch: F64) -> List<Node> {
     .map(node => Node { at: vec(node.at.x * stretch, node.at.y / stretch) })
 }
 
+fn next(nodes: [Node], oil: Int) -> List<Node> { respaced(advance(nodes, oil), oil) }
+
 fn width_over_height(nodes: [Node]) -> F64 {
   span(nodes.map(node => node.at.x)) / span(nodes.map(node => node.at.y))
 }
@@ -22,7 +24,7 @@ test "a stretched drop of any size pulls itself round, and covers its proper are
   for _ in 0..600 {
     // This stands in for the drag of the broth.
     for edit node in nodes { node.velocity *= 0.97 }
-    nodes = advance(nodes, oil)
+    nodes = next(nodes, oil)
   }
 
   expect ring.area(nodes).is_near(area_of(oil), area_of(oil) / 100.0)
@@ -32,7 +34,7 @@ test "a stretched drop of any size pulls itself round, and covers its proper are
 test "it overshoots on the way, and so quivers" {
   var nodes = oval(60, 1.4), swings = 0, is_wide = true
   for _ in 0..120 {
-    nodes = advance(nodes, 60)
+    nodes = next(nodes, 60)
     if is_wide != (width_over_height(nodes) > 1.0) {
       is_wide = not is_wide
       swings += 1
@@ -45,7 +47,7 @@ test "it overshoots on the way, and so quivers" {
 test "a drop that's thrown at the wall stays in the bowl" {
   var nodes = oval(60, 1.0).map(node => Node { ..node, velocity: vec(800.0, 0.0) })
   for _ in 0..120 {
-    nodes = advance(nodes, 60)
+    nodes = next(nodes, 60)
     expect nodes.all(node => node.at.length() <= bowl_radius)
   }
 }

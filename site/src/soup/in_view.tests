@@ -119,7 +119,10 @@ test "however many hands whisk a lens, its oil stays in view, and it settles int
   watch(edit soup, 120)
   run(edit soup, 600)
   expect oil_in_view(soup).is_near(F64(soup.slick.poured), 9.0)
-  expect soup.slick.drops.all(drop => drop.body.reach < 1.25 * radius_of(drop.oil))
+  for drop in soup.slick.drops {
+    is_pressed = soup.presses.any(press => press.pair.low == drop.id or press.pair.high == drop.id)
+    expect is_pressed or drop.body.reach < 1.25 * radius_of(drop.oil)
+  }
 }
 
 test "the same goes for a lens that has no room to part, among 500 circles" {

@@ -1,6 +1,5 @@
 // Everything in the bowl. This knows nothing about the page.
 import random { Rng }
-import ../physics/body { Body }
 import ../physics/broth { Broth }
 import ../physics/garnish { Kind, Piece, have_same_kinds }
 import ../physics/plane { Vec, bowl_radius, scatter, tick_seconds }
@@ -14,6 +13,7 @@ import ./gathering
 import ./hand { Hand, Tool }
 import ./merging
 import ./parting
+import ./shaping
 import ./splash { Splash, ticks_per_ripple }
 import ./sprinkling
 import ./towing
@@ -209,8 +209,8 @@ fn Soup.move_oil(edit self) {
   @presses = crowding.jostle(@slick.drops, edit rings)
   @slick.press(@presses.map(press => press.pair))
   for at, nodes in take rings {
-    body = Body.of(tension.advance(nodes, @slick.drops[at].oil)) else @slick.drops[at].body.beaded()
-    @slick.reshape(at, body)
+    moved = tension.advance(nodes, @slick.drops[at].oil)
+    @slick.reshape(at, shaping.next_body(@slick.drops[at], moved))
   }
 }
 

@@ -1,0 +1,31 @@
+// Gives each drop its next shape, without hiding any of its oil or filling in any broth.
+import ../physics/body { Body }
+import ../physics/folding
+import ../physics/measure { scrap_area }
+import ../physics/ring { Node }
+import ../physics/tension { respaced }
+import ../rules/slick { Drop }
+
+// `moved` is where the physics would take each of the drop's nodes.
+pub fn next_body(drop: Drop, take moved: List<Node>) -> Body {
+  proposed = Body.of(respaced(moved, drop.oil)) else untangled(drop, edit moved)
+  if proposed is some(whole) { return whole }
+
+  // The last shape was a good one, so one that's near enough to it will be too.
+  for share in [1.0, 0.5, 0.25, 0.125, 0.0625] {
+    if Body.of(part_way(drop.body.nodes, moved, share)) is some(partial) { return partial }
+  }
+
+  drop.body.halted()
+}
+
+// A drop that's hardly more than a scrap is just made round again.
+fn untangled(drop: Drop, edit moved: [Node]) -> Body? {
+  if ring.area(drop.body.nodes) < 2.0 * scrap_area { return drop.body.beaded() }
+  folding.keep_apart(drop.body.nodes, edit moved)
+  Body.of(respaced(moved, drop.oil))
+}
+
+fn part_way(last: [Node], moved: [Node], share: F64) -> List<Node> {
+  List.filled_by(moved.size, i => Node { ..moved[i], at: last[i].at.mix(moved[i].at, share) })
+}
