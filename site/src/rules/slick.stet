@@ -9,6 +9,10 @@ pub const capacity = 2400
 // With more drops than this, the page couldn't keep up.
 pub const most_drops = 500
 
+// For each unit in the bowl, the area in view may change by this much in a tick. That's a 25th,
+// which leaves some of README.md's twentieth for the rounding of each drop's area.
+const leeway_per_unit = 4
+
 // Oil is measured in whole units.
 pub type Oil = Int where 1 <= it <= capacity
 
@@ -33,12 +37,15 @@ pub type Slick {
   pub readonly drops: List<Drop>,
   pub readonly films: Films,
   pub readonly poured: Int,
+  // The area that new shapes have added in this tick, less what they've taken away.
+  pub readonly swelling: Int,
   next_id: DropId,
 }
   // Every unit that was ever poured is in some drop.
   claim @drops.sum(drop => drop.oil) == @poured
   // The limits are written out as README.md gives them, so that a slip in a constant is caught.
   claim 0 <= @poured <= 2400 and @drops.size <= 500
+  claim @swelling.abs() <= @poured * leeway_per_unit
   // No two drops share an id, so none can be taken for another that has been pressed.
   claim every drop in @drops { drop.id < @next_id }
   claim every later in 0..@drops.size {
@@ -55,7 +62,7 @@ pub fn Slick.new() -> Slick {
     result.films.loss(pair) == 0 and result.films.ticks_pressed(pair) == 0
   }
 
-  Slick { drops: [], films: Films(), poured: 0, next_id: 0 }
+  Slick { drops: [], films: Films(), poured: 0, swelling: 0, next_id: 0 }
 }
 
 // Where a drop is in `drops`.
@@ -108,8 +115,17 @@ pub fn Slick.top_up(edit self, at: Int, oil: Oil) {
   @poured += oil
 }
 
+// Whether a drop may come to cover this area. All the drops share one leeway in each tick.
+pub fn Slick.may_cover(self, at: Int, area: Int) -> Bool {
+  require 0 <= at < @drops.size
+
+  (@swelling + area - @drops[at].body.area).abs() <= @poured * leeway_per_unit
+}
+
 pub fn Slick.reshape(edit self, at: Int, take body: Body) {
   require 0 <= at < @drops.size
+  proved require @may_cover(at, body.area)
+  claim in_view(@drops) - @swelling == old (in_view(@drops) - @swelling)
   claim @drops.size == old @drops.size and identical(@films, old @films)
   claim every i, drop in old @drops { @drops[i].id == drop.id and @drops[i].oil == drop.oil }
   claim every i, drop in old @drops {
@@ -118,15 +134,17 @@ pub fn Slick.reshape(edit self, at: Int, take body: Body) {
 
   claim @poured == old @poured
 
+  @swelling += body.area - @drops[at].body.area
   @drops[at].body = body
 }
 
 // Lets one tick pass, in which these pairs were pressed together. Nothing else drains a film.
 pub fn Slick.press(edit self, pressed: [Pair]) {
   proved require every pair in pressed { has_both(@drops, pair) }
-  claim identical(self, Slick { ..old self, films: (old @films).after_tick(pressed) })
+  claim identical(self, Slick { ..old self, films: (old @films).after_tick(pressed), swelling: 0 })
 
   @films = @films.after_tick(pressed)
+  @swelling = 0
 }
 
 // Pours the drop at `lost` into the one at `kept`, if the film between them has drained.
@@ -166,7 +184,8 @@ spec fn place_without(at: Int, lost: Int) -> Int {
 // Moves `share` units out of a drop and into a new one, which comes last in `drops`.
 pub fn Slick.divide(edit self, at: Int, share: Oil, take rest: Body, take piece: Body) {
   require 0 <= at < @drops.size and share < @drops[at].oil
-  proved require @drops.size < most_drops
+  proved require @drops.size < most_drops and @may_cover(at, rest.area + piece.area)
+  claim in_view(@drops) - @swelling == old (in_view(@drops) - @swelling)
   claim @drops.size == old @drops.size + 1
   claim @drops[at].oil == old @drops[at].oil - share and @drops[@drops.size - 1].oil == share
   claim @drops[at].id == old @drops[at].id
@@ -175,6 +194,7 @@ pub fn Slick.divide(edit self, at: Int, share: Oil, take rest: Body, take piece:
   claim every i, drop in old @drops { i == at or identical(@drops[i], drop) }
   claim @poured == old @poured and identical(@films, old @films)
 
+  @swelling += rest.area + piece.area - @drops[at].body.area
   @drops[at].oil -= share
   @drops[at].body = rest
   @drops.push(Drop { id: @next_id, oil: share, body: piece })

@@ -10,9 +10,12 @@ pub fn part_if_thin(edit slick: Slick, at: Int) -> Splash? {
 }
 
 pub fn divide(edit slick: Slick, at: Int, take parting: Parting) -> Splash? {
-  claim slick.drops.size == min(old slick.drops.size + 1, 500)
+  require 0 <= at < slick.drops.size
+  spec keeps_area = old slick.may_cover(at, parting.rest.area + parting.piece.area)
+  claim slick.drops.size == min(old slick.drops.size + Int(keeps_area), 500)
 
   if slick.drops.size >= most_drops { return none }
+  if not slick.may_cover(at, parting.rest.area + parting.piece.area) { return none }
   slick.divide(at, parting.share, parting.rest, parting.piece)
   Splash {
     cause: :parted(slick.drops[at].id, slick.drops[slick.drops.size - 1].id),

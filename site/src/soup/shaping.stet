@@ -4,16 +4,21 @@ import ../physics/folding
 import ../physics/measure { scrap_area }
 import ../physics/ring { Node }
 import ../physics/tension { respaced }
-import ../rules/slick { Drop }
+import ../rules/slick { Drop, Slick }
 
-// `moved` is where the physics would take each of the drop's nodes.
-pub fn next_body(drop: Drop, take moved: List<Node>) -> Body {
+// `moved` is where the physics would take each node of the drop at `at`.
+pub fn next_body(slick: Slick, at: Int, take moved: List<Node>) -> Body {
+  require 0 <= at < slick.drops.size
+  claim slick.may_cover(at, result.area)
+
+  drop = slick.drops[at]
   proposed = Body.of(respaced(moved, drop.oil)) else untangled(drop, edit moved)
-  if proposed is some(whole) { return whole }
+  if proposed is some(whole) and slick.may_cover(at, whole.area) { return whole }
 
   // The last shape was a good one, so one that's near enough to it will be too.
   for share in [1.0, 0.5, 0.25, 0.125, 0.0625] {
-    if Body.of(part_way(drop.body.nodes, moved, share)) is some(partial) { return partial }
+    partial = Body.of(part_way(drop.body.nodes, moved, share)) else continue
+    if slick.may_cover(at, partial.area) { return partial }
   }
 
   drop.body.halted()

@@ -168,6 +168,7 @@ fn Soup.move_hands(edit self) {
   claim @slick.poured >= old @slick.poured and identical(@slick.films, old @slick.films)
   claim keeps_every_drop(old @slick.drops, @slick.drops)
   claim is_down(old @hands, :oil) or identical(@slick, old @slick)
+  claim @slick.poured > old @slick.poured or identical(@slick, old @slick)
   claim are_only_sprinkled(old @pieces, @pieces, old @hands)
 
   for _, edit hand in @hands {
@@ -202,6 +203,7 @@ fn Soup.move_oil(edit self) {
   claim @slick.poured == old @slick.poured
   claim have_stepped(old @slick.films, @slick.films, @presses)
   claim keeps_every_drop(old @slick.drops, @slick.drops)
+  claim in_view(@slick.drops) == in_view(old @slick.drops) + @slick.swelling
 
   var rings = drift.carried(@slick.drops, @broth)
   for _, hand in @hands { towing.tow(hand, @slick, edit rings) }
@@ -210,7 +212,7 @@ fn Soup.move_oil(edit self) {
   @slick.press(@presses.map(press => press.pair))
   for at, nodes in take rings {
     moved = tension.advance(nodes, @slick.drops[at].oil)
-    @slick.reshape(at, shaping.next_body(@slick.drops[at], moved))
+    @slick.reshape(at, shaping.next_body(@slick, at, moved))
   }
 }
 
@@ -227,6 +229,8 @@ fn Soup.merge_drops(edit self) {
     if @slick.films.is_drained(press.pair) { not has_both(@slick.drops, press.pair) }
   }
 
+  claim has_join(@slick.films, @presses) or identical(@slick, old @slick)
+
   for press in copy @presses {
     if merging.merge_if_drained(edit @slick, press) is some(splash) { @add_splash(splash) }
   }
@@ -236,6 +240,7 @@ fn Soup.part_drops(edit self) {
   claim identical(@presses, old @presses)
   claim @slick.poured == old @slick.poured and identical(@slick.films, old @slick.films)
   claim keeps_every_drop(old @slick.drops, @slick.drops)
+  claim in_view(@slick.drops) - @slick.swelling == old (in_view(@slick.drops) - @slick.swelling)
   claim every i in old @slick.drops.size..@slick.drops.size {
     @slick.films.are_full_around(@slick.drops[i].id)
   }
