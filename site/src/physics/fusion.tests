@@ -57,3 +57,25 @@ test "a drop that's right inside another leaves it as it was" {
   small = Body.round(vec(each(0.0, 40.0, 70.0), 0.0), 20.0)
   expect fuse(large, small).nodes == large.nodes
 }
+
+// Part of a band round the origin, from one angle to another, between two radii.
+fn band(from: F64, to: F64, inner: F64, outer: F64) -> Body {
+  steps = ((to - from) * outer / 10.0).to_int_clamped(2, 200)
+  ways = List.filled_by(steps + 1, i => heading(from + (to - from) * F64(i) / F64(steps)))
+  across = List.filled_by(4, i => inner + (outer - inner) * F64(i + 1) / 5.0)
+  corners = ways.map(way => way * outer)
+    + across.reversed().map(radius => heading(to) * radius)
+    + ways.reversed().map(way => way * inner)
+    + across.map(radius => heading(from) * radius)
+  Body.of(corners.map(at => Node { at })) else panic("a band doesn't cross itself")
+}
+
+fn expect_open_bay(horseshoe: Body, plug: Body) {
+  fused = fuse(horseshoe, plug)
+  expect not fused.contains(origin)
+  expect (fused.area - horseshoe.area - plug.area).abs() < 1000
+}
+
+test "a drop that plugs a horseshoe's mouth joins it, and the bay behind is still broth" {
+  expect_open_bay(band(0.49, tau - 0.49, 100.0, 160.0), band(-0.5, 0.5, 105.0, 155.0))
+}
