@@ -79,3 +79,14 @@ fn expect_open_bay(horseshoe: Body, plug: Body) {
 test "a drop that plugs a horseshoe's mouth joins it, and the bay behind is still broth" {
   expect_open_bay(band(0.49, tau - 0.49, 100.0, 160.0), band(-0.5, 0.5, 105.0, 155.0))
 }
+
+test "that goes for any two drops that graze at both ends of a bay" (seed: Int) {
+  var rng = random.new(seed)
+  (inner, width) = (30.0 + 170.0 * rng.float(), 25.0 + 50.0 * rng.float())
+  (start, sweep) = (rng.float() * tau, 0.6 + 2.4 * rng.float())
+  (one, other) = (3.0 * rng.float() / (inner + width), 3.0 * rng.float() / (inner + width))
+  expect_open_bay(
+    band(start + sweep, start + tau, inner, inner + width),
+    band(start - one, start + sweep + other, inner + 3.0, inner + width - 3.0),
+  )
+}
