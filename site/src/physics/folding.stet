@@ -6,7 +6,7 @@ import ./ring { Node, after, rounded_corner }
 import ./tension { keep_within }
 
 // Stretches that have met are set this far apart.
-const clearance = 1.5
+pub const clearance = 1.5
 
 // Edges that are within this many of each other can only make a loop that's small enough to snip.
 const neighborhood = 4

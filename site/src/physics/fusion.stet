@@ -2,9 +2,45 @@
 // a peanut, whose own tension snaps it open and sets it quivering.
 import ./body { Body }
 import ./contact { cushion }
+import ./folding { clearance }
+import ./measure { scrap_area }
+import ./plane { bowl_radius }
 import ./ring { Node, after, before }
+import ./tension { keep_within }
+
+// Two drops that overlap by more than this aren't side by side. One has been driven into the other.
+const deepest_graze = 3.0 * cushion
 
 pub fn fuse(large: Body, small: Body) -> Body {
+  both = large.area + small.area
+  fused = bridged(large, small)
+  error = (fused.area - both).abs()
+  if F64(error) <= scrap_area { return fused }
+
+  // If they graze somewhere else too, their join has a loop, and snipping that has hidden a lobe or
+  // filled in a bay. So they're eased apart first.
+  var large_nodes = copy large.nodes, small_nodes = copy small.nodes
+  for _ in 0..3 {
+    ease_away(edit small_nodes, large_nodes)
+    ease_away(edit large_nodes, small_nodes)
+  }
+
+  eased = bridged(Body.of(large_nodes) else return fused, Body.of(small_nodes) else return fused)
+  if (eased.area - both).abs() < error { eased } else { fused }
+}
+
+// Moves the nodes that graze the other ring half of the way to being clear of it.
+fn ease_away(edit nodes: [Node], other: [Node]) {
+  for edit node in nodes {
+    spot = ring.nearest(other, node.at)
+    if -deepest_graze < spot.gap < clearance {
+      node.at += spot.normal * ((clearance - spot.gap) / 2.0)
+      keep_within(edit node, bowl_radius - 1.0)
+    }
+  }
+}
+
+fn bridged(large: Body, small: Body) -> Body {
   // They may touch in several places, and both have to be opened at the same one.
   closest = closest_node(small.nodes, large.nodes)
   spot = ring.nearest(large.nodes, small.nodes[closest].at)
