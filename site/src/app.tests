@@ -1,4 +1,4 @@
-import test_tabs { css, wait }
+import test_tabs { becomes_true, css, wait }
 import ./looking { color, dipped_tip, find_large_circle, open_page, pixel, point, shows_oil, tally }
 import ./physics/plane { distance, heading, origin, vec }
 
@@ -144,6 +144,19 @@ test "a bowl that's left for three minutes shows its rings at the rim, and the s
   expect not open_broth.any(shade => shade.g > shade.r)
   rim = List.filled_by(314, i => color(tab, heading(F64(i) / 50.0) * 380.0))
   expect rim.count(shade => shade.g > shade.r) >= 4
+}
+
+test "31 rings that are left to drift earn Spring wreath" {
+  set_time_limit(10m)
+  tab = open_page()
+  tab.click("Scallion")
+  point(tab, origin)
+  tab.pointer_down()
+  wait(2500ms)
+  tab.pointer_up()
+  stamp = css(".stamp[aria-label='Spring wreath is done']")
+  expect tab.count(stamp) == 0
+  expect becomes_true(3m, () => tab.count(stamp) == 1)
 }
 
 test "slicing to a hundred circles earns a stamp, which outlasts the bowl and the page" {

@@ -3,7 +3,6 @@ import random
 import ../physics/plane { heading, origin, vec }
 import ../rules/slick { Oil }
 import ./serving { serve }
-import ./soup { Soup }
 import ./trials { amounts, bowl_of, drag, nearly_full_bowl, oil_in_view, run }
 
 test "a stroke through the middle halves a drop for good, at any speed" {

@@ -1,4 +1,4 @@
-import ../physics/plane { heading, vec }
+import ../physics/plane { heading, origin, vec }
 import ../physics/ring { Node }
 import ./serving { serve }
 import ./trials { bowl_of, drag, run }
@@ -57,5 +57,31 @@ test "sprinkling and waiting make the island and the wreath" {
 
   run(edit soup, 600)
   expect Goal.raft.progress(soup).is_complete()
+  expect Goal.wreath.progress(soup).is_complete()
+}
+
+test "the wreath counts the rings in a raft at the wall, but none that only a seed links to it" {
+  var soup = bowl_of([])
+  at_rim = [vec(387.0, 0.0), vec(363.0, 0.0), vec(339.0, 0.0), vec(0.0, 388.0)]
+  for at in at_rim[..] + [vec(0.0, 353.0), origin, vec(24.0, 0.0)] {
+    soup.add_piece(Piece { kind: :scallion, node: Node { at } })
+  }
+
+  soup.add_piece(Piece { kind: :sesame, node: Node { at: vec(0.0, 370.5) } })
+  expect Goal.wreath.progress(soup) == Progress { done: 4, needed: 30 }
+}
+
+test "rings that are sprinkled in the middle and left alone make the wreath within three minutes" {
+  set_time_limit(120s)
+  (ticks, rings) = each((150, 31), (600, 80))
+  var soup = serve(each(0..4))
+  soup.nudge()
+  drag(edit soup, :scallion, origin, origin, ticks: ticks)
+  expect soup.pieces.count(piece => piece.kind == :scallion) == rings
+  for _ in 0..180 {
+    if Goal.wreath.progress(soup).is_complete() { break }
+    run(edit soup, 60)
+  }
+
   expect Goal.wreath.progress(soup).is_complete()
 }
