@@ -1,7 +1,8 @@
+import random
 import ../physics/plane { heading, origin, vec }
 import ../physics/ring { Node }
 import ./serving { serve }
-import ./trials { bowl_of, drag, run }
+import ./trials { bowl_of, count_strays, drag, run }
 
 fn figures(soup: Soup) -> List<(Int, Int)> {
   Goal.all.map(goal => (goal.progress(soup).done, goal.progress(soup).needed))
@@ -84,4 +85,19 @@ test "rings that are sprinkled in the middle and left alone make the wreath with
   }
 
   expect Goal.wreath.progress(soup).is_complete()
+}
+
+test "wherever the pieces lie, the wreath counts each ring that isn't a stray" (seed: Int) {
+  var rng = random.new(seed), soup = bowl_of([])
+
+  // They're strewn thickly near one stretch of the wall, so that some rafts reach it and some
+  // don't.
+  for _ in 0..rng.between(0, 80) {
+    kind = if rng.chance(0.7) { Kind.scallion } else { Kind.sesame }
+    at = heading(rng.float()) * (400.0 - kind.radius - 150.0 * rng.float().powi(2))
+    soup.add_piece(Piece { kind, node: Node { at } })
+  }
+
+  rings = soup.pieces.filter(piece => piece.kind == :scallion)
+  expect Goal.wreath.progress(soup).done == rings.size - count_strays(rings)
 }

@@ -1,7 +1,7 @@
 // What becomes of the garnishes in a bowl that nobody touches.
 import math { tau }
 import random
-import ../physics/garnish { Kind, Piece, gap }
+import ../physics/garnish { Kind, Piece }
 import ../physics/measure { radius_of }
 import ../physics/plane { Vec, distance, heading, origin, scatter, vec }
 import ../physics/ring { Node }
@@ -9,7 +9,7 @@ import ../rules/slick { Oil }
 import ./hand { Tool }
 import ./serving { serve }
 import ./soup { Soup }
-import ./trials { amounts, bowl_of, drag, run }
+import ./trials { amounts, are_rafted, bowl_of, count_strays, drag, run }
 
 const second = 60
 const minute = 60 * second
@@ -17,21 +17,6 @@ const minute = 60 * second
 fn float(edit soup: Soup, kind: Kind, places: [Vec]) {
   for at in places { soup.add_piece(Piece { kind, node: Node { at } }) }
 }
-
-// The pieces that neither touch the wall nor are in a raft that does. This finds rafts in its own
-// plain way, so that it doesn't share a mistake with the soup.
-fn count_strays(pieces: [Piece]) -> Int {
-  var reached = pieces.filter(piece => piece.gap_to_wall() < 3.0)
-  var strays = pieces.filter(piece => not (piece.gap_to_wall() < 3.0))
-  while reached.pop() is some(anchor) {
-    reached.append(strays.filter(piece => are_rafted(piece, anchor)))
-    strays.retain(piece => not are_rafted(piece, anchor))
-  }
-
-  strays.size
-}
-
-fn are_rafted(one: Piece, other: Piece) -> Bool { one.kind == other.kind and gap(one, other) < 3.0 }
 
 // Lets time pass, in which no piece may move by more than a quarter of a ring's radius at a tick.
 fn drift(edit soup: Soup, ticks: Int) {

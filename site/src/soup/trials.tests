@@ -1,5 +1,6 @@
 // Helpers for the tests that set up a bowl and let it run.
 import ../physics/body { Body }
+import ../physics/garnish { Piece, gap }
 import ../physics/measure { area_per_unit, radius_of }
 import ../physics/plane { Vec, heading, origin }
 import ../physics/ring
@@ -45,3 +46,18 @@ pub fn drag(edit soup: Soup, tool: Tool, from: Vec, to: Vec, ticks: Int = 20, li
   soup.lift(0)
   soup.tick()
 }
+
+// The pieces that neither touch the wall nor are in a raft that does. This finds rafts in its own
+// plain way, so that it doesn't share a mistake with the soup.
+pub fn count_strays(pieces: [Piece]) -> Int {
+  var reached = pieces.filter(piece => piece.gap_to_wall() < 3.0)
+  var strays = pieces.filter(piece => not (piece.gap_to_wall() < 3.0))
+  while reached.pop() is some(anchor) {
+    reached.append(strays.filter(piece => are_rafted(piece, anchor)))
+    strays.retain(piece => not are_rafted(piece, anchor))
+  }
+
+  strays.size
+}
+
+pub fn are_rafted(one: Piece, other: Piece) -> Bool { one.kind == other.kind and gap(one, other) < 3.0 }
