@@ -31,8 +31,12 @@ pub fn Goal.progress(self, soup: Soup) -> Progress {
 
 pub fn Progress.is_complete(self) -> Bool { @done >= @needed }
 
+// A piece is at the rim if it touches the wall, or is in a raft that does.
 fn count_at_rim(pieces: [Piece], kind: Kind) -> Int {
-  pieces.count(piece => piece.kind == kind and piece.gap_to_wall() < touching_gap)
+  alike = pieces.filter(piece => piece.kind == kind)
+  rafts.among(alike, touching_gap)
+    .filter(raft => raft.any(i => alike[i].gap_to_wall() < touching_gap))
+    .sum(raft => raft.size)
 }
 
 fn largest_raft(pieces: [Piece], kind: Kind) -> Int {

@@ -20,7 +20,7 @@ test "each goal counts its own thing" {
     soup.add_piece(Piece { kind: :scallion, node: Node { at: vec(x, 0.0) } })
   }
 
-  expect figures(soup) == [(30, 35), (2, 100), (2, 300), (3, 50), (1, 30)]
+  expect figures(soup) == [(30, 35), (2, 100), (2, 300), (3, 50), (2, 30)]
 }
 
 test "no goal is met by an empty bowl or a fresh one" {
