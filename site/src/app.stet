@@ -6,7 +6,9 @@ import ./help { Help }
 import ./meal
 import ./rules/slick { Slick }
 import ./sound
+import ./soup/receipt { Receipt }
 import ./soup/serving { serve }
+import ./soup/sitting { Sitting }
 import ./soup/soup { Soup }
 import ./specials { Specials }
 import ./toolbox { Toolbox }
@@ -18,6 +20,14 @@ claim never uses Slick.divide except [Soup.tick]
 claim never uses Slick.top_up except [Soup.tick]
 claim never uses Slick.pour except [Soup.tick, serve]
 claim never uses Soup.add_piece except [Soup.tick, serve]
+
+// A Sitting's bowls always match its receipt, so only these can change what's in them.
+claim never uses Receipt.new except [
+  Sitting.new,
+  Sitting.tick,
+  Sitting.serve_fresh,
+  Sitting.bring_back_last,
+]
 
 view Page() {
   var shows_help = false
@@ -57,9 +67,9 @@ view Page() {
 }
 
 view Tally() {
-  live circles = meal.soup.slick.drops.size
-  live largest = meal.soup.slick.largest()
-  live total = meal.soup.slick.poured
+  live circles = meal.sitting.soup.slick.drops.size
+  live largest = meal.sitting.soup.slick.largest()
+  live total = meal.sitting.soup.slick.poured
 
   <dl class="tally">
     <div><dt>"Circles"</dt><dd>{@circles}</dd></div>

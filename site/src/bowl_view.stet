@@ -11,11 +11,13 @@ import ./utensils { Utensils }
 const most_pixels = 1600
 
 pub view Bowl() {
+  live circles = meal.sitting.soup.slick.drops.size
+
   <div class="bowl">
     <canvas
       role="application"
       tabindex="0"
-      aria-label="A bowl of broth with {meal.soup.slick.drops.size.with_noun("circle", "circles")} of oil"
+      aria-label="A bowl of broth with {@circles.with_noun("circle", "circles")} of oil"
       on.mount={await animate(element)}
       on.pointerdown={if event.button == 0 { meal.dip(event.id, place_of(event)) }}
       on.pointermove={follow(event)}
@@ -49,7 +51,7 @@ fn leave(event: PointerEvent) {
 fn animate(canvas: HTMLCanvasElement) {
   pen = canvas.get_context("2d") else return
   var scene = Scene(pen, pixels_across(canvas))
-  scene.paint(meal.soup)
+  scene.paint(meal.sitting.soup)
   var last_frame = await Window.next_frame()
   loop {
     now = await Window.next_frame()
@@ -57,7 +59,7 @@ fn animate(canvas: HTMLCanvasElement) {
     last_frame = now
     if not has_moved { continue }
     if pixels_across(canvas) != scene.pixels { scene = Scene(pen, pixels_across(canvas)) }
-    scene.paint(meal.soup)
+    scene.paint(meal.sitting.soup)
   }
 }
 

@@ -3,13 +3,12 @@ import widgets/toasts
 import ./physics/plane { Vec, tick_seconds }
 import ./sound
 import ./soup/hand { Tool }
-import ./soup/serving { serve }
-import ./soup/soup { Soup }
+import ./soup/sitting { Sitting }
 
 // On a slow machine, or after the tab has been hidden, the soup loses time and doesn't race.
 const most_ticks_per_frame = 3
 
-pub var soup = fresh_soup()
+pub var sitting = Sitting(new_seed(), likes_motion())
 
 pub var tool = Tool.chopstick
 
@@ -19,14 +18,9 @@ pub var hover: Vec? = none
 // Time that has passed, but that the soup hasn't yet been moved on by.
 var seconds_owed = 0.0
 
-var is_touched = false
-var cleared_away: Soup? = none
+fn new_seed() -> Int { Random.below(1_000_000_000) }
 
-fn fresh_soup() -> Soup {
-  var fresh = serve(Random.below(1_000_000_000))
-  if not Window.matches_media("(prefers-reduced-motion: reduce)") { fresh.nudge() }
-  fresh
-}
+fn likes_motion() -> Bool { not Window.matches_media("(prefers-reduced-motion: reduce)") }
 
 // Moves the soup on by whole ticks, and returns whether there were any. A tick may run a little
 // early, so that frames whose times wobble still get one each.
@@ -39,47 +33,35 @@ pub fn pass_time(seconds: F64) -> Bool {
 }
 
 fn tick() {
-  @soup.tick()
-  sound.play_new(@soup.splashes)
+  @sitting.tick()
+  sound.play_new(@sitting.soup.splashes)
 }
 
-pub fn swirl() {
-  @soup.swirl()
-  @is_touched = true
-}
+pub fn swirl() { @sitting.swirl() }
 
-// A bowl can be a lot of work, so the last one is kept for a moment in case that was a slip. A
-// bowl that nobody has touched doesn't take its place, so a double click can be undone too.
+// A bowl can be a lot of work, so the last one is kept for a moment in case that was a slip.
 pub action serve_fresh() {
   restart if running
 
-  if @is_touched or @cleared_away is none { @cleared_away = @soup.without_hands() }
-  @soup = fresh_soup()
-  @is_touched = false
+  @sitting.serve_fresh(new_seed(), likes_motion())
   is_undone = await toasts.show_with_button("Here's a fresh bowl.", "Undo", duration: 6s)
-  if @cleared_away.take() is some(last) and is_undone {
-    @soup = last
-    @is_touched = true
-  }
+  if is_undone { @sitting.bring_back_last() } else { @sitting.forget_last() }
 }
 
 pub fn choose(chosen: Tool) { @tool = chosen }
 
 pub fn poise(at: Vec?) { @hover = at }
 
-pub fn dip(pointer: Int, at: Vec) {
-  @soup.dip(pointer, @tool, at)
-  @is_touched = true
-}
+pub fn dip(pointer: Int, at: Vec) { @sitting.dip(pointer, @tool, at) }
 
-pub fn aim(pointer: Int, at: Vec) { @soup.aim(pointer, at) }
+pub fn aim(pointer: Int, at: Vec) { @sitting.aim(pointer, at) }
 
-pub fn lift(pointer: Int) { @soup.lift(pointer) }
+pub fn lift(pointer: Int) { @sitting.lift(pointer) }
 
 // A button that's let go in another window is never reported.
 task let_go_on_leaving {
   loop {
     await Window.wait_for(["blur"])
-    for pointer in @soup.hands.keys() { lift(pointer) }
+    for pointer in @sitting.soup.hands.keys() { lift(pointer) }
   }
 }

@@ -12,7 +12,7 @@ Card is Json
 live card = storage.slot("card", Card {})
 
 live newly_met = Goal.all.filter(
-  goal => not @card.value.stamps.has(goal) and goal.progress(meal.soup).is_complete()
+  goal => not @card.value.stamps.has(goal) and goal.progress(meal.sitting.soup).is_complete()
 )
 
 task stamp_card {
@@ -34,7 +34,7 @@ pub view Specials() {
 }
 
 view Special(goal: Goal) {
-  live progress = goal.progress(meal.soup)
+  live progress = goal.progress(meal.sitting.soup)
 
   <li>
     <div><b>{goal.title}</b>" "<small>{goal.task}</small></div>

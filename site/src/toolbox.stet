@@ -50,6 +50,8 @@ pub view Toolbox() {
         </button>
       }
     </div>
-    <p class="hint" aria-live="polite">{obstacle(meal.tool, meal.soup) else hint(meal.tool)}</p>
+    <p class="hint" aria-live="polite">
+      {obstacle(meal.tool, meal.sitting.soup) else hint(meal.tool)}
+    </p>
   </section>
 }

@@ -133,7 +133,7 @@ pub fn Soup.tick(edit self) {
   @hands.retain((_, hand) => not hand.is_done())
 }
 
-spec fn is_down(hands: Map<Int, Hand>, tool: Tool) -> Bool {
+pub spec fn is_down(hands: Map<Int, Hand>, tool: Tool) -> Bool {
   any _, hand in hands { hand.tool == tool }
 }
 
@@ -149,7 +149,7 @@ spec fn have_stepped(before: Films, after: Films, presses: [Press]) -> Bool {
   }
 }
 
-spec fn are_only_sprinkled(before: [Piece], after: [Piece], hands: Map<Int, Hand>) -> Bool {
+pub spec fn are_only_sprinkled(before: [Piece], after: [Piece], hands: Map<Int, Hand>) -> Bool {
   after.size >= before.size and every i, piece in after {
     if i < before.size {
       piece.kind == before[i].kind

@@ -60,4 +60,6 @@ pub fn count_strays(pieces: [Piece]) -> Int {
   strays.size
 }
 
-pub fn are_rafted(one: Piece, other: Piece) -> Bool { one.kind == other.kind and gap(one, other) < 3.0 }
+pub fn are_rafted(one: Piece, other: Piece) -> Bool {
+  one.kind == other.kind and gap(one, other) < 3.0
+}

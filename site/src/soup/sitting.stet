@@ -1,0 +1,84 @@
+// The bowl that's on the table, and the last one that was cleared away. The page's controls can
+// reach a bowl only through here.
+import ../physics/plane { Vec }
+import ./hand { Tool }
+import ./receipt { Receipt }
+import ./serving { serve }
+import ./soup { Soup, are_only_sprinkled, is_down }
+
+pub type Sitting {
+  pub readonly soup: Soup,
+  cleared_away: Soup? = none,
+  is_touched: Bool = false,
+  receipt: Receipt,
+}
+  // Only a tick, a fresh bowl or Undo may make a receipt. So no other code, wherever it's written,
+  // adds, loses or changes any oil or garnish.
+  claim hold_the_same(@soup, @receipt.soup)
+  claim @cleared_away is none or identical(@cleared_away, @receipt.last)
+
+spec fn hold_the_same(one: Soup, other: Soup) -> Bool {
+  identical(one.slick, other.slick) and identical(one.pieces, other.pieces)
+}
+
+// A bowl that's `is_nudged` starts out turning a little.
+pub fn Sitting.new(seed: Int, is_nudged: Bool) -> Sitting {
+  soup = fresh_soup(seed, is_nudged)
+  Sitting { soup, receipt: Receipt(soup, none) }
+}
+
+fn fresh_soup(seed: Int, is_nudged: Bool) -> Soup {
+  var fresh = serve(seed)
+  if is_nudged { fresh.nudge() }
+  fresh
+}
+
+pub fn Sitting.tick(edit self) {
+  // This may make a receipt, so it has to show that it adds nothing to the soup's own tick.
+  claim @soup.slick.poured >= old @soup.slick.poured
+  claim is_down(old @soup.hands, :oil) or @soup.slick.poured == old @soup.slick.poured
+  claim are_only_sprinkled(old @soup.pieces, @soup.pieces, old @soup.hands)
+  claim identical(@cleared_away, old @cleared_away)
+
+  @soup.tick()
+  @receipt = Receipt(@soup, @cleared_away)
+}
+
+// A bowl that nobody has touched doesn't take the last one's place, so a double click can be
+// undone too.
+pub fn Sitting.serve_fresh(edit self, seed: Int, is_nudged: Bool) {
+  claim if old @is_touched or old @cleared_away is none {
+    @cleared_away is some(last) and hold_the_same(last, old @soup)
+  } else {
+    identical(@cleared_away, old @cleared_away)
+  }
+
+  if @is_touched or @cleared_away is none { @cleared_away = @soup.without_hands() }
+  @soup = fresh_soup(seed, is_nudged)
+  @is_touched = false
+  @receipt = Receipt(@soup, @cleared_away)
+}
+
+pub fn Sitting.bring_back_last(edit self) {
+  claim identical(@soup, old (@cleared_away else @soup)) and @cleared_away is none
+
+  @soup = @cleared_away.take() else return
+  @is_touched = true
+  @receipt = Receipt(@soup, none)
+}
+
+pub fn Sitting.forget_last(edit self) { @cleared_away = none }
+
+pub fn Sitting.swirl(edit self) {
+  @soup.swirl()
+  @is_touched = true
+}
+
+pub fn Sitting.dip(edit self, pointer: Int, tool: Tool, at: Vec) {
+  @soup.dip(pointer, tool, at)
+  @is_touched = true
+}
+
+pub fn Sitting.aim(edit self, pointer: Int, at: Vec) { @soup.aim(pointer, at) }
+
+pub fn Sitting.lift(edit self, pointer: Int) { @soup.lift(pointer) }

@@ -1,0 +1,63 @@
+import ../physics/garnish { Kind }
+import ../physics/plane { origin, vec }
+import ./trials { amounts }
+
+fn pass(edit sitting: Sitting, ticks: Int) {
+  for _ in 0..ticks { sitting.tick() }
+}
+
+fn use(edit sitting: Sitting, tool: Tool, from: Vec, to: Vec) {
+  sitting.dip(0, tool, from)
+  sitting.aim(0, to)
+  pass(edit sitting, 30)
+  sitting.lift(0)
+  pass(edit sitting, 30)
+}
+
+// The units of oil, the rings and the seeds.
+fn stock(sitting: Sitting) -> List<Int> {
+  garnishes = Kind.all.map(kind => sitting.soup.pieces.count(piece => piece.kind == kind))
+  [amounts(sitting.soup).sum()] + garnishes
+}
+
+test "Undo brings back every circle with its units, and every ring and seed" {
+  var sitting = Sitting(1, true)
+  use(edit sitting, :scallion, origin, origin)
+  use(edit sitting, :sesame, origin, origin)
+  middle = sitting.soup.slick.drops[0].body.center
+  use(edit sitting, :knife, middle - vec(90.0, 0.0), middle + vec(90.0, 0.0))
+  before = copy sitting.soup
+  expect stock(sitting) == [900, 16, 35] and before.slick.largest() < 190
+
+  sitting.serve_fresh(2, true)
+  pass(edit sitting, 60)
+  expect stock(sitting) == [900, 12, 24] and sitting.soup.slick.largest() == 190
+  sitting.bring_back_last()
+  expect sitting.soup.slick.drops == before.slick.drops and sitting.soup.pieces == before.pieces
+}
+
+test "Undo brings back one bowl only, and none once it has been forgotten" {
+  var sitting = Sitting(1, false)
+  use(edit sitting, :scallion, origin, origin)
+  sitting.serve_fresh(2, false)
+  use(edit sitting, :sesame, origin, origin)
+  sitting.serve_fresh(3, false)
+  for _ in 0..2 {
+    sitting.bring_back_last()
+    expect stock(sitting) == [900, 12, 35]
+  }
+
+  sitting.serve_fresh(4, false)
+  sitting.forget_last()
+  sitting.bring_back_last()
+  expect stock(sitting) == [900, 12, 24]
+}
+
+test "five swirls lose no oil and no garnish" {
+  var sitting = Sitting(1, true)
+  for _ in 0..5 {
+    sitting.swirl()
+    pass(edit sitting, 120)
+    expect stock(sitting) == [900, 12, 24]
+  }
+}
