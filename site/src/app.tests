@@ -48,6 +48,48 @@ test "a swirl gathers the oil, and a fresh bowl starts over unless that's undone
   expect tally(tab) == gathered
 }
 
+// No claim stops a handler from putting back an earlier copy of the whole sitting. So there's a
+// drip before each control is used, and every such copy has less oil.
+test "no button but Fresh bowl changes the oil, and nor does a key or a tap" {
+  set_time_limit(240s)
+  tab = open_page()
+  buttons = tab.texts(css("main button")).filter(label => label != "Fresh bowl")
+  expect buttons.has("Swirl")
+  for label in buttons + buttons {
+    before = tally(tab)[1]
+    tab.press("4")
+    tab.click(css("canvas"))
+    wait(100ms)
+    total = tally(tab)[1]
+    expect before < total <= before + 9
+    tab.click(label)
+    for key in ["escape", "s", "1"] { tab.press(key) }
+    tab.click(css("canvas"))
+    wait(100ms)
+    expect tally(tab)[1] == total
+  }
+}
+
+test "Undo brings back the garnishes as well as the circles" {
+  set_time_limit(240s)
+  tab = open_page()
+  point(tab, vec(385.0, 0.0))
+  for tool in ["5", "6"] {
+    tab.press(tool)
+    tab.pointer_down()
+    wait(1500ms)
+    tab.pointer_up()
+  }
+
+  wait(1s)
+  figures = tab.texts(css(".so-far"))
+  tab.click("Fresh bowl")
+  fresh = tab.texts(css(".so-far"))
+  expect fresh[3] != figures[3] and fresh[4] != figures[4]
+  tab.click("Undo")
+  expect tab.texts(css(".so-far")) == figures
+}
+
 test "each finger has its own utensil, and an interrupted touch lifts them all" {
   set_time_limit(240s)
   tab = open_page()
