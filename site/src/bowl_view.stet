@@ -13,7 +13,8 @@ const most_pixels = 1600
 pub view Bowl() {
   live circles = meal.sitting.soup.slick.drops.size
 
-  <div class="bowl">
+  // A menu could swallow the release of a button, and leave the Oil tool pouring.
+  <div class="bowl" on.contextmenu={event.prevent_default()}>
     <canvas
       role="application"
       tabindex="0"
