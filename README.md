@@ -5,7 +5,7 @@ A bowl of broth with golden circles of oil on it, drawn on a canvas. Herd them i
 It's written in Stet, whose pages are experimental. It has only been tried in Chromium.
 
     stet run --watch    # serves the page, and needs Node 22.15 or later
-    stet test           # the page tests need Chromium
+    stet test           # the page tests need Chromium, and --scripts needs Python 3.10 too
     stet prove
     stet release        # writes the site to site/dist
 
@@ -21,13 +21,15 @@ Pick a tool, and drag in the bowl with a mouse or with several fingers.
 | 4 | Oil | Swells the circle under it at once, or drizzles new ones. |
 | 5, 6 | Scallion, Sesame | Each kind rafts with its own, shuns the other, and ends up at the rim. |
 
-S swirls the bowl, and ? shows the help. Without a pointer, tab to the bowl, move with the arrow keys and hold Space. The card of house specials has five things to try for. Its stamps are kept in your browser, but a reload loses the bowl.
+S swirls the bowl, and ? shows the help. The bowl opens no context menu. Without a pointer, tab to the bowl, move with the arrow keys and hold Space. The card of house specials has five things to try for. Its stamps are kept in your browser, but a reload loses the bowl.
 
 After Fresh bowl, Undo brings back the last bowl for six seconds. It keeps one bowl only, so if the new one is touched and then replaced too, the first is gone.
 
 A bowl holds up to 2,400 units of oil, 500 circles, 80 rings and 220 seeds. A circle of one unit can't be cut, and the knife does nothing once there are 500.
 
-In a fresh bowl that's left alone, even after more pinches, every garnish reaches the rim within three minutes, which means that it touches the wall or is in a raft that does. Once the broth is calm, pieces have about ten seconds to form rafts before they drift outward. One that's held up wades through, over the oil if there's no way round. A raft can shed a piece as it settles, and that piece finds its own way back.
+A garnish is at the rim if it touches the wall, or is in a raft of its own kind that does. Touching is a gap of less than 3, in a bowl of radius 400, and a seed doesn't link two rings. Spring wreath counts the rings that are at the rim.
+
+In a fresh bowl that's left alone, even after more pinches, every garnish reaches the rim within three minutes. Once the broth is calm, pieces have about ten seconds to form rafts before they drift outward. One that's held up wades through, over the oil if there's no way round. A raft can shed a piece as it settles, and that piece finds its own way back.
 
 A bowl can be too crowded for that once circles lie within a ring's width of the wall, since a few pieces may then be held behind them, wedged between them or left on top of the oil.
 
@@ -35,23 +37,31 @@ A bowl can be too crowded for that once circles lie within a ring's width of the
 
 **Oil comes in whole units, and joining or cutting keeps the total.** This is proved. Every drop has at least one unit, and the drops always add up to what was poured. No tick lowers that total, and none raises it unless an Oil tool is down. A joined drop has exactly the oil of the two that made it, and the two parts of a cut one have exactly its oil. A join, a cut or a pour leaves every other drop as it was. That a cut shares the oil out by area, that a drop settles to the area that its oil calls for, that a join keeps both drops in view, and that letting go lifts the Oil tool, are only tested.
 
+**Oil doesn't vanish or appear before your eyes.** The oil in view is the area that the drops cover, in units. Except in a tick that pours or joins, it changes by a twentieth of the bowl's oil at most, with any number of hands or circles. Every new shape is checked against that, and it's proved that no tick gets round the check. A drop whose next shape would change too much goes part of the way there, or waits a tick. The proof adds up each drop's own area, so where two overlap it counts both. Measuring an area is only tested, and so is that the drops keep moving.
+
+A drop that's drawn too thin holds together by a thread until it can part, and then shares its oil out by area. Where its edges meet across broth, they rest against each other and the bay stays open until the drop pulls itself round. Only loops of up to three units are snipped off. All of that is only tested.
+
+A join is the limit. Two drops that graze round a bay leave it open as they join. But if one has been driven deep into the other, or right through a thread of it, their join can hide a lobe or fill in a bay, until the drop regains its area a moment later. That's rare, and has only been seen with several fingers whisking.
+
 **Two drops merge only after being pressed together for long enough.** It's proved that no drop vanishes in a tick unless that tick reports it as pressed against another, and that pair has been reported as pressed on at least 45 ticks. A new drop starts with full films. Each tick drains a pressed pair's film by one step of 45 and refills every other by one, so a pause loses some of the progress. A join is refused unless the film between those two drops has drained, and once it has, they don't both outlast the tick.
 
 That proof stops at the report. Deciding which drops are pressed is physics, and is only tested, against a plain measure of the gap between them. So is the page's pace of 60 ticks a second, which makes 45 of them three quarters of a second. Oil that's poured straight onto a drop has no film to drain, so it swells that drop at once.
 
-**An outline never crosses itself.** This is checked for every new shape, and the check is proved: in any outline, two edges that aren't neighbors have no point in common. The physics can propose a tangled shape, and then its loop is snipped off, or the drop is made round again. That this leaves no drop stuck is only tested. The page draws the checked outline edge for edge, except that a small drop that's nearly round is drawn as a circle. No proof covers the drawing.
+**An outline never crosses itself.** This is checked for every new shape, and the check is proved: in any outline, two edges that aren't neighbors have no point in common. The physics can propose a tangled shape, and then a small loop is snipped off, the edges are pushed back to their own sides, or a drop that covers under six units is made round again. That this leaves no drop stuck is only tested. The page draws the checked outline edge for edge, except that a small drop that's nearly round is drawn as a circle. No proof covers the drawing.
 
 **A bowl never holds more than 2,400 units, 500 circles, 80 rings or 220 seeds.** This is proved of every bowl. That the tools can fill one right up to each limit is only tested.
 
 **No garnish is lost or changes its kind.** This is proved of every tick, and so is that a tick adds a ring or a seed only while that tool is down. That the pieces stay inside the wall is only tested.
 
+**No control adds or loses oil or garnishes, except through a tick, a fresh bowl or Undo.** It's proved that any other code that changes the bowl, including code that's added later, leaves every drop and every piece exactly as it was. So Swirl loses nothing. It's also proved that Fresh bowl keeps all the drops and pieces of a bowl that has been touched, and that Undo brings back just those. Which button does which is only tested. So is that no handler puts back an earlier copy of the page's whole state, for which a test tries every button.
+
 **A fresh bowl that's left alone keeps its 48 circles and 900 units, and every garnish ends up at the rim.** It's proved that moving the garnishes leaves the oil and the currents exactly as they were. That the circles stay apart by themselves, and that the garnishes arrive without jumping or resting on oil, are only tested.
 
-The page runs the very `Soup.tick` that these proofs are about. The compiler checks that nothing else on the page calls the functions that pour, join or cut oil, drain a film or add a garnish, except to serve a fresh bowl. It knows those by name, so a new one has to be added to the list in app.stet. It doesn't stop a handler from reshaping a drop, or from replacing the whole bowl or all of its oil at once. Fresh bowl and Undo replace the bowl, and are only tested.
+The page runs the very `Soup.tick` that these proofs are about. Its bowls are in a `Sitting`, whose claim ties what they hold to a receipt, and the compiler checks that only a tick, a serving or Undo makes one.
 
 No proof says that a tick ends, or that it never panics. Indexes, arithmetic and `require` lines are checked at run time wherever they aren't proved. So is that a chopstick's drop is still in the bowl.
 
-Everything else is only tested: that drops pull themselves round, quiver and pinch apart, the currents, how garnishes raft, that each special can be reached, and the page's controls and figures. One test has three hands play at random at the same time. No test hears the sound.
+Everything else is only tested: that drops pull themselves round, quiver and pinch apart, the currents, how garnishes raft, what each special counts, that each can be reached, and the page's controls and figures. Some tests have up to ten hands play at random at the same time. No test hears the sound.
 
 ## The code
 
@@ -59,7 +69,7 @@ In site/src:
 
 - rules/ has the oil, the films and the outlines, with their proofs.
 - physics/ has shapes, tension, currents and garnishes.
-- soup/ puts those together into a bowl that moves on a tick at a time. Start at `Soup.tick` and its claims.
+- soup/ puts those together into a bowl that moves on a tick at a time. Start at `Soup.tick` and its claims. The controls reach it through sitting.stet.
 - paint/ draws it.
 - The files at the top are the page, whose state is in meal.stet.
 
