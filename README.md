@@ -41,7 +41,7 @@ A bowl can be too crowded for that once circles lie within a ring's width of the
 
 A drop that's drawn too thin holds together by a thread until it can part, and then shares its oil out by area. Where its edges meet across broth, they rest against each other and the bay stays open until the drop pulls itself round. Only loops of up to three units are snipped off. All of that is only tested.
 
-A join is the limit. Two drops that graze round a bay leave it open as they join. But if one has been driven deep into the other, or right through a thread of it, their join can hide a lobe or fill in a bay, until the drop regains its area a moment later. That's rare, and has only been seen with several fingers whisking.
+A join is the limit. Two drops that graze round a bay leave it open as they join. But if one has been driven deep into the other, or right through a thread of it, their join can hide a lobe or fill in a bay, until the drop regains its area a moment later. That's rare, even with several fingers whisking.
 
 **Two drops merge only after being pressed together for long enough.** It's proved that no drop vanishes in a tick unless that tick reports it as pressed against another, and that pair has been reported as pressed on at least 45 ticks. A new drop starts with full films. Each tick drains a pressed pair's film by one step of 45 and refills every other by one, so a pause loses some of the progress. A join is refused unless the film between those two drops has drained, and once it has, they don't both outlast the tick.
 
@@ -57,7 +57,7 @@ That proof stops at the report. Deciding which drops are pressed is physics, and
 
 **A fresh bowl that's left alone keeps its 48 circles and 900 units, and every garnish ends up at the rim.** It's proved that moving the garnishes leaves the oil and the currents exactly as they were. That the circles stay apart by themselves, and that the garnishes arrive without jumping or resting on oil, are only tested.
 
-The page runs the very `Soup.tick` that these proofs are about. Its bowls are in a `Sitting`, whose claim ties what they hold to a receipt, and the compiler checks that only a tick, a serving or Undo makes one.
+The page runs the very `Soup.tick` that these proofs are about. Its bowls are in a `Sitting`, whose claim ties what they hold to a receipt, and the compiler checks that only a tick, a serving or Undo makes one. That rests on receipt.stet having just the one way to make it.
 
 No proof says that a tick ends, or that it never panics. Indexes, arithmetic and `require` lines are checked at run time wherever they aren't proved. So is that a chopstick's drop is still in the bowl.
 
