@@ -33,6 +33,20 @@ In a fresh bowl that's left alone, even after more pinches, every garnish reache
 
 A bowl can be too crowded for that once circles lie within a ring's width of the wall, since a few pieces may then be held behind them, wedged between them or left on top of the oil.
 
+## Orders
+
+Orders opens a menu of puzzles in exact units. Each starts with some circles and wants others. There are six house orders, and last comes Chef's choice, which is drawn anew each time. That starts with four to seven circles and wants two to four, each of 5 to 120 units, with equal totals and a par of at least 3.
+
+A move is one join or one parting, whatever caused it. Par is the fewest moves that can fill the order.
+
+- **The bowl** starts with round circles, well apart on still broth, and each shows its units. There are no garnishes. Oil, Scallion and Sesame are off, and Chopstick replaces one that was chosen. Start again brings back the same circles, with no Undo.
+- **The card** shows your moves, par and the wanted circles. Each circle in the bowl ticks off at most one of its size.
+- **The knife aims.** Dragging lays a straight line, and stirs nothing. Each circle that it runs right through shows its two shares, and letting go cuts it into exactly the shares last shown. A single unit, or a circle that's already being cut, shows none. If a circle joins or tears first, its cut is dropped. A stroke that's interrupted, as by leaving the window, cuts nothing. Arrows and Space aim too.
+- **Take back** (Z) undoes the last move and its count, right back to the start. Moves from one tick go back together. The circles return round and apart, about where they were. Tools are lifted, cuts under way are dropped, currents stop and films are full.
+- **An order is served** when a tick ends with exactly the wanted circles. Its count and its card are then final, though you can still stir the bowl. Take back is off, and the card offers the next order. After Banquet or a Chef's choice, that's a new Chef's choice.
+- **The menu** stamps each house order with your fewest moves, in gold at par, and counts the Chef's choices that you've served. One that's started again and served again counts once. These are kept in your browser, but a reload loses an order that's under way.
+- **Your own bowl** waits, unmoving, until you press Back to my bowl. Starting an order lifts any tool that's in it, and an Undo on offer lapses. Orders earn no specials.
+
 ## The rules that it keeps
 
 **Oil comes in whole units, and joining or cutting keeps the total.** This is proved. Every drop has at least one unit, and the drops always add up to what was poured. No tick lowers that total, and none raises it unless an Oil tool is down. A joined drop has exactly the oil of the two that made it, and the two parts of a cut one have exactly its oil. A join, a cut or a pour leaves every other drop as it was. That a cut shares the oil out by area, that a drop settles to the area that its oil calls for, that a join keeps both drops in view, and that letting go lifts the Oil tool, are only tested.
