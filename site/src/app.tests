@@ -133,6 +133,18 @@ test "oil pours until the button is let go, and no longer" {
   expect tally(tab)[1] == total
 }
 
+test "the card writes a full bowl's 2,400 with its comma" {
+  set_time_limit(240s)
+  tab = open_page()
+  tab.click("Oil")
+  point(tab, find_large_circle(tab))
+  tab.pointer_down()
+  expect becomes_true(40s, () => tally(tab)[1] == 2400)
+  largest = tally(tab)[2]
+  expect largest >= 1000
+  expect tab.texts(css(".so-far"))[0] == "{largest / 1000},{(largest % 1000).zero_pad(3)}/2,400"
+}
+
 test "a bowl that was cleared away in the middle of a pour doesn't go on pouring after Undo" {
   set_time_limit(240s)
   tab = open_page()

@@ -43,7 +43,7 @@ view Special(goal: Goal) {
         <Icon name={icons.check}/>
       </span>
     } else {
-      <span class="so-far">"{@progress.done}/{@progress.needed}"</span>
+      <span class="so-far">"{@progress.done.with_commas()}/{@progress.needed.with_commas()}"</span>
     }
   </li>
 }
