@@ -1,0 +1,81 @@
+// What can be ordered: the circles that a bowl starts with, and those that it should end with.
+import json { Json }
+import random { Rng }
+import ../rules/par { fewest_moves }
+
+pub table Dish   | title: Str {
+  company        | "Company"
+  halves         | "Halves"
+  three_friends  | "Three friends"
+  fair_shares    | "Fair shares"
+  one_more_guest | "One more guest"
+  banquet        | "Banquet"
+}
+
+pub Dish is Json
+
+table recipe(dish: Dish) -> (List<Int>, List<Int>) {
+  :company        => ([20, 30], [50])
+  :halves         => ([60], [30, 30])
+  :three_friends  => ([10, 20, 30, 40, 50], [50, 50, 50])
+  :fair_shares    => ([20, 70], [45, 45])
+  :one_more_guest => ([40, 40, 40], [30, 30, 30, 30])
+  :banquet        => ([9, 14, 22, 31, 38, 46], [35, 56, 69])
+}
+
+// What the menu lists, in its order. Chef's choice, which isn't a house dish, is none.
+pub const menu: List<Dish?> = Dish.all.map(dish => some(dish)) + [none]
+
+pub fn title_of(dish: Dish?) -> Str { dish?.title else "Chef's choice" }
+
+pub type Order {
+  pub readonly dish: Dish?,
+  pub readonly starts: List<Int>,
+  pub readonly wants: List<Int>,
+  pub readonly par: Int,
+}
+
+fn Order.new(dish: Dish?, starts: [Int], wants: [Int]) -> Order {
+  Order { dish, starts, wants, par: fewest_moves(starts, wants) }
+}
+
+pub fn Dish.order(self) -> Order {
+  (starts, wants) = recipe(self)
+  Order(self, starts, wants)
+}
+
+// What's offered once this has been served.
+pub fn Order.next_dish(self) -> Dish? { menu[Int(try @dish) + 1] }
+
+// Whether each wanted circle is ticked off. A circle in the bowl ticks off one at most.
+pub fn Order.ticked_off(self, circles: [Int]) -> List<Bool> {
+  List.filled_by(
+    @wants.size,
+    i => @wants[..i].count(oil => oil == @wants[i]) < circles.count(oil => oil == @wants[i]),
+  )
+}
+
+pub fn Order.is_filled_by(self, circles: [Int]) -> Bool { circles.sorted() == @wants.sorted() }
+
+// The numbers of circles are settled first, or those that balance most easily would crowd out the
+// rest. Even seven into two takes only some hundreds of tries.
+pub fn chefs_choice(seed: Int) -> Order {
+  var rng = random.new(seed)
+  (start_count, want_count) = (rng.between(4, 7), rng.between(2, 4))
+  loop {
+    starts = portions(edit rng, start_count)
+    var wants = portions(edit rng, want_count - 1)
+    wants.push(starts.sum() - wants.sum())
+    if fit_for_the_chef(starts.sorted(), wants.sorted()) is some(order) { return order }
+  }
+}
+
+fn portions(edit rng: Rng, count: Int) -> List<Int> {
+  List.filled_by(count, _ => rng.between(5, 120))
+}
+
+fn fit_for_the_chef(starts: [Int], wants: [Int]) -> Order? {
+  if not wants.all(oil => 5 <= oil <= 120) { return none }
+  order = Order(none, starts, wants)
+  if order.par >= 3 { order } else { none }
+}
