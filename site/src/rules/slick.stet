@@ -39,6 +39,8 @@ pub type Slick {
   pub readonly poured: Int,
   // The area that new shapes have added in this tick, less what they've taken away.
   pub readonly swelling: Int,
+  // How many joins and partings there have been since oil was last poured.
+  pub readonly moves: Int,
   next_id: DropId,
 }
   // Every unit that was ever poured is in some drop.
@@ -62,7 +64,7 @@ pub fn Slick.new() -> Slick {
     result.films.loss(pair) == 0 and result.films.ticks_pressed(pair) == 0
   }
 
-  Slick { drops: [], films: Films(), poured: 0, swelling: 0, next_id: 0 }
+  Slick { drops: [], films: Films(), poured: 0, swelling: 0, moves: 0, next_id: 0 }
 }
 
 // Where a drop is in `drops`.
@@ -72,6 +74,9 @@ pub fn Slick.find(self, id: DropId) -> Int? {
 
   @drops.find_where(drop => drop.id == id)
 }
+
+// The oil in each drop.
+pub fn Slick.amounts(self) -> List<Int> { @drops.map(drop => Int(drop.oil)) }
 
 // The oil in the largest drop, or 0 if there are none.
 pub fn Slick.largest(self) -> Int {
@@ -100,6 +105,7 @@ pub fn Slick.pour(edit self, oil: Oil, take body: Body) -> Bool {
   @drops.push(Drop { id: @next_id, oil, body })
   @next_id += 1
   @poured += oil
+  @moves = 0
   true
 }
 
@@ -113,6 +119,7 @@ pub fn Slick.top_up(edit self, at: Int, oil: Oil) {
 
   @drops[at].oil += oil
   @poured += oil
+  @moves = 0
 }
 
 // Whether a drop may come to cover this area. All the drops share one leeway in each tick.
@@ -173,6 +180,7 @@ pub fn Slick.join(edit self, kept: Int, lost: Int, take body: Body) -> Bool {
   edit joined = @drops[if kept < lost { kept } else { kept - 1 }]
   joined.oil += gone.oil
   joined.body = body
+  @moves += 1
   true
 }
 
@@ -199,4 +207,5 @@ pub fn Slick.divide(edit self, at: Int, share: Oil, take rest: Body, take piece:
   @drops[at].body = rest
   @drops.push(Drop { id: @next_id, oil: share, body: piece })
   @next_id += 1
+  @moves += 1
 }

@@ -12,6 +12,8 @@ pub table Tool | wake: F64 | grip: F64 | top_speed: F64 {
   sesame       | 0.0       | 0.0       | 60000.0
 }
 
+pub fn Tool.adds_something(self) -> Bool { self is :oil | :scallion | :sesame }
+
 // The drop that clings to a chopstick, and where the tip is from the drop's center.
 pub data Hold { drop: DropId, offset: Vec }
 

@@ -1,0 +1,66 @@
+import ../physics/measure { radius_of }
+import ../physics/plane { origin }
+import ../physics/surveying { gap_between }
+import ./order { Dish, chefs_choice }
+import ./playing { circles, join, pass }
+
+test "an order starts with round circles, well apart, which stay so for three minutes" {
+  set_time_limit(240s)
+  order = each(Dish.company.order(), Dish.banquet.order(), chefs_choice(2))
+  var attempt = Attempt(order)
+  for ticks in [0, 3 * 60 * 60] {
+    pass(edit attempt, ticks)
+    expect circles(attempt) == order.starts and attempt.soup.pieces.is_empty()
+    expect attempt.moves() == 0 and attempt.served_in is none
+    expect_well_apart(attempt.soup)
+  }
+}
+
+test "even the largest circles start well apart" {
+  expect_well_apart(still_bowl(in_a_ring(List.filled(each(1..8), 120))))
+}
+
+fn expect_well_apart(soup: Soup) {
+  for i, drop in soup.slick.drops {
+    expect drop.body.reach < 1.05 * radius_of(drop.oil) and drop.body.velocity.length() < 0.1
+    for other in soup.slick.drops[..i] {
+      expect gap_between(drop.body.nodes, other.body.nodes) > 50.0
+    }
+  }
+}
+
+test "Company is served in one move" {
+  var attempt = Attempt(Dish.company.order())
+  join(edit attempt, 20, 30)
+  expect circles(attempt) == [50] and attempt.served_in == 1
+}
+
+test "the count and the card are final once an order is served, until it's started again" {
+  var attempt = Attempt(Dish.three_friends.order())
+  start = copy attempt.soup.slick.drops
+  join(edit attempt, 10, 40)
+  expect attempt.moves() == 1 and attempt.served_in is none
+  join(edit attempt, 20, 30)
+  join(edit attempt, 50, 50)
+  expect circles(attempt) == [50, 100] and attempt.served_in == 2 and attempt.moves() == 2
+  expect attempt.ticked_off() == [true, true, true]
+  attempt.start_again()
+  expect attempt.soup.slick.drops == start and attempt.moves() == 0 and attempt.served_in is none
+}
+
+test "the joins that a swirl makes are moves too" {
+  var attempt = Attempt(Dish.banquet.order())
+  for _ in 0..5 {
+    attempt.swirl()
+    pass(edit attempt, 120)
+  }
+
+  expect circles(attempt).size < 6 and attempt.moves() == 6 - circles(attempt).size
+}
+
+test "nothing can be added to an order's bowl" {
+  var attempt = Attempt(Dish.halves.order())
+  attempt.dip(0, each(Tool.oil, Tool.scallion, Tool.sesame), origin)
+  pass(edit attempt, 30)
+  expect circles(attempt) == [60] and attempt.soup.pieces.is_empty()
+}

@@ -1,0 +1,52 @@
+// Helpers for the tests that play an order, with the tools that a person has.
+import ../physics/plane { Vec, distance, limited }
+import ../rules/slick { Drop }
+import ../soup/trials { amounts }
+import ./attempt { Attempt }
+
+pub fn pass(edit attempt: Attempt, ticks: Int) {
+  for _ in 0..ticks { attempt.tick() }
+}
+
+pub fn circles(attempt: Attempt) -> List<Int> { amounts(attempt.soup) }
+
+pub fn circle_of(attempt: Attempt, oil: Int) -> Drop {
+  attempt.soup.slick.drops.first_where(drop => drop.oil == oil) else panic("no circle has {oil}")
+}
+
+// Tows one circle against another until they join, and steers it round the rest.
+pub fn join(edit attempt: Attempt, held_oil: Int, other_oil: Int) {
+  held = circle_of(attempt, held_oil)
+  other = attempt.soup.slick.drops
+      .filter(drop => drop.oil == other_oil and drop.id != held.id)
+      .min_by(drop => distance(drop.body.center, held.body.center).to_int_clamped(0, 800))
+    else panic("no other circle has {other_oil}")
+  var tip = held.body.center
+  count = attempt.soup.slick.drops.size
+  attempt.dip(0, :chopstick, tip)
+  for _ in 0..900 {
+    drops = attempt.soup.slick.drops
+    if drops.size != count { break }
+    goal = drops[attempt.soup.slick.find(other.id) else panic("it's gone")].body.center
+    tip += course(tip, goal, held, drops.filter(drop => drop.id != held.id and drop.id != other.id))
+    attempt.aim(0, tip)
+    attempt.tick()
+  }
+
+  attempt.lift(0)
+  pass(edit attempt, 120)
+}
+
+fn course(tip: Vec, goal: Vec, held: Drop, obstacles: [Drop]) -> Vec {
+  ahead = (goal - tip).normalize_or_zero()
+  var step = ahead
+  for drop in obstacles {
+    away = tip - drop.body.center
+    nearness = max(1.0 - (away.length() - drop.body.reach - held.body.reach) / 60.0, 0.0)
+    sideways = ahead.perpendicular()
+      * if ahead.perpendicular().dot(away) < 0.0 { -1.0 } else { 1.0 }
+    step += (away.normalize_or_zero() + sideways) * nearness
+  }
+
+  limited(step * 2.0, 2.0)
+}
