@@ -2,12 +2,15 @@
 import ../physics/plane { Vec }
 import ../soup/hand { Tool }
 import ../soup/soup { Soup }
+import ./aiming { Stroke }
 import ./order { Order }
 import ./placing { in_a_ring, still_bowl }
 
 pub type Attempt {
   pub readonly order: Order,
   pub readonly soup: Soup,
+  // The knives that are down, by the number of their pointers. They never touch the soup itself.
+  pub readonly strokes: Map<Int, Stroke> = Map(),
   // How many moves it took, once it has been served.
   pub readonly served_in: Int? = none,
 }
@@ -25,6 +28,7 @@ pub fn Attempt.ticked_off(self) -> List<Bool> {
 
 pub fn Attempt.tick(edit self) {
   @soup.tick()
+  for _, edit stroke in @strokes { stroke.follow(@soup) }
   if @served_in is none and @order.is_filled_by(@soup.slick.amounts()) { @served_in = @moves() }
 }
 
@@ -33,9 +37,27 @@ pub fn Attempt.start_again(edit self) { self = Attempt(@order) }
 pub fn Attempt.swirl(edit self) { @soup.swirl() }
 
 pub fn Attempt.dip(edit self, pointer: Int, tool: Tool, at: Vec) {
-  if not tool.adds_something() { @soup.dip(pointer, tool, at) }
+  // If this pointer is still down, its release went unheard.
+  @interrupt(pointer)
+  if tool == :knife {
+    @strokes[pointer] = Stroke(at)
+  } else if not tool.adds_something() {
+    @soup.dip(pointer, tool, at)
+  }
 }
 
-pub fn Attempt.aim(edit self, pointer: Int, at: Vec) { @soup.aim(pointer, at) }
+pub fn Attempt.aim(edit self, pointer: Int, at: Vec) {
+  if edit @strokes.get(pointer) is some(stroke) { stroke.aim = at }
+  @soup.aim(pointer, at)
+}
 
-pub fn Attempt.lift(edit self, pointer: Int) { @soup.lift(pointer) }
+pub fn Attempt.lift(edit self, pointer: Int) {
+  if @strokes.swap_remove(pointer) is some(stroke) { stroke.let_go(edit @soup) }
+  @soup.lift(pointer)
+}
+
+// Lifts a tool that wasn't let go on purpose, so a knife cuts nothing.
+pub fn Attempt.interrupt(edit self, pointer: Int) {
+  _ = @strokes.swap_remove(pointer)
+  @soup.lift(pointer)
+}

@@ -1,8 +1,8 @@
 import ../physics/measure { radius_of }
-import ../physics/plane { origin }
+import ../physics/plane { origin, vec }
 import ../physics/surveying { gap_between }
 import ./order { Dish, chefs_choice }
-import ./playing { circles, join, pass }
+import ./playing { circles, cut, join, lay_line, pass, shares_shown }
 
 test "an order starts with round circles, well apart, which stay so for three minutes" {
   set_time_limit(240s)
@@ -33,6 +33,40 @@ test "Company is served in one move" {
   var attempt = Attempt(Dish.company.order())
   join(edit attempt, 20, 30)
   expect circles(attempt) == [50] and attempt.served_in == 1
+}
+
+test "in One more guest, one line makes two moves, and par takes five" {
+  var attempt = Attempt(Dish.one_more_guest.order())
+  lay_line(edit attempt, vec(120.0, -300.0), vec(135.0, 300.0))
+  [one, other] = shares_shown(attempt) else panic("it should run through two")
+  attempt.lift(0)
+  pass(edit attempt, 120)
+  expect circles(attempt) == [40, one.0, one.1, other.0, other.1].sorted() and attempt.moves() == 2
+  attempt.start_again()
+  expect circles(attempt) == [40, 40, 40] and attempt.moves() == 0
+  for _ in 0..3 { cut(edit attempt, 40, 10) }
+  join(edit attempt, 10, 10)
+  expect attempt.ticked_off() == [true, true, true, false] and attempt.served_in is none
+  join(edit attempt, 10, 20)
+  expect attempt.served_in == 5
+}
+
+test "Banquet is served in seven by way of one great lens, and in five by groups" {
+  set_time_limit(120s)
+  var attempt = Attempt(Dish.banquet.order())
+  for (held, other) in [(9, 14), (23, 22), (45, 31), (76, 38), (114, 46)] {
+    join(edit attempt, held, other)
+  }
+
+  cut(edit attempt, 160, 35)
+  cut(edit attempt, 125, 56)
+  expect attempt.served_in == 7
+
+  attempt.start_again()
+  join(edit attempt, 31, 38)
+  cut(edit attempt, 46, 12)
+  for (held, other) in [(34, 22), (9, 14), (12, 23)] { join(edit attempt, held, other) }
+  expect attempt.served_in == 5
 }
 
 test "the count and the card are final once an order is served, until it's started again" {

@@ -1,5 +1,5 @@
 // Helpers for the tests that play an order, with the tools that a person has.
-import ../physics/plane { Vec, distance, limited }
+import ../physics/plane { Vec, distance, limited, vec }
 import ../rules/slick { Drop }
 import ../soup/trials { amounts }
 import ./attempt { Attempt }
@@ -49,4 +49,35 @@ fn course(tip: Vec, goal: Vec, held: Drop, obstacles: [Drop]) -> Vec {
   }
 
   limited(step * 2.0, 2.0)
+}
+
+// Puts the knife down, draws its line, and waits for that to show.
+pub fn lay_line(edit attempt: Attempt, from: Vec, to: Vec, pointer: Int = 0) {
+  attempt.dip(pointer, :knife, from)
+  attempt.aim(pointer, to)
+  attempt.tick()
+}
+
+pub fn shares_shown(attempt: Attempt, pointer: Int = 0) -> List<(Int, Int)> {
+  stroke = attempt.strokes.get(pointer) else panic("that knife isn't down")
+  stroke.sightings.map(sighting => sighting.shares)
+}
+
+// Lays lines across a circle, each a little lower, until one shows this share above it. That one is
+// left held.
+pub fn aim_for(edit attempt: Attempt, oil: Int, share: Int) {
+  for step in 0..600 {
+    body = circle_of(attempt, oil).body
+    middle = body.center + vec(0.0, F64(step) / 2.0 - body.reach)
+    lay_line(edit attempt, middle - vec(body.reach + 2.0, 0.0), middle + vec(body.reach + 2.0, 0.0))
+    if shares_shown(attempt) == [(share, oil - share)] { return }
+  }
+
+  panic("no line shows {share} of {oil}")
+}
+
+pub fn cut(edit attempt: Attempt, oil: Int, share: Int) {
+  aim_for(edit attempt, oil, share)
+  attempt.lift(0)
+  pass(edit attempt, 120)
 }

@@ -82,3 +82,8 @@ pub fn Chord.dam(self, edit nodes: [Node], fraction: F64) {
 pub fn Chord.part(self, nodes: [Node], oil: Int) -> Parting? {
   fission.part(lobe(nodes, @entry, @exit), lobe(nodes, @exit, @entry), oil)
 }
+
+// The first share is that of the lobe from the entry round to the exit.
+pub fn Chord.part_exactly(self, nodes: [Node], shares: (Int, Int)) -> Parting? {
+  fission.part_exactly(lobe(nodes, @entry, @exit), lobe(nodes, @exit, @entry), shares)
+}

@@ -31,6 +31,14 @@ pub fn part(one_side: [Node], other_side: [Node], oil: Int) -> Parting? {
   Parting { rest, piece, share, at: one_side[0].at.mix(other_side[0].at, 0.5) }
 }
 
+// Gives each side the share that has been settled for it, whatever its area.
+pub fn part_exactly(one_side: [Node], other_side: [Node], shares: (Int, Int)) -> Parting? {
+  one = try Body.of(sealed(one_side))
+  other = try Body.of(sealed(other_side))
+  (piece, rest) = if shares.0 < shares.1 { (one, other) } else { (other, one) }
+  Parting { rest, piece, share: min(shares.0, shares.1), at: one_side[0].at.mix(other_side[0].at, 0.5) }
+}
+
 pub fn Neck.part(self, nodes: [Node], oil: Int) -> Parting? {
   part(ring.arc(nodes, @from, @to), ring.arc(nodes, @to, @from), oil)
 }

@@ -19,6 +19,8 @@ pub type Cut {
   // How much of the edge is drawn in at each end.
   reach: F64,
   ticks_left: Int,
+  // What each side has been promised, if the cut was aimed.
+  pub readonly shares: (Int, Int)? = none,
 }
 
 // The cuts that a hand has finished with its last move. A drop that drifts across a knife that's
@@ -70,6 +72,11 @@ fn Cut.across(drop: Drop, line: Line) -> Cut? {
   }
 }
 
+// A cut that will part a drop into exactly these shares.
+pub fn Cut.aimed(drop: Drop, line: Line, shares: (Int, Int)) -> Cut? {
+  Cut { ..try Cut.across(drop, line), shares }
+}
+
 // Moves the cuts on by one tick. Each line drifts with its drop. Two pinches in one drop would run
 // into each other, so a later cut waits its turn.
 pub fn advance(edit cuts: List<Cut>, slick: Slick, edit rings: [List<Node>]) {
@@ -96,15 +103,44 @@ fn Cut.pinch(edit self, edit nodes: [Node]) {
   if chord.length() < thread { @ticks_left = 0 }
 }
 
-pub fn Cut.is_due(self, slick: Slick) -> Bool { @ticks_left <= 0 or slick.find(@drop) is none }
+pub fn Cut.is_due(self, slick: Slick) -> Bool { @ticks_left <= 0 or @target(slick) is none }
+
+// Where the drop is. One that has swallowed another is no longer the drop that was aimed at.
+fn Cut.target(self, slick: Slick) -> Int? {
+  at = try slick.find(@drop)
+  if @shares is some((one, other)) and one + other != slick.drops[at].oil { return none }
+  at
+}
 
 // It's none if the drop has been swallowed meanwhile, or has slipped off the line.
 pub fn Cut.finish(self, edit slick: Slick) -> Splash? {
-  at = try slick.find(@drop)
+  at = try @target(slick)
   nodes = slick.drops[at].body.nodes
   chord = try Chord.of(nodes, @line)
-  halves = try chord.part(nodes, slick.drops[at].oil)
-  parting.divide(edit slick, at, halves)
+  halves = if @shares is some(shares) {
+    chord.part_exactly(nodes, shares)
+  } else {
+    chord.part(nodes, slick.drops[at].oil)
+  }
+
+  parting.divide(edit slick, at, try halves)
+}
+
+// An aimed cut has made a promise, so if it couldn't finish, it starts again. Its line moves across
+// to wherever it now shares the drop out best.
+pub fn Cut.retried(self, slick: Slick) -> Cut? {
+  shares = try @shares
+  drop = slick.drops[try @target(slick)]
+  across = @line.along.perpendicular() * (drop.body.reach / 32.0)
+  lines =
+    List.filled_by(63, i => Line { ..@line, through: drop.body.center + across * F64(i - 31) })
+  var best: Cut? = none, least_error = F64.infinity()
+  for cut in lines.filter_map(line => Cut.aimed(drop, line, shares)) {
+    error = (cut.fraction * F64(drop.oil) - F64(shares.0)).abs()
+    if error < least_error { (best, least_error) = (cut, error) }
+  }
+
+  best
 }
 
 // When a drop parts with other cuts still under way, they start again on whichever pieces they

@@ -247,7 +247,11 @@ fn Soup.part_drops(edit self) {
 
   while @cuts.find_where(cut => cut.is_due(@slick)) is some(due) {
     cut = @cuts.remove(due)
-    if cut.finish(edit @slick) is some(splash) { @add_splash(splash) }
+    if cut.finish(edit @slick) is some(splash) {
+      @add_splash(splash)
+    } else if cut.retried(@slick) is some(again) {
+      @cuts.push(again)
+    }
   }
 
   for at in 0..@slick.drops.size {
