@@ -4,7 +4,10 @@ import ../soup/hand { Tool }
 import ../soup/soup { Soup }
 import ./aiming { Stroke }
 import ./order { Order }
-import ./placing { in_a_ring, still_bowl }
+import ./placing { Place, in_a_ring, places_in, spread_out, still_bowl }
+
+// How things stood just before a tick that made a move.
+type Position { places: List<Place>, moves: Int }
 
 pub type Attempt {
   pub readonly order: Order,
@@ -13,13 +16,16 @@ pub type Attempt {
   pub readonly strokes: Map<Int, Stroke> = Map(),
   // How many moves it took, once it has been served.
   pub readonly served_in: Int? = none,
+  // The moves that still stood after the last Take back. The soup counts those since.
+  earlier_moves: Int = 0,
+  history: List<Position> = [],
 }
 
 pub fn Attempt.new(take order: Order) -> Attempt {
   Attempt { order, soup: still_bowl(in_a_ring(order.starts)) }
 }
 
-pub fn Attempt.moves(self) -> Int { @served_in else @soup.slick.moves }
+pub fn Attempt.moves(self) -> Int { @served_in else (@earlier_moves + @soup.slick.moves) }
 
 // The card is final once it has been served, whatever then becomes of the circles.
 pub fn Attempt.ticked_off(self) -> List<Bool> {
@@ -27,9 +33,25 @@ pub fn Attempt.ticked_off(self) -> List<Bool> {
 }
 
 pub fn Attempt.tick(edit self) {
+  before = Position { places: places_in(@soup.slick), moves: @moves() }
   @soup.tick()
+  if @moves() > before.moves { @history.push(before) }
   for _, edit stroke in @strokes { stroke.follow(@soup) }
   if @served_in is none and @order.is_filled_by(@soup.slick.amounts()) { @served_in = @moves() }
+}
+
+pub fn Attempt.can_take_back(self) -> Bool { @served_in is none and not @history.is_empty() }
+
+// The circles were being pressed or pinched, and would only make the same move again. So they're
+// set out afresh, round and apart, in a bowl that has no tools, cuts or currents.
+pub fn Attempt.take_back(edit self) {
+  if @served_in is not none { return }
+  last = @history.pop() else return
+  var soup = still_bowl(spread_out(last.places))
+  soup.specks = @soup.specks
+  @soup = soup
+  @strokes = Map()
+  @earlier_moves = last.moves
 }
 
 pub fn Attempt.start_again(edit self) { self = Attempt(@order) }

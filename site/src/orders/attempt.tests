@@ -1,8 +1,8 @@
 import ../physics/measure { radius_of }
-import ../physics/plane { origin, vec }
+import ../physics/plane { distance, origin, vec }
 import ../physics/surveying { gap_between }
 import ./order { Dish, chefs_choice }
-import ./playing { circles, cut, join, lay_line, pass, shares_shown }
+import ./playing { aim_for, circle_of, circles, cut, join, lay_line, pass, shares_shown }
 
 test "an order starts with round circles, well apart, which stay so for three minutes" {
   set_time_limit(240s)
@@ -97,4 +97,71 @@ test "nothing can be added to an order's bowl" {
   attempt.dip(0, each(Tool.oil, Tool.scallion, Tool.sesame), origin)
   pass(edit attempt, 30)
   expect circles(attempt) == [60] and attempt.soup.pieces.is_empty()
+}
+
+test "in Three friends, a join that's taken back stays undone" {
+  var attempt = Attempt(Dish.three_friends.order())
+  expect attempt.ticked_off() == [true, false, false] and not attempt.can_take_back()
+  join(edit attempt, 10, 20)
+  joined_at = circle_of(attempt, 30).body.center
+  expect attempt.moves() == 1 and attempt.can_take_back()
+  attempt.take_back()
+  pass(edit attempt, 600)
+  expect circles(attempt) == [10, 20, 30, 40, 50] and attempt.moves() == 0
+  expect not attempt.can_take_back()
+  expect distance(circle_of(attempt, 10).body.center, joined_at) < 100.0
+  join(edit attempt, 10, 40)
+  expect attempt.ticked_off() == [true, true, false]
+  join(edit attempt, 20, 30)
+  expect attempt.served_in == 2 and not attempt.can_take_back()
+  attempt.take_back()
+  expect circles(attempt) == [50, 50, 50] and attempt.moves() == 2
+}
+
+test "in Fair shares, so does a cut" {
+  var attempt = Attempt(Dish.fair_shares.order())
+  cut(edit attempt, 70, 30)
+  expect circles(attempt) == [20, 30, 40]
+  attempt.take_back()
+  pass(edit attempt, 600)
+  expect circles(attempt) == [20, 70] and attempt.moves() == 0
+  cut(edit attempt, 70, 25)
+  expect attempt.ticked_off() == [true, false]
+  join(edit attempt, 25, 20)
+  expect attempt.served_in == 2
+}
+
+test "moves from one tick go back together, and those made after a Take back count on from it" {
+  var attempt = Attempt(Dish.one_more_guest.order())
+  lay_line(edit attempt, vec(105.0, -300.0), vec(105.0, 300.0))
+  attempt.lift(0)
+  while attempt.moves() == 0 { attempt.tick() }
+  expect attempt.moves() == 2
+  for share in [7, 9] {
+    cut(edit attempt, 40, share)
+    expect attempt.moves() == 3
+    attempt.take_back()
+    expect circles(attempt) == [20, 20, 20, 20, 40] and attempt.moves() == 2
+  }
+
+  attempt.take_back()
+  expect circles(attempt) == [40, 40, 40] and attempt.moves() == 0
+}
+
+test "Take back lifts the tools, drops the cuts under way and stops a swirl" {
+  var attempt = Attempt(Dish.banquet.order())
+  cut(edit attempt, 46, 12)
+  aim_for(edit attempt, 38, 10)
+  attempt.lift(0)
+  lay_line(edit attempt, vec(-400.0, 0.0), origin)
+  attempt.dip(1, :spoon, origin)
+  attempt.swirl()
+  attempt.tick()
+  expect attempt.soup.cuts.size == 1 and shares_shown(attempt).size == 1
+  attempt.take_back()
+  attempt.aim(1, vec(200.0, 0.0))
+  attempt.lift(0)
+  pass(edit attempt, 120)
+  expect circles(attempt) == [9, 14, 22, 31, 38, 46] and attempt.soup.hands.size == 0
+  expect attempt.soup.slick.drops.all(drop => drop.body.velocity.length() < 0.1)
 }
