@@ -1,3 +1,4 @@
+import ../orders/order { Dish }
 import ../physics/garnish { Kind }
 import ../physics/plane { origin, vec }
 import ./trials { amounts }
@@ -60,4 +61,42 @@ test "five swirls lose no oil and no garnish" {
     pass(edit sitting, 120)
     expect stock(sitting) == [900, 12, 24]
   }
+}
+
+test "my own bowl waits unmoving through any orders, and then plays as it did" {
+  var sitting = Sitting(1, true)
+  for tool in [Tool.oil, :scallion, :sesame] { use(edit sitting, tool, origin, origin) }
+  use(edit sitting, :knife, vec(-400.0, 0.0), vec(400.0, 0.0))
+  before = copy sitting.soup
+
+  sitting.start_order(Dish.halves.order())
+  sitting.swirl()
+  pass(edit sitting, 30)
+  sitting.start_order(Dish.banquet.order())
+  use(edit sitting, :knife, vec(-400.0, 0.0), origin)
+  expect sitting.attempt?.moves() == 1 and sitting.shown().slick.drops.size == 7
+  sitting.start_again()
+  sitting.serve_fresh(2, true)
+  expect amounts(sitting.shown()) == [9, 14, 22, 31, 38, 46]
+  sitting.leave_order()
+  expect sitting.shown().slick.drops == before.slick.drops
+    and sitting.shown().pieces == before.pieces
+
+  sitting.dip(0, :knife, vec(0.0, -400.0))
+  sitting.aim(0, vec(0.0, 400.0))
+  pass(edit sitting, 30)
+  expect sitting.soup.slick.drops.size > before.slick.drops.size
+}
+
+test "starting an order ends a pour, and lets Undo lapse" {
+  var sitting = Sitting(1, false)
+  use(edit sitting, :scallion, origin, origin)
+  sitting.serve_fresh(2, false)
+  sitting.dip(0, :oil, origin)
+  sitting.start_order(Dish.company.order())
+  sitting.lift(0)
+  sitting.leave_order()
+  sitting.bring_back_last()
+  pass(edit sitting, 30)
+  expect stock(sitting) == [900, 12, 24]
 }
