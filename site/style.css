@@ -98,22 +98,39 @@ h1 em { font-size: 0.6em; color: var(--cream) }
 .hint { margin: 0.9rem 0 0; font: italic 1.15rem/1.35 var(--font-heading) }
 
 .counter button { border: 1px solid var(--rule); background: rgb(8 14 26 / 0.35); color: var(--cream) }
-.counter button:hover { border-color: var(--faint) }
-.counter button[aria-pressed="true"] { border-color: var(--gold); background: rgb(247 198 79 / 0.14); color: var(--gold) }
+.counter button:enabled:hover { border-color: var(--faint) }
+.counter button[aria-pressed="true"]:enabled { border-color: var(--gold); background: rgb(247 198 79 / 0.14); color: var(--gold) }
 
 .tally { display: block; margin: 0 }
 .tally div { display: flex; align-items: baseline; justify-content: space-between; border-bottom: 1px solid var(--rule) }
 .tally dt { color: var(--faint) }
 .tally dd { margin: 0; font: 1.9rem/1.5 var(--font-heading); font-variant-numeric: lining-nums tabular-nums; color: var(--gold) }
 
+/* A paper slip, as the kitchen would hand it over. */
+.specials, .order-card {
+  padding: 0.9rem 0.9rem 0.4rem;
+  border-top: 5px solid #b32d22;
+  border-radius: 2px;
+  background: #efe5cf;
+  box-shadow: 0.3rem 0.5rem 1rem rgb(0 0 0 / 0.45);
+  color: #2f2419;
+}
+
 .actions { display: grid; grid-template-columns: auto auto; gap: 0.5rem; margin-top: auto }
 .actions button { padding-inline: 0.5rem }
+.whole-row { grid-column: 1 / -1 }
 
 .toasts { --toasts-inset: auto auto 1rem 1rem }
 
-.help, .toast { border-color: var(--rule); background: #1b2b45 }
-.help h2 { outline: none; font: 1.9rem var(--font-heading); color: var(--gold) }
-.help p { color: var(--cream) }
+.help, .orders, .toast { border-color: var(--rule); background: #1b2b45 }
+.help h2, .orders h2 { outline: none; font: 1.9rem var(--font-heading); color: var(--gold) }
+.help p, .orders p { color: var(--cream) }
+
+.orders { width: min(41rem, 100% - 1rem); max-width: none; font-variant-numeric: lining-nums }
+.orders :is(th, td) { padding: 0.3rem 0.5rem; border-color: var(--rule); background: none; color: var(--cream) }
+.orders th { color: var(--faint) }
+.orders :is(th, td):first-child { padding-inline-start: 0 }
+.orders td button { justify-content: start; width: 100%; font: 1.05rem var(--font-heading) }
 
 /* A short, narrow window has the bowl on the left, and everything else scrolls past it. */
 @media (width < 64rem) and (orientation: landscape) {
@@ -153,6 +170,7 @@ h1 em { font-size: 0.6em; color: var(--cream) }
   .tally div { flex-direction: column-reverse; align-items: center; border: 0 }
   .tally dd { line-height: 1.1 }
   .actions { grid-template-columns: repeat(auto-fit, minmax(7.5rem, 1fr)); margin-top: 0 }
+  .whole-row { grid-column: auto }
   .specials { order: 1 }
 }
 

@@ -4,6 +4,9 @@ import widgets/toasts
 import ./bowl_view { Bowl }
 import ./help { Help }
 import ./meal
+import ./menu { Menu }
+import ./order_card { OrderCard }
+import ./orders/placing { still_bowl }
 import ./rules/slick { Slick }
 import ./sound
 import ./soup/receipt { Receipt }
@@ -13,12 +16,12 @@ import ./soup/soup { Soup }
 import ./specials { Specials }
 import ./toolbox { Toolbox }
 
-// No handler goes around `Soup.tick` and its claims, except to serve a fresh bowl.
+// No handler goes around `Soup.tick` and its claims, except to set out a new bowl.
 claim never uses Slick.press except [Soup.tick]
 claim never uses Slick.join except [Soup.tick]
 claim never uses Slick.divide except [Soup.tick]
 claim never uses Slick.top_up except [Soup.tick]
-claim never uses Slick.pour except [Soup.tick, serve]
+claim never uses Slick.pour except [Soup.tick, serve, still_bowl]
 claim never uses Soup.add_piece except [Soup.tick, serve]
 
 // A Sitting's bowls always match its receipt, so only these can change what's in them.
@@ -31,6 +34,7 @@ claim never uses Receipt.new except [
 
 view Page() {
   var shows_help = false
+  var shows_menu = false
   var listener = shortcuts.Listener()
 
   fn obey(event: KeyEvent) {
@@ -38,11 +42,12 @@ view Page() {
     match shortcut {
       :choose(tool) => meal.choose(tool)
       :swirl => meal.swirl()
+      :take_back => meal.take_back()
       :help => @shows_help = true
     }
   }
 
-  <main class="counter dark" on.keydown={obey(event)}>
+  <main class="counter dark" class.ordering={meal.has_order} on.keydown={obey(event)}>
     <header>
       <h1>"Circles " <span><em>"on the"</em> " Soup"</span></h1>
       <p>"Herd the oil into one great lens, or slice it into hundreds. It never goes cold."</p>
@@ -51,10 +56,26 @@ view Page() {
     <Bowl/>
     <aside>
       <Tally/>
-      <Specials/>
+      if meal.sitting.attempt is some(attempt) {
+        <OrderCard attempt={attempt}/>
+      } else {
+        <Specials/>
+      }
       <div class="actions">
         <button on.click={meal.swirl()}><Icon name={icons.shell}/>"Swirl"</button>
-        <button on.click={meal.serve_fresh()}><Icon name={icons.soup}/>"Fresh bowl"</button>
+        if meal.has_order {
+          <button on.click={meal.start_again()}>
+            <Icon name={icons.rotate_ccw}/>"Start again"
+          </button>
+          <button class="whole-row" on.click={meal.leave_order()}>
+            <Icon name={icons.soup}/>"Back to my bowl"
+          </button>
+        } else {
+          <button on.click={meal.serve_fresh()}><Icon name={icons.soup}/>"Fresh bowl"</button>
+        }
+        <button class="whole-row" on.click={@shows_menu = true}>
+          <Icon name={icons.clipboard_list}/>"Orders"
+        </button>
         <button aria-pressed={sound.is_on} on.click={sound.toggle()}>
           <Icon name={if sound.is_on { icons.volume_2 } else { icons.volume_x }}/>"Sound"
         </button>
@@ -62,14 +83,15 @@ view Page() {
       </div>
     </aside>
     if @shows_help { <Help on.close={@shows_help = false}/> }
+    if @shows_menu { <Menu on.close={@shows_menu = false}/> }
     <toasts.ToastList/>
   </main>
 }
 
 view Tally() {
-  live circles = meal.sitting.soup.slick.drops.size
-  live largest = meal.sitting.soup.slick.largest()
-  live total = meal.sitting.soup.slick.poured
+  live circles = meal.sitting.shown().slick.drops.size
+  live largest = meal.sitting.shown().slick.largest()
+  live total = meal.sitting.shown().slick.poured
 
   <dl class="tally">
     <div><dt>"Circles"</dt><dd>{@circles}</dd></div>

@@ -1,5 +1,6 @@
 // The canvas, the pointer on it, and the loop that keeps it painted.
 import browser
+import ./figures { Figures }
 import ./meal
 import ./paint/bowl { outer_radius }
 import ./paint/scene { Scene }
@@ -11,7 +12,7 @@ import ./utensils { Utensils }
 const most_pixels = 1600
 
 pub view Bowl() {
-  live circles = meal.sitting.soup.slick.drops.size
+  live circles = meal.sitting.shown().slick.drops.size
 
   // A menu could swallow the release of a button, and leave the Oil tool pouring.
   <div class="bowl" on.contextmenu={event.prevent_default()}>
@@ -31,6 +32,7 @@ pub view Bowl() {
     ></canvas>
     <div class="steam"><i></i><i></i><i></i></div>
     <Utensils/>
+    if meal.sitting.attempt is some(attempt) { <Figures attempt={attempt}/> }
   </div>
 }
 
@@ -52,7 +54,7 @@ fn leave(event: PointerEvent) {
 fn animate(canvas: HTMLCanvasElement) {
   pen = canvas.get_context("2d") else return
   var scene = Scene(pen, pixels_across(canvas))
-  scene.paint(meal.sitting.soup)
+  scene.paint(meal.sitting.shown())
   var last_frame = await Window.next_frame()
   loop {
     now = await Window.next_frame()
@@ -60,7 +62,7 @@ fn animate(canvas: HTMLCanvasElement) {
     last_frame = now
     if not has_moved { continue }
     if pixels_across(canvas) != scene.pixels { scene = Scene(pen, pixels_across(canvas)) }
-    scene.paint(meal.sitting.soup)
+    scene.paint(meal.sitting.shown())
   }
 }
 

@@ -1,16 +1,22 @@
 // The keyboard's shortcuts, and the dialog that explains them and the soup.
 import widgets/dialog
 import widgets/shortcuts { Command }
+import ./meal
 import ./soup/hand { Tool }
 import ./toolbox
 
-pub type Shortcut = choose(Tool) | swirl | help
+pub type Shortcut = choose(Tool) | swirl | take_back | help
 
-pub live commands = Tool.all.map(tool => Command {
+pub live commands = Tool.all.filter(tool => meal.offers(tool)).map(tool => Command {
   id: Shortcut.choose(tool),
   label: toolbox.label(tool),
   keys: "{Int(tool) + 1}",
 })
+  + (if meal.has_order {
+    [Command { id: Shortcut.take_back, label: "Take back a move", keys: "z" }]
+  } else {
+    []
+  })
   + [
     Command { id: Shortcut.swirl, label: "Swirl the bowl", keys: "s" },
     Command { id: Shortcut.help, label: "Show this help", keys: "?" },

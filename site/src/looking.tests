@@ -1,7 +1,7 @@
 // Helpers for page tests, which find the oil as a person does, by looking at the canvas.
 import test_tabs { BrowserTab, TestColor, css, open_blank_tab, wait }
 import ./paint/bowl { outer_radius }
-import ./physics/plane { Vec, heading, vec }
+import ./physics/plane { Vec, heading, limited, vec }
 
 // A small window and few frames keep the tests quick. The soup still runs at its full speed.
 pub fn open_page() -> BrowserTab {
@@ -63,4 +63,50 @@ pub fn find_large_circle(tab: BrowserTab) -> Vec {
   }
 
   panic("no large circle shows")
+}
+
+// Where the middle of a box on the screen is in the bowl.
+fn places_of(tab: BrowserTab, selector: Str) -> List<Vec> {
+  bowl = tab.bounding_box(css("canvas"))
+  tab.bounding_boxes(css(selector)).map(box => {
+    middle = vec(box.x + box.width / 2.0 - bowl.x, box.y + box.height / 2.0 - bowl.y)
+    middle * (2.0 * outer_radius / bowl.width) - outer_radius
+  })
+}
+
+pub fn numbers(tab: BrowserTab, selector: Str) -> List<Int> {
+  tab.texts(css(selector)).map(text => text.to_int() else panic("not a number"))
+}
+
+// What the circles in an order's bowl read, smallest first.
+pub fn units(tab: BrowserTab) -> List<Int> { numbers(tab, ".units li").sorted() }
+
+pub fn find_circle(tab: BrowserTab, oil: Int) -> Vec {
+  places_of(tab, ".units li")[numbers(tab, ".units li").find(oil) else panic("none reads {oil}")]
+}
+
+pub fn score(tab: BrowserTab) -> Text { tab.texts(css(".score b"))[0] }
+
+pub fn start_order(tab: BrowserTab, title: Str) {
+  tab.click("Orders")
+  tab.click(title)
+  wait(100ms)
+}
+
+// Tows one circle straight at another, until there's one fewer.
+pub fn press_together(tab: BrowserTab, held: Int, other: Int) {
+  count = units(tab).size
+  var tip = find_circle(tab, held)
+  tab.press("1")
+  point(tab, tip)
+  tab.pointer_down()
+  for _ in 0..100 {
+    if units(tab).size < count { break }
+    tip += limited(find_circle(tab, other) - tip, 20.0)
+    point(tab, tip)
+    wait(100ms)
+  }
+
+  tab.pointer_up()
+  wait(1s)
 }

@@ -1,5 +1,6 @@
 // The state of the page: the soup that's on the table.
 import widgets/toasts
+import ./orders/order { Dish, chefs_choice }
 import ./physics/plane { Vec, tick_seconds }
 import ./sound
 import ./soup/hand { Tool }
@@ -9,6 +10,8 @@ import ./soup/sitting { Sitting }
 const most_ticks_per_frame = 3
 
 pub var sitting = Sitting(new_seed(), likes_motion())
+
+pub live has_order = @sitting.attempt is not none
 
 pub var tool = Tool.chopstick
 
@@ -34,7 +37,7 @@ pub fn pass_time(seconds: F64) -> Bool {
 
 fn tick() {
   @sitting.tick()
-  sound.play_new(@sitting.soup.splashes)
+  sound.play_new(@sitting.shown().splashes)
 }
 
 pub fn swirl() { @sitting.swirl() }
@@ -47,6 +50,20 @@ pub action serve_fresh() {
   is_undone = await toasts.show_with_button("Here's a fresh bowl.", "Undo", duration: 6s)
   if is_undone { @sitting.bring_back_last() } else { @sitting.forget_last() }
 }
+
+pub fn start_order(dish: Dish?) {
+  serve_fresh.stop()
+  @sitting.start_order(dish?.order() else chefs_choice(new_seed()))
+  if not offers(@tool) { @tool = :chopstick }
+}
+
+pub fn start_again() { @sitting.start_again() }
+
+pub fn take_back() { @sitting.take_back() }
+
+pub fn leave_order() { @sitting.leave_order() }
+
+pub fn offers(utensil: Tool) -> Bool { not (@has_order and utensil.adds_something()) }
 
 pub fn choose(chosen: Tool) { @tool = chosen }
 
@@ -62,6 +79,6 @@ pub fn lift(pointer: Int) { @sitting.lift(pointer) }
 task let_go_on_leaving {
   loop {
     await Window.wait_for(["blur"])
-    for pointer in @sitting.soup.hands.keys() { lift(pointer) }
+    for pointer in @sitting.shown().hands.keys() { lift(pointer) }
   }
 }

@@ -1,13 +1,3 @@
-/* A paper slip, as the kitchen would hand it over. */
-.specials {
-  padding: 0.9rem 0.9rem 0.4rem;
-  border-top: 5px solid #b32d22;
-  border-radius: 2px;
-  background: #efe5cf;
-  box-shadow: 0.3rem 0.5rem 1rem rgb(0 0 0 / 0.45);
-  color: #2f2419;
-}
-
 h2 { margin: 0 0 0.6rem; font: italic 1.3rem var(--font-heading); color: #9c241b }
 ul { margin: 0; padding: 0; list-style: none }
 

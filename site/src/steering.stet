@@ -58,7 +58,7 @@ fn glide(seconds: F64) {
   for key in @held_arrows { course += direction(key) }
 
   // The mouse moves the poised utensil too, so one that's in the soup goes on from its own place.
-  from = meal.sitting.soup.hands.get(keyboard_pointer)?.aim else (meal.hover else origin)
+  from = meal.sitting.shown().hands.get(keyboard_pointer)?.aim else (meal.hover else origin)
   at = limited(from + course.normalize_or_zero() * (speed * seconds), bowl_radius)
   meal.poise(at)
   meal.aim(keyboard_pointer, at)

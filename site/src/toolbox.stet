@@ -44,6 +44,7 @@ pub view Toolbox() {
         <button
           class="tool-{tool.name}"
           aria-pressed={meal.tool == tool}
+          disabled={not meal.offers(tool)}
           on.click={meal.choose(tool)}
         >
           <svg viewBox="0 0 32 32" aria-hidden="true"><ToolIcon tool={tool}/></svg>{label(tool)}
@@ -51,7 +52,7 @@ pub view Toolbox() {
       }
     </div>
     <p class="hint" aria-live="polite">
-      {obstacle(meal.tool, meal.sitting.soup) else hint(meal.tool)}
+      {obstacle(meal.tool, meal.sitting.shown()) else hint(meal.tool)}
     </p>
   </section>
 }

@@ -11,10 +11,10 @@ pub view Utensils() {
     viewBox="{-outer_radius} {-outer_radius} {2.0 * outer_radius} {2.0 * outer_radius}"
     aria-hidden="true"
   >
-    for pointer, hand in meal.sitting.soup.hands key pointer {
+    for pointer, hand in meal.sitting.shown().hands key pointer {
       <Utensil tool={hand.tool} at={hand.tip} is_dipped={true}/>
     }
-    if meal.sitting.soup.hands.size == 0 and meal.hover is some(at) {
+    if meal.sitting.shown().hands.size == 0 and meal.hover is some(at) {
       <Utensil tool={meal.tool} at={at} is_dipped={false}/>
     }
   </svg>

@@ -36,7 +36,12 @@ pub fn part_exactly(one_side: [Node], other_side: [Node], shares: (Int, Int)) ->
   one = try Body.of(sealed(one_side))
   other = try Body.of(sealed(other_side))
   (piece, rest) = if shares.0 < shares.1 { (one, other) } else { (other, one) }
-  Parting { rest, piece, share: min(shares.0, shares.1), at: one_side[0].at.mix(other_side[0].at, 0.5) }
+  Parting {
+    rest,
+    piece,
+    share: min(shares.0, shares.1),
+    at: one_side[0].at.mix(other_side[0].at, 0.5),
+  }
 }
 
 pub fn Neck.part(self, nodes: [Node], oil: Int) -> Parting? {

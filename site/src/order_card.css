@@ -1,0 +1,39 @@
+.order-card { display: grid; gap: 0.7rem; padding: 0.9rem }
+
+h2 { margin: 0; font: italic 1.3rem var(--font-heading); color: #9c241b }
+
+.score { display: flex; align-items: baseline; justify-content: space-between; gap: 0.6rem; margin: 0 }
+.score b { font: 1.15rem var(--font-heading); font-variant-numeric: lining-nums }
+.score span { white-space: nowrap; color: #65563f }
+
+.wanted { display: flex; gap: 0.3rem; margin: 0; padding: 0; list-style: none }
+
+li {
+  position: relative;
+  display: grid;
+  flex: none;
+  place-items: center;
+  width: 2.5rem;
+  height: 2.5rem;
+  margin: 0;
+  border: 2px dashed #8d7b59;
+  border-radius: 50%;
+  font-weight: 600;
+}
+
+.ticked { border: 2px solid #b8860f; background: var(--gold) }
+
+.tick {
+  position: absolute;
+  inset: -0.4rem -0.3rem auto auto;
+  display: grid;
+  padding: 0.1rem;
+  border-radius: 50%;
+  background: #b32d22;
+  color: #fff;
+  font-size: 0.7rem;
+}
+
+.choices { display: grid; gap: 0.4rem }
+.order-card .choices button { padding-inline: 0.5rem; border-color: #8d7b59; background: none; color: inherit }
+.order-card .choices .next { border-color: #9c241b; background: #b32d22; color: #fff }
