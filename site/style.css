@@ -86,6 +86,7 @@ h1 em { font-size: 0.6em; color: var(--cream) }
 }
 
 .utensils { position: absolute; inset: 0; z-index: 1; width: 100%; height: 100%; overflow: visible; pointer-events: none }
+.aim { stroke: #fffdf7; stroke-width: 1.5px; stroke-linecap: round; vector-effect: non-scaling-stroke; filter: drop-shadow(0 0 2px #2a1400) }
 .utensil { filter: drop-shadow(12px 22px 5px rgb(0 0 0 / 0.35)) }
 .utensil.dipped { filter: drop-shadow(2px 6px 2px rgb(0 0 0 / 0.5)) }
 .utensil .hollow { fill: #ddd3bf }

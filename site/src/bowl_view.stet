@@ -24,7 +24,7 @@ pub view Bowl() {
       on.pointerdown={if event.button == 0 { meal.dip(event.id, place_of(event)) }}
       on.pointermove={follow(event)}
       on.pointerup={meal.lift(event.id)}
-      on.pointercancel={meal.lift(event.id)}
+      on.pointercancel={meal.interrupt(event.id)}
       on.pointerleave={leave(event)}
       on.keydown={steering.press(event)}
       on.keyup={steering.release(event)}
@@ -47,7 +47,7 @@ fn follow(event: PointerEvent) {
 
 // A pointer that's down is captured, so one that leaves has been let go, even if that went unheard.
 fn leave(event: PointerEvent) {
-  meal.lift(event.id)
+  meal.interrupt(event.id)
   meal.poise(none)
 }
 

@@ -16,6 +16,14 @@ li {
   font: 700 max(0.875rem, 2.7cqw) / 1 var(--font-sans);
 }
 
+.shares li {
+  padding: 0.2em 0.4em;
+  border: 1px solid var(--cream);
+  border-radius: 1em;
+  background: #101a2a;
+  color: #fff;
+}
+
 .units li {
   color: #2a1400;
   -webkit-text-stroke: 0.22em #ffe9a8;

@@ -1,16 +1,37 @@
 // The numbers that lie over an order's bowl. They're text and not paint, so that they stay large
 // enough to read however small the bowl is.
+import ./orders/aiming { Sighting }
 import ./orders/attempt { Attempt }
 import ./paint/bowl { outer_radius }
+import ./physics/plane { Vec }
+
+// A share stands this far outside its circle, where it hides neither the cut nor the units.
+const share_margin = 36.0
 
 pub view Figures(attempt: Attempt) {
   <ul class="units" aria-label="Units in each circle">
     for drop in attempt.soup.slick.drops key drop.id {
-      <li style.left="{percent(drop.body.center.x)}%" style.top="{percent(drop.body.center.y)}%">
-        "{drop.oil}"
-      </li>
+      <Figure units={drop.oil} at={drop.body.center}/>
+    }
+  </ul>
+  <ul class="shares" aria-label="Shares that the knife would cut" aria-live="polite">
+    for pointer, stroke in attempt.strokes key pointer {
+      for sighting in stroke.sightings key sighting.drop.id {
+        <Figure units={sighting.shares.0} at={beside(sighting, -1.0)}/>
+        <Figure units={sighting.shares.1} at={beside(sighting, 1.0)}/>
+      }
     }
   </ul>
 }
 
-fn percent(coordinate: F64) -> F64 { 50.0 + 50.0 * coordinate / outer_radius }
+// `side` is -1 for the line's left, and 1 for its right.
+fn beside(sighting: Sighting, side: F64) -> Vec {
+  body = sighting.drop.body
+  body.center + sighting.line.along.perpendicular() * (side * (body.reach + share_margin))
+}
+
+view Figure(units: Int, at: Vec) {
+  live percent = at * (50.0 / outer_radius) + 50.0
+
+  <li style.left="{@percent.x}%" style.top="{@percent.y}%">"{units}"</li>
+}

@@ -66,7 +66,7 @@ pub fn find_large_circle(tab: BrowserTab) -> Vec {
 }
 
 // Where the middle of a box on the screen is in the bowl.
-fn places_of(tab: BrowserTab, selector: Str) -> List<Vec> {
+pub fn places_of(tab: BrowserTab, selector: Str) -> List<Vec> {
   bowl = tab.bounding_box(css("canvas"))
   tab.bounding_boxes(css(selector)).map(box => {
     middle = vec(box.x + box.width / 2.0 - bowl.x, box.y + box.height / 2.0 - bowl.y)
@@ -109,4 +109,15 @@ pub fn press_together(tab: BrowserTab, held: Int, other: Int) {
 
   tab.pointer_up()
   wait(1s)
+}
+
+pub fn shares(tab: BrowserTab) -> List<Int> { numbers(tab, ".shares li") }
+
+// Puts the knife down and draws its line, which is left held.
+pub fn lay_line(tab: BrowserTab, from: Vec, to: Vec) {
+  tab.press("2")
+  point(tab, from)
+  tab.pointer_down()
+  point(tab, to)
+  wait(100ms)
 }

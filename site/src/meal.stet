@@ -75,10 +75,16 @@ pub fn aim(pointer: Int, at: Vec) { @sitting.aim(pointer, at) }
 
 pub fn lift(pointer: Int) { @sitting.lift(pointer) }
 
+// Lifts a tool that the player didn't let go of, so that a knife that's being aimed cuts nothing.
+pub fn interrupt(pointer: Int) { @sitting.interrupt(pointer) }
+
+// The knives that are being aimed, by the number of their pointers.
+pub live strokes = @sitting.attempt?.strokes else Map()
+
 // A button that's let go in another window is never reported.
 task let_go_on_leaving {
   loop {
     await Window.wait_for(["blur"])
-    for pointer in @sitting.shown().hands.keys() { lift(pointer) }
+    for pointer in @sitting.shown().hands.keys() + @strokes.keys() { interrupt(pointer) }
   }
 }

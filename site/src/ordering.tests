@@ -1,10 +1,10 @@
 // Orders, as they're played on the page.
-import test_tabs { css, wait }
+import test_tabs { BrowserTab, css, wait }
 import ./looking {
-  find_circle, numbers, open_page, point, press_together, score, shows_oil, start_order, tally,
-  units,
+  find_circle, lay_line, pixel, places_of, shares, numbers, open_page, point, press_together, score,
+  shows_oil, start_order, tally, units,
 }
-import ./physics/plane { origin }
+import ./physics/plane { origin, vec }
 
 with test_tabs
 
@@ -99,4 +99,91 @@ test "my own bowl comes back as it was, with its tools and without its Undo" {
   expect tab.texts(css(".tally dd, .so-far")) == figures and tally(tab)[1] > 900
   expect units(tab).is_empty() and tab.count(css(".tools :disabled, .stamp")) == 0
   expect tab.is_visible("House specials") and tab.is_visible("Fresh bowl")
+}
+
+test "in Halves, the knife shows its shares, and cuts only when it's let go right through" {
+  set_time_limit(240s)
+  tab = open_page()
+  start_order(tab, "Halves")
+  lay_line(tab, vec(-100.0, -21.9), vec(100.0, -21.9))
+  wait(5s)
+  expect shares(tab) == [12, 48] and units(tab) == [60] and tab.count(css(".aim")) == 1
+  places = places_of(tab, ".shares li")
+  expect places[0].y < -44.0 and places[1].y > 44.0
+  point(tab, vec(10.0, -21.9))
+  wait(100ms)
+  expect shares(tab).is_empty()
+  tab.pointer_up()
+  wait(1s)
+  expect units(tab) == [60] and score(tab) == "0 moves" and tab.count(css(".aim")) == 0
+  lay_line(tab, vec(-100.0, -21.9), vec(100.0, 21.9))
+  expect shares(tab) == [30, 30]
+  tab.pointer_up()
+  wait(1s)
+  expect units(tab) == [30, 30] and score(tab) == "Served in 1 move"
+}
+
+test "one line through two circles cuts each into the shares that it showed" {
+  set_time_limit(240s)
+  tab = open_page()
+  start_order(tab, "One more guest")
+  lay_line(tab, vec(120.0, -300.0), vec(135.0, 300.0))
+  shown = shares(tab)
+  tab.pointer_up()
+  wait(1s)
+  expect shown.size == 4 and units(tab) == (shown + [40]).sorted() and score(tab) == "2 moves"
+  tab.click("Start again")
+  expect units(tab) == [40, 40, 40] and score(tab) == "0 moves"
+}
+
+test "a finger's line cuts when it's lifted, but not when it's interrupted" {
+  set_time_limit(240s)
+  ending = each("lifted", "canceled", "hidden")
+  tab = open_page()
+  start_order(tab, "Halves")
+  tab.press("2")
+  (from, to) = (pixel(tab, vec(-100.0, 0.0)), pixel(tab, vec(100.0, 0.0)))
+  tab.finger_down(css("canvas"), from.x, from.y)
+  tab.finger_move(css("canvas"), to.x, to.y)
+  wait(100ms)
+  expect shares(tab).size == 2
+  if ending == "hidden" {
+    tab.hide()
+    tab.show()
+  }
+
+  if ending == "canceled" { tab.cancel_touch() } else { tab.finger_up() }
+  wait(1s)
+  expect shares(tab).is_empty() and units(tab).size == if ending == "lifted" { 2 } else { 1 }
+}
+
+fn hold(tab: BrowserTab, key: Str, time: Duration) {
+  tab.key_down(key)
+  wait(time)
+  tab.key_up(key)
+  wait(50ms)
+}
+
+test "the arrows and Space aim a unit at a time, and cut nothing if the focus leaves" {
+  set_time_limit(240s)
+  keeps_focus = each(true, false)
+  tab = open_page()
+  start_order(tab, "Halves")
+  tab.press("2")
+  tab.focus(css("canvas"))
+  hold(tab, "left", 500ms)
+  tab.key_down("space")
+  hold(tab, "right", 1600ms)
+  var seen = [shares(tab)[0]].list()
+  for _ in 0..8 {
+    hold(tab, "up", 200ms)
+    if seen.last() != shares(tab)[0] { seen.push(shares(tab)[0]) }
+  }
+
+  expect seen[..4] == [30, 29, 28, 27]
+  shown = shares(tab)
+  if not keeps_focus { tab.focus("Swirl") }
+  tab.key_up("space")
+  wait(1s)
+  expect units(tab) == if keeps_focus { shown } else { [60] }
 }

@@ -5,7 +5,11 @@ import ./physics/plane { Vec, bowl_radius, limited, origin, vec }
 // No real pointer has this number.
 const keyboard_pointer = -2
 
-const speed = 220.0
+const top_speed = 220.0
+
+// A knife that's being aimed starts this slowly, so that a tap of an arrow can find an exact share.
+const aiming_speed = 8.0
+const seconds_to_top_speed = 1.0
 
 var held_arrows = Set<Text>()
 
@@ -39,27 +43,37 @@ pub fn release(event: KeyEvent) {
 // A key that's let go after the focus has left is never reported.
 pub fn release_all() {
   @held_arrows = Set()
-  meal.lift(keyboard_pointer)
+  meal.interrupt(keyboard_pointer)
 }
 
 task steer {
   run while @held_arrows.size > 0
 
   var last_frame = await Window.next_frame()
+  var seconds_held = 0.0
   loop {
     now = await Window.next_frame()
-    glide(min(now - last_frame, 50.0) / 1000.0)
+    seconds = min(now - last_frame, 50.0) / 1000.0
+    glide(speed_after(seconds_held) * seconds)
+    seconds_held += seconds
     last_frame = now
   }
 }
 
-fn glide(seconds: F64) {
+fn speed_after(seconds_held: F64) -> F64 {
+  if not meal.strokes.has(keyboard_pointer) { return top_speed }
+  min(aiming_speed + top_speed * (seconds_held / seconds_to_top_speed).powi(2), top_speed)
+}
+
+fn glide(length: F64) {
   var course = origin
   for key in @held_arrows { course += direction(key) }
 
   // The mouse moves the poised utensil too, so one that's in the soup goes on from its own place.
-  from = meal.sitting.shown().hands.get(keyboard_pointer)?.aim else (meal.hover else origin)
-  at = limited(from + course.normalize_or_zero() * (speed * seconds), bowl_radius)
+  dipped = meal.strokes.get(keyboard_pointer)?.aim
+    else meal.sitting.shown().hands.get(keyboard_pointer)?.aim
+  from = dipped else (meal.hover else origin)
+  at = limited(from + course.normalize_or_zero() * length, bowl_radius)
   meal.poise(at)
   meal.aim(keyboard_pointer, at)
 }

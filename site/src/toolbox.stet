@@ -14,13 +14,14 @@ pub table label(tool: Tool) -> Str {
   :sesame    => "Sesame"
 }
 
-table hint(tool: Tool) -> Str {
-  :chopstick => "Drag one circle against another, and keep pressing until they join."
-  :knife     => "Sweep right through a circle, and it pinches in two. A single unit is too small to cut."
-  :spoon     => "Stir in circles to draw the oil to the middle, or whisk to tear it apart."
-  :oil       => "Hold still to swell one circle, or move along to drizzle a string of them."
-  :scallion  => "Hold to sprinkle. The rings raise the surface, so they find each other and shun the seeds."
-  :sesame    => "Hold to sprinkle. The seeds dent the surface, and slide together into rafts."
+table hint(tool: Tool, has_order: Bool) -> Str {
+  :chopstick | _     => "Drag one circle against another, and keep pressing until they join."
+  :knife     | true  => "Drag a line right through a circle, and let go when it shows the shares that you want."
+  :knife     | false => "Sweep right through a circle, and it pinches in two. A single unit is too small to cut."
+  :spoon     | _     => "Stir in circles to draw the oil to the middle, or whisk to tear it apart."
+  :oil       | _     => "Hold still to swell one circle, or move along to drizzle a string of them."
+  :scallion  | _     => "Hold to sprinkle. The rings raise the surface, so they find each other and shun the seeds."
+  :sesame    | _     => "Hold to sprinkle. The seeds dent the surface, and slide together into rafts."
 }
 
 // Why a tool has stopped working, if it has.
@@ -52,7 +53,7 @@ pub view Toolbox() {
       }
     </div>
     <p class="hint" aria-live="polite">
-      {obstacle(meal.tool, meal.sitting.shown()) else hint(meal.tool)}
+      {obstacle(meal.tool, meal.sitting.shown()) else hint(meal.tool, meal.has_order)}
     </p>
   </section>
 }

@@ -14,7 +14,17 @@ pub view Utensils() {
     for pointer, hand in meal.sitting.shown().hands key pointer {
       <Utensil tool={hand.tool} at={hand.tip} is_dipped={true}/>
     }
-    if meal.sitting.shown().hands.size == 0 and meal.hover is some(at) {
+    for pointer, stroke in meal.strokes key pointer {
+      <line
+        class="aim"
+        x1={stroke.start.x}
+        y1={stroke.start.y}
+        x2={stroke.end.x}
+        y2={stroke.end.y}
+      />
+      <Utensil tool={:knife} at={stroke.end} is_dipped={true}/>
+    }
+    if meal.sitting.shown().hands.size + meal.strokes.size == 0 and meal.hover is some(at) {
       <Utensil tool={meal.tool} at={at} is_dipped={false}/>
     }
   </svg>
