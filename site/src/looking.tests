@@ -1,7 +1,8 @@
 // Helpers for page tests, which find the oil as a person does, by looking at the canvas.
 import test_tabs { BrowserTab, TestColor, css, open_blank_tab, wait }
 import ./paint/bowl { outer_radius }
-import ./physics/plane { Vec, heading, limited, vec }
+import ./physics/measure { radius_of }
+import ./physics/plane { Vec, distance, heading, limited, vec }
 
 // A small window and few frames keep the tests quick. The soup still runs at its full speed.
 pub fn open_page() -> BrowserTab {
@@ -112,6 +113,34 @@ pub fn press_together(tab: BrowserTab, held: Int, other: Int) {
 }
 
 pub fn shares(tab: BrowserTab) -> List<Int> { numbers(tab, ".shares li") }
+
+// Where a circle stops, once it has finished coasting.
+fn wait_for_rest(tab: BrowserTab, oil: Int) -> Vec {
+  loop {
+    last = find_circle(tab, oil)
+    wait(500ms)
+    if distance(find_circle(tab, oil), last) < 2.0 { return find_circle(tab, oil) }
+  }
+}
+
+// Lays a line across a circle, and swings its far end until it shows this share above it.
+pub fn cut(tab: BrowserTab, oil: Int, share: Int) {
+  reach = radius_of(oil) + 12.0
+  middle = wait_for_rest(tab, oil)
+  var low = -2.0 * reach, high = 2.0 * reach
+  lay_line(tab, middle - vec(reach, 0.0), middle + vec(reach, 0.0))
+  for _ in 0..12 {
+    swing = (low + high) / 2.0
+    point(tab, middle + vec(reach, swing))
+    wait(100ms)
+    if shares(tab)[0] == share { break }
+    if shares(tab)[0] < share { low = swing } else { high = swing }
+  }
+
+  expect shares(tab) == [share, oil - share]
+  tab.pointer_up()
+  wait(1s)
+}
 
 // Puts the knife down and draws its line, which is left held.
 pub fn lay_line(tab: BrowserTab, from: Vec, to: Vec) {

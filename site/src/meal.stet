@@ -1,6 +1,8 @@
 // The state of the page: the soup that's on the table.
+import storage
 import widgets/toasts
 import ./orders/order { Dish, chefs_choice }
+import ./orders/stamps { Stamps }
 import ./physics/plane { Vec, tick_seconds }
 import ./sound
 import ./soup/hand { Tool }
@@ -12,6 +14,9 @@ const most_ticks_per_frame = 3
 pub var sitting = Sitting(new_seed(), likes_motion())
 
 pub live has_order = @sitting.attempt is not none
+
+live stamp_slot = storage.slot("orders", Stamps {})
+pub live stamps = @stamp_slot.value
 
 pub var tool = Tool.chopstick
 
@@ -36,7 +41,12 @@ pub fn pass_time(seconds: F64) -> Bool {
 }
 
 fn tick() {
+  was_served = @sitting.attempt?.serving() is not none
   @sitting.tick()
+  if not was_served and @sitting.attempt?.serving() is some(serving) {
+    @stamp_slot.change(it => it.record(serving))
+  }
+
   sound.play_new(@sitting.shown().splashes)
 }
 

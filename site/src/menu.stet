@@ -32,6 +32,7 @@ pub view Menu(on.close) {
     data_table.column("starts", "Starts with", sortable: false, cell_class: "wrap"),
     data_table.column("wants", "Wants", sortable: false, cell_class: "wrap"),
     data_table.column("par", "Par", sortable: false, numeric: true),
+    data_table.column("stamp", "Served", has_data: false),
   ]
   live table = data_table.table(listings, row => row.title, @columns)
 
@@ -49,10 +50,24 @@ pub view Menu(on.close) {
       view cell(row, field) {
         match field {
           "title" => <button type="button" on.click={start(row.dish)}>{row.title}</button>
+          "stamp" => if row.dish is some(house) { <Stamp house={house}/> } else {
+            <span class="chefs-count">{meal.stamps.chefs_choices.with_noun("time", "times")}</span>
+          }
           else => "{@table.cell_text(row, field)}"
         }
       }
     </data_table.Table>
     <button type="button" on.click={on.close()}>"Back to the soup"</button>
   </dialog.Dialog>
+}
+
+view Stamp(house: Dish) {
+  moves = meal.stamps.fewest_moves.get(house) else return
+  is_gold = moves == house.order().par
+  <span
+    class="moves-stamp"
+    class.gold={is_gold}
+    role="img"
+    aria-label="{house.title} served in {moves.with_noun("move", "moves")}{if is_gold { ", at par" } else { "" }}"
+  >"{moves}"</span>
 }

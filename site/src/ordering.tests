@@ -1,8 +1,8 @@
 // Orders, as they're played on the page.
-import test_tabs { BrowserTab, css, wait }
+import test_tabs { BrowserTab, becomes_true, css, wait }
 import ./looking {
-  find_circle, lay_line, pixel, places_of, shares, numbers, open_page, point, press_together, score,
-  shows_oil, start_order, tally, units,
+  cut, find_circle, lay_line, pixel, places_of, shares, numbers, open_page, point, press_together,
+  score, shows_oil, start_order, tally, units,
 }
 import ./physics/plane { origin, vec }
 
@@ -23,7 +23,7 @@ test "the menu lists every order with its circles and its par" {
   ]
 }
 
-test "Company turns off the tools that add, and is served once its two circles join" {
+test "Company turns off the tools that add, and a join earns its gold stamp but no special" {
   set_time_limit(240s)
   tab = open_page()
   tab.click("Oil")
@@ -39,6 +39,12 @@ test "Company turns off the tools that add, and is served once its two circles j
   expect score(tab) == "Served in 1 move" and tab.is_disabled("Take back")
   tab.click("Next: Halves")
   expect units(tab) == [60] and score(tab) == "0 moves"
+  for _ in 0..2 {
+    tab.click("Orders")
+    expect tab.name_of(css(".moves-stamp.gold")) == "Company served in 1 move, at par"
+    tab.reload()
+    expect tab.is_visible("House specials") and tab.count(css(".stamp")) == 0
+  }
 }
 
 test "in Three friends, the card ticks off circles, and Z or its button takes back a join" {
@@ -186,4 +192,62 @@ test "the arrows and Space aim a unit at a time, and cut nothing if the focus le
   tab.key_up("space")
   wait(1s)
   expect units(tab) == if keeps_focus { shown } else { [60] }
+}
+
+test "a stamp over par isn't gold, a better one replaces it, and the specials keep theirs" {
+  set_time_limit(240s)
+  tab = open_page()
+  tab.store(:local, "card", `{"stamps":["hundred"]}`)
+  for (detours, fewest) in [(1, 3), (0, 1), (1, 1)] {
+    start_order(tab, "Halves")
+    for _ in 0..detours {
+      cut(tab, 60, 20)
+      press_together(tab, 20, 40)
+    }
+
+    cut(tab, 60, 30)
+    tab.click("Orders")
+    expect numbers(tab, ".moves-stamp") == [fewest] and tab.count(css(".gold")) == Int(fewest == 1)
+    tab.press("escape")
+  }
+
+  tab.reload()
+  expect tab.name_of(css(".stamp")) == "A hundred suns is done"
+}
+
+// Swirls the oil into one lens, and cuts the wanted circles off that. Take back stops the current.
+fn serve_the_long_way(tab: BrowserTab) {
+  while units(tab).size > 1 {
+    tab.press("s")
+    wait(1500ms)
+  }
+
+  var rest = units(tab)[0]
+  lay_line(tab, vec(-420.0, 0.0), vec(420.0, 0.0))
+  tab.pointer_up()
+  expect becomes_true(1s, () => units(tab).size == 2)
+  tab.press("z")
+  wanted = numbers(tab, ".wanted li")
+  for share in wanted[..wanted.size - 1] {
+    cut(tab, rest, share)
+    rest -= share
+  }
+
+  expect score(tab).starts_with("Served")
+}
+
+test "a Chef's choice counts once, however often it's started again and served" {
+  set_time_limit(10m)
+  tab = open_page()
+  start_order(tab, "Chef's choice")
+  first = units(tab)
+  serve_the_long_way(tab)
+  tab.double_click("Start again")
+  serve_the_long_way(tab)
+  tab.click("Next: Chef's choice")
+  expect units(tab) != first
+  serve_the_long_way(tab)
+  tab.reload()
+  tab.click("Orders")
+  expect tab.texts(css(".chefs-count")) == ["2 times"] and tab.count(css(".moves-stamp")) == 0
 }

@@ -5,6 +5,7 @@ import ../soup/soup { Soup }
 import ./aiming { Stroke }
 import ./order { Order }
 import ./placing { Place, in_a_ring, places_in, spread_out, still_bowl }
+import ./stamps { Serving }
 
 // How things stood just before a tick that made a move.
 type Position { places: List<Place>, moves: Int }
@@ -19,6 +20,7 @@ pub type Attempt {
   // The moves that still stood after the last Take back. The soup counts those since.
   earlier_moves: Int = 0,
   history: List<Position> = [],
+  was_served_before: Bool = false,
 }
 
 pub fn Attempt.new(take order: Order) -> Attempt {
@@ -30,6 +32,10 @@ pub fn Attempt.moves(self) -> Int { @served_in else (@earlier_moves + @soup.slic
 // The card is final once it has been served, whatever then becomes of the circles.
 pub fn Attempt.ticked_off(self) -> List<Bool> {
   @order.ticked_off(if @served_in is none { @soup.slick.amounts() } else { @order.wants })
+}
+
+pub fn Attempt.serving(self) -> Serving? {
+  Serving { dish: @order.dish, moves: try @served_in, is_repeat: @was_served_before }
 }
 
 pub fn Attempt.tick(edit self) {
@@ -54,7 +60,9 @@ pub fn Attempt.take_back(edit self) {
   @earlier_moves = last.moves
 }
 
-pub fn Attempt.start_again(edit self) { self = Attempt(@order) }
+pub fn Attempt.start_again(edit self) {
+  self = Attempt { ..Attempt(@order), was_served_before: @was_served_before or @served_in is not none }
+}
 
 pub fn Attempt.swirl(edit self) { @soup.swirl() }
 
