@@ -173,6 +173,40 @@ h1 em { font-size: 0.6em; color: var(--cream) }
   .actions { grid-template-columns: repeat(auto-fit, minmax(7.5rem, 1fr)); margin-top: 0 }
   .whole-row { grid-column: auto }
   .specials { order: 1 }
+
+  /* An order's card comes straight after the tools, so that it's in view with the bowl. */
+  .ordering > header { position: absolute; clip-path: inset(50%) }
+  .ordering > :is(.toolbox, aside) { display: contents }
+  .ordering :is(.tools, .order-card, .hint, .actions, .tally) { position: relative }
+  .ordering .tools { grid-area: tools; grid-template-columns: repeat(6, 1fr); gap: 0.25rem }
+  .ordering .tools button { font-size: 0.68rem }
+  .ordering .order-card { grid-area: card }
+  .ordering .hint { grid-area: hint; margin: 0 }
+  .ordering .actions { grid-area: actions }
+  .ordering .tally { grid-area: tally; align-self: start }
+}
+
+@media (width < 64rem) and (orientation: landscape) {
+  .ordering {
+    grid-template-areas: "bowl tools" "bowl card" "bowl hint" "bowl actions" "bowl tally";
+    grid-template-columns: minmax(0, calc(100dvh - 1.5rem)) minmax(19rem, 21rem);
+    grid-template-rows: repeat(4, auto) 1fr;
+  }
+}
+
+@media (orientation: portrait) {
+  .ordering {
+    grid-template-areas: "bowl" "tools" "card" "hint" "actions" "tally";
+    grid-template-rows: repeat(5, auto) 1fr;
+  }
+
+  .ordering .bowl { justify-self: center; width: min(100%, 100dvh - 17rem) }
+}
+
+@media (width < 34rem) {
+  .orders { padding-inline: 0.75rem }
+  .orders :is(th, td) { min-width: 0; padding-inline: 0.25rem; font-size: 0.8rem; white-space: normal }
+  .orders td button { height: auto; padding: 0.3rem 0.4rem; font-size: 0.95rem; text-align: start; white-space: normal }
 }
 
 @media (height < 44rem) {

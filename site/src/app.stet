@@ -67,15 +67,17 @@ view Page() {
           <button on.click={meal.start_again()}>
             <Icon name={icons.rotate_ccw}/>"Start again"
           </button>
-          <button class="whole-row" on.click={meal.leave_order()}>
-            <Icon name={icons.soup}/>"Back to my bowl"
-          </button>
         } else {
           <button on.click={meal.serve_fresh()}><Icon name={icons.soup}/>"Fresh bowl"</button>
         }
         <button class="whole-row" on.click={@shows_menu = true}>
           <Icon name={icons.clipboard_list}/>"Orders"
         </button>
+        if meal.has_order {
+          <button class="whole-row" on.click={meal.leave_order()}>
+            <Icon name={icons.soup}/>"Back to my bowl"
+          </button>
+        }
         <button aria-pressed={sound.is_on} on.click={sound.toggle()}>
           <Icon name={if sound.is_on { icons.volume_2 } else { icons.volume_x }}/>"Sound"
         </button>

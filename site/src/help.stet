@@ -32,6 +32,13 @@ pub view Help(on.close) {
     <p>
       "Scallion rings raise the surface and sesame seeds dent it. Each slides toward its own kind, and both end up at the rim."
     </p>
+    <h3>"Orders"</h3>
+    <p>
+      "An order is a puzzle in a bowl of its own, while yours waits. Join and cut its circles until they're exactly those on the card. Each join or parting is a move, whatever caused it, and par is the fewest that can do it."
+    </p>
+    <p>
+      "There the knife aims. Drag a line right through a circle to see its two shares, and let go to cut just those. A longer line is easier to adjust. Take back, or Z, undoes a move."
+    </p>
     <h3>"Keys"</h3>
     <p>"Tab to the bowl, move with the arrow keys, and hold Space to dip in."</p>
     <shortcuts.Sheet commands={@commands}/>

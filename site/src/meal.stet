@@ -65,13 +65,28 @@ pub fn start_order(dish: Dish?) {
   serve_fresh.stop()
   @sitting.start_order(dish?.order() else chefs_choice(new_seed()))
   if not offers(@tool) { @tool = :chopstick }
+  show_the_bowl()
 }
 
-pub fn start_again() { @sitting.start_again() }
+pub fn start_again() {
+  @sitting.start_again()
+  show_the_bowl()
+}
 
 pub fn take_back() { @sitting.take_back() }
 
-pub fn leave_order() { @sitting.leave_order() }
+pub fn leave_order() {
+  @sitting.leave_order()
+  show_the_bowl()
+}
+
+// On a phone, the buttons that change the bowl are some way below it.
+action show_the_bowl() {
+  restart if running
+
+  await next_draw()
+  Window.scroll("html", 0, 0)
+}
 
 pub fn offers(utensil: Tool) -> Bool { not (@has_order and utensil.adds_something()) }
 

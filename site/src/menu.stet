@@ -50,7 +50,9 @@ pub view Menu(on.close) {
       view cell(row, field) {
         match field {
           "title" => <button type="button" on.click={start(row.dish)}>{row.title}</button>
-          "stamp" => if row.dish is some(house) { <Stamp house={house}/> } else {
+          "stamp" => if row.dish is some(house) {
+            <Stamp house={house}/>
+          } else {
             <span class="chefs-count">{meal.stamps.chefs_choices.with_noun("time", "times")}</span>
           }
           else => "{@table.cell_text(row, field)}"
@@ -64,10 +66,13 @@ pub view Menu(on.close) {
 view Stamp(house: Dish) {
   moves = meal.stamps.fewest_moves.get(house) else return
   is_gold = moves == house.order().par
+
   <span
     class="moves-stamp"
     class.gold={is_gold}
     role="img"
     aria-label="{house.title} served in {moves.with_noun("move", "moves")}{if is_gold { ", at par" } else { "" }}"
-  >"{moves}"</span>
+  >
+    "{moves}"
+  </span>
 }

@@ -34,6 +34,15 @@ li {
   font-size: 0.7rem;
 }
 
-.choices { display: grid; gap: 0.4rem }
-.order-card .choices button { padding-inline: 0.5rem; border-color: #8d7b59; background: none; color: inherit }
-.order-card .choices .next { border-color: #9c241b; background: #b32d22; color: #fff }
+.order-card button { padding-inline: 0.5rem; border-color: #8d7b59; background: none; color: inherit }
+.order-card .next { border-color: #9c241b; background: #b32d22; color: #fff }
+
+@media (width < 64rem) or (orientation: portrait) {
+  .order-card { grid-template-columns: auto 1fr auto; align-items: center; gap: 0.5rem; padding: 0.5rem 0.7rem 0.6rem }
+  h2 { font-size: 1.1rem }
+  .score { grid-column: span 2; justify-content: end }
+  .wanted { grid-column: span 2 }
+  .score b { font-size: 1rem }
+  li { width: 2.25rem; height: 2.25rem }
+  .next { grid-column: 1 / -1 }
+}

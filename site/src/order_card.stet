@@ -28,13 +28,11 @@ pub view OrderCard(attempt: Attempt) {
         </li>
       }
     </ul>
-    <div class="choices">
-      <button disabled={not attempt.can_take_back()} on.click={meal.take_back()}>
-        <Icon name={icons.undo_2}/>"Take back"
-      </button>
-      if attempt.served_in is not none {
-        <button class="next" on.click={meal.start_order(@next)}>"Next: {title_of(@next)}"</button>
-      }
-    </div>
+    <button disabled={not attempt.can_take_back()} on.click={meal.take_back()}>
+      <Icon name={icons.undo_2}/>"Take back"
+    </button>
+    if attempt.served_in is not none {
+      <button class="next" on.click={meal.start_order(@next)}>"Next: {title_of(@next)}"</button>
+    }
   </section>
 }

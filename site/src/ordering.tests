@@ -251,3 +251,34 @@ test "a Chef's choice counts once, however often it's started again and served" 
   tab.click("Orders")
   expect tab.texts(css(".chefs-count")) == ["2 times"] and tab.count(css(".moves-stamp")) == 0
 }
+
+test "on a phone, an order's bowl, tools and card are all in view, even after scrolling to Orders" {
+  set_time_limit(240s)
+  (width, height) = each((360, 700), (320, 540), (800, 360), (640, 320))
+  tab = open_page()
+  tab.resize(width, height)
+  tab.scroll_by(css("html"), 0, 400)
+  tab.click("Orders")
+  for box in tab.bounding_boxes(css("td")) { expect box.x + box.width <= F64(width) }
+  tab.click("One more guest")
+  wait(200ms)
+  for box in tab.bounding_boxes(
+    css("canvas, .tools button, .order-card, .wanted li, .order-card button")
+  ) {
+    expect box.x >= 0.0 and box.x + box.width <= F64(width)
+    expect box.y >= 0.0 and box.y + box.height <= F64(height)
+  }
+
+  expect units(tab) == [40, 40, 40]
+  expect tab.bounding_boxes(css(".units li")).all(box => box.height >= 14.0)
+}
+
+test "the help explains orders, and lists just the keys that work in one" {
+  set_time_limit(240s)
+  tab = open_page()
+  start_order(tab, "Halves")
+  tab.press("?")
+  expect tab.has_text(css(".help"), "par is the fewest") and tab.is_visible("Take back a move")
+  expect tab.has_text(css(".help .shortcuts"), "Spoon")
+    and not tab.has_text(css(".help .shortcuts"), "Sesame")
+}

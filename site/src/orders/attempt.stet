@@ -61,7 +61,10 @@ pub fn Attempt.take_back(edit self) {
 }
 
 pub fn Attempt.start_again(edit self) {
-  self = Attempt { ..Attempt(@order), was_served_before: @was_served_before or @served_in is not none }
+  self = Attempt {
+    ..Attempt(@order),
+    was_served_before: @was_served_before or @served_in is not none,
+  }
 }
 
 pub fn Attempt.swirl(edit self) { @soup.swirl() }
