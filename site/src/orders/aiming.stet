@@ -6,7 +6,12 @@ import ../soup/cutting { Cut }
 import ../soup/soup { Soup }
 
 // A circle that the line runs right through, and its oil on the line's left and on its right.
-pub data Sighting { drop: Drop, line: Line, shares: (Int, Int) }
+pub type Sighting {
+  pub readonly drop: Drop,
+  pub readonly line: Line,
+  pub readonly shares: (Int, Int),
+}
+  claim @shares.0 >= 1 and @shares.1 >= 1 and @shares.0 + @shares.1 == @drop.oil
 
 // Only a tick moves the line and works out its shares, since only a tick is painted. So a pointer
 // that twitches as it's let go changes nothing.

@@ -1,10 +1,13 @@
 // A go at filling an order, in a bowl of its own.
 import ../physics/plane { Vec }
+import ../rules/films { Pair }
+import ../rules/moves { leads_to, moves_add_up, no_move }
+import ../rules/slick { oil_in }
 import ../soup/hand { Tool }
 import ../soup/soup { Soup }
 import ./aiming { Stroke }
 import ./order { Order }
-import ./placing { Place, in_a_ring, places_in, spread_out, still_bowl }
+import ./placing { Place, in_a_ring, oil_at, places_in, spread_out, still_bowl }
 import ./stamps { Serving }
 
 // How things stood just before a tick that made a move.
@@ -22,8 +25,23 @@ pub type Attempt {
   history: List<Position> = [],
   was_served_before: Bool = false,
 }
+  // It's never served in fewer moves than par.
+  claim if @served_in is some(moves) { moves >= @order.par }
+  // The oil keeps its total, and nothing is ever added.
+  claim @soup.slick.poured == @order.starts.sum() and @soup.pieces.is_empty()
+  claim every _, hand in @soup.hands { hand.tool is :chopstick | :spoon }
+  // Take back only returns to circles that its count of moves can account for.
+  claim leads_to(@order.starts, @soup.slick.as_poured, @earlier_moves)
+  claim every position in @history {
+    leads_to(@order.starts, oil_at(position.places), position.moves)
+      and oil_at(position.places).sum() == @order.starts.sum()
+  }
 
 pub fn Attempt.new(take order: Order) -> Attempt {
+  claim oil_in(result.soup.slick.drops) == order.starts and identical(result.order, order)
+  claim result.moves() == 0 and result.served_in is none
+
+  proof no_move(order.starts)
   Attempt { order, soup: still_bowl(in_a_ring(order.starts)) }
 }
 
@@ -39,11 +57,44 @@ pub fn Attempt.serving(self) -> Serving? {
 }
 
 pub fn Attempt.tick(edit self) {
+  // It's served as soon as a tick ends with exactly the wanted circles, and the count is then
+  // final.
+  claim if old @served_in is none {
+    (@served_in is not none) == is_permutation(oil_in(@soup.slick.drops), @order.wants)
+  } else {
+    @served_in == old @served_in
+  }
+
+  claim if old @served_in is none { leads_to(@order.starts, oil_in(@soup.slick.drops), @moves()) }
+  claim identical(@order, old @order)
+
+  // The bowl moves just as any other does, so it keeps the rules for joins and for oil in view.
+  claim identical(@soup, ticked(old @soup))
+
+  proof moves_add_up(
+    @order.starts,
+    @soup.slick.as_poured,
+    oil_in(@soup.slick.drops),
+    @earlier_moves,
+    @soup.slick.moves,
+  )
   before = Position { places: places_in(@soup.slick), moves: @moves() }
   @soup.tick()
+  proof moves_add_up(
+    @order.starts,
+    @soup.slick.as_poured,
+    oil_in(@soup.slick.drops),
+    @earlier_moves,
+    @soup.slick.moves,
+  )
   if @moves() > before.moves { @history.push(before) }
   for _, edit stroke in @strokes { stroke.follow(@soup) }
   if @served_in is none and @order.is_filled_by(@soup.slick.amounts()) { @served_in = @moves() }
+}
+
+fn ticked(take soup: Soup) -> Soup {
+  soup.tick()
+  soup
 }
 
 pub fn Attempt.can_take_back(self) -> Bool { @served_in is none and not @history.is_empty() }
@@ -51,6 +102,22 @@ pub fn Attempt.can_take_back(self) -> Bool { @served_in is none and not @history
 // The circles were being pressed or pinched, and would only make the same move again. So they're
 // set out afresh, round and apart, in a bowl that has no tools, cuts or currents.
 pub fn Attempt.take_back(edit self) {
+  claim if old @can_take_back() {
+    last = old (@history[@history.size - 1])
+    oil_in(@soup.slick.drops) == oil_at(last.places)
+      and @moves() == last.moves
+      and @history.size == old @history.size - 1
+  } else {
+    identical(self, old self)
+  }
+
+  claim if old @can_take_back() {
+    @soup.hands.size == 0
+      and @strokes.size == 0
+      and @soup.cuts.is_empty()
+      and every pair: Pair { @soup.slick.films.loss(pair) == 0 }
+  }
+
   if @served_in is not none { return }
   last = @history.pop() else return
   var soup = still_bowl(spread_out(last.places))

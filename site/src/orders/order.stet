@@ -1,7 +1,7 @@
 // What can be ordered: the circles that a bowl starts with, and those that it should end with.
 import json { Json }
 import random { Rng }
-import ../rules/par { fewest_moves }
+import ../rules/par { fewest_moves, is_unbeatable }
 
 pub table Dish   | title: Str {
   company        | "Company"
@@ -34,6 +34,7 @@ pub type Order {
   pub readonly wants: List<Int>,
   pub readonly par: Int,
 }
+  claim is_unbeatable(@par, @starts, @wants)
 
 fn Order.new(dish: Dish?, starts: [Int], wants: [Int]) -> Order {
   Order { dish, starts, wants, par: fewest_moves(starts, wants) }
@@ -55,11 +56,19 @@ pub fn Order.ticked_off(self, circles: [Int]) -> List<Bool> {
   )
 }
 
-pub fn Order.is_filled_by(self, circles: [Int]) -> Bool { circles.sorted() == @wants.sorted() }
+pub fn Order.is_filled_by(self, circles: [Int]) -> Bool {
+  claim result == is_permutation(circles, @wants)
+
+  circles.sorted() == @wants.sorted()
+}
 
 // The numbers of circles are settled first, or those that balance most easily would crowd out the
 // rest. Even seven into two takes only some hundreds of tries.
 pub fn chefs_choice(seed: Int) -> Order {
+  claim 4 <= result.starts.size <= 7 and 2 <= result.wants.size <= 4
+  claim every oil in result.starts + result.wants { 5 <= oil <= 120 }
+  claim result.starts.sum() == result.wants.sum() and result.par >= 3
+
   var rng = random.new(seed)
   (start_count, want_count) = (rng.between(4, 7), rng.between(2, 4))
   loop {

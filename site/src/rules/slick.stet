@@ -2,6 +2,7 @@
 // whatever the physics and the page do.
 import ../physics/body { Body }
 import ./films { DropId, Films, Pair }
+import ./moves { Join, leads_to, no_move, one_more_move }
 
 // With more oil than this, the drops would have no room to move.
 pub const capacity = 2400
@@ -33,6 +34,8 @@ pub spec fn keeps_every_drop(before: [Drop], after: [Drop]) -> Bool {
 // The area that the drops cover, of which a unit of oil calls for 100.
 pub spec fn in_view(drops: [Drop]) -> Int { drops.sum(drop => drop.body.area) }
 
+pub spec fn oil_in(drops: [Drop]) -> [Int] { drops.map(drop => Int(drop.oil)) }
+
 pub type Slick {
   pub readonly drops: List<Drop>,
   pub readonly films: Films,
@@ -41,6 +44,8 @@ pub type Slick {
   pub readonly swelling: Int,
   // How many joins and partings there have been since oil was last poured.
   pub readonly moves: Int,
+  // The oil that was in each drop then.
+  pub readonly as_poured: ProofOnly<List<Int>>,
   next_id: DropId,
 }
   // Every unit that was ever poured is in some drop.
@@ -48,6 +53,8 @@ pub type Slick {
   // The limits are written out as README.md gives them, so that a slip in a constant is caught.
   claim 0 <= @poured <= 2400 and @drops.size <= 500
   claim @swelling.abs() <= @poured * leeway_per_unit
+  // No join or parting goes uncounted.
+  claim leads_to(@as_poured, oil_in(@drops), @moves)
   // No two drops share an id, so none can be taken for another that has been pressed.
   claim every drop in @drops { drop.id < @next_id }
   claim every later in 0..@drops.size {
@@ -64,7 +71,16 @@ pub fn Slick.new() -> Slick {
     result.films.loss(pair) == 0 and result.films.ticks_pressed(pair) == 0
   }
 
-  Slick { drops: [], films: Films(), poured: 0, swelling: 0, moves: 0, next_id: 0 }
+  proof no_move([])
+  Slick {
+    drops: [],
+    films: Films(),
+    poured: 0,
+    swelling: 0,
+    moves: 0,
+    as_poured: proof_only([]),
+    next_id: 0,
+  }
 }
 
 // Where a drop is in `drops`.
@@ -76,7 +92,11 @@ pub fn Slick.find(self, id: DropId) -> Int? {
 }
 
 // The oil in each drop.
-pub fn Slick.amounts(self) -> List<Int> { @drops.map(drop => Int(drop.oil)) }
+pub fn Slick.amounts(self) -> List<Int> {
+  claim result == oil_in(@drops)
+
+  @drops.map(drop => Int(drop.oil))
+}
 
 // The oil in the largest drop, or 0 if there are none.
 pub fn Slick.largest(self) -> Int {
@@ -106,6 +126,8 @@ pub fn Slick.pour(edit self, oil: Oil, take body: Body) -> Bool {
   @next_id += 1
   @poured += oil
   @moves = 0
+  @as_poured = proof_only(oil_in(@drops))
+  proof no_move(oil_in(@drops))
   true
 }
 
@@ -120,6 +142,8 @@ pub fn Slick.top_up(edit self, at: Int, oil: Oil) {
   @drops[at].oil += oil
   @poured += oil
   @moves = 0
+  @as_poured = proof_only(oil_in(@drops))
+  proof no_move(oil_in(@drops))
 }
 
 // Whether a drop may come to cover this area. All the drops share one leeway in each tick.
@@ -143,6 +167,7 @@ pub fn Slick.reshape(edit self, at: Int, take body: Body) {
 
   @swelling += body.area - @drops[at].body.area
   @drops[at].body = body
+  prove oil_in(@drops) == oil_in(old @drops)
 }
 
 // Lets one tick pass, in which these pairs were pressed together. Nothing else drains a film.
@@ -180,6 +205,16 @@ pub fn Slick.join(edit self, kept: Int, lost: Int, take body: Body) -> Bool {
   edit joined = @drops[if kept < lost { kept } else { kept - 1 }]
   joined.oil += gone.oil
   joined.body = body
+  spec before = oil_in(old @drops)
+  spec bystanders = before.without(lost).without(place_without(kept, lost))
+  prove oil_in(@drops)
+    == before.without(lost).with_item_at(place_without(kept, lost), keeper.oil + loser.oil)
+  proof one_more_move(@as_poured, before, oil_in(@drops), @moves, Join {
+    one: keeper.oil,
+    other: loser.oil,
+    bystanders,
+  })
+
   @moves += 1
   true
 }
@@ -207,5 +242,13 @@ pub fn Slick.divide(edit self, at: Int, share: Oil, take rest: Body, take piece:
   @drops[at].body = rest
   @drops.push(Drop { id: @next_id, oil: share, body: piece })
   @next_id += 1
+  spec before = oil_in(old @drops)
+  prove oil_in(@drops) == before.with_item_at(at, before[at] - share) + [Int(share)]
+  proof one_more_move(@as_poured, before, oil_in(@drops), @moves, Join {
+    one: before[at] - share,
+    other: share,
+    bystanders: before.without(at),
+  })
+
   @moves += 1
 }

@@ -114,6 +114,13 @@ fn Cut.target(self, slick: Slick) -> Int? {
 
 // It's none if the drop has been swallowed meanwhile, or has slipped off the line.
 pub fn Cut.finish(self, edit slick: Slick) -> Splash? {
+  // An aimed cut leaves exactly its two shares, or else nothing happens.
+  claim if result is none { identical(slick, old slick) }
+  claim if result is not none and @shares is some((one, other)) {
+    slick.drops[slick.drops.size - 1].oil == min(one, other)
+      and any drop in slick.drops { drop.id == @drop and drop.oil == max(one, other) }
+  }
+
   at = try @target(slick)
   nodes = slick.drops[at].body.nodes
   chord = try Chord.of(nodes, @line)

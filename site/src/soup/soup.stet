@@ -98,6 +98,10 @@ pub fn Soup.tick(edit self) {
   claim @slick.poured >= old @slick.poured
   claim is_down(old @hands, :oil) or @slick.poured == old @slick.poured
 
+  // The count of moves runs on, and no tool comes down by itself.
+  claim is_down(old @hands, :oil) or identical(@slick.as_poured, old @slick.as_poured)
+  claim every _, hand in @hands { is_down(old @hands, hand.tool) }
+
   // Unless oil is poured or two drops join, the area in view changes by a twentieth of the bowl's
   // oil at most. A unit covers 100.
   claim @slick.poured > old @slick.poured
