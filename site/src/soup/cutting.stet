@@ -5,7 +5,7 @@ import ../physics/ring { Node }
 import ../rules/films { DropId }
 import ../rules/slick { Drop, Slick, most_drops }
 import ./hand { Hand }
-import ./parting
+import ./parting { has_only_parted }
 import ./splash { Cause, Splash }
 
 // A waist that's this thin snaps.
@@ -114,6 +114,8 @@ fn Cut.target(self, slick: Slick) -> Int? {
 
 // It's none if the drop has been swallowed meanwhile, or has slipped off the line.
 pub fn Cut.finish(self, edit slick: Slick) -> Splash? {
+  claim has_only_parted(old slick, slick)
+
   // An aimed cut leaves exactly its two shares, or else nothing happens.
   claim if result is none { identical(slick, old slick) }
   claim if result is not none and @shares is some((one, other)) {

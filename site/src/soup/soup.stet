@@ -12,7 +12,7 @@ import ./drift
 import ./gathering
 import ./hand { Hand, Tool }
 import ./merging
-import ./parting
+import ./parting { has_only_parted }
 import ./shaping
 import ./splash { Splash, ticks_per_ripple }
 import ./sprinkling
@@ -250,6 +250,8 @@ fn Soup.part_drops(edit self) {
   }
 
   while @cuts.find_where(cut => cut.is_due(@slick)) is some(due) {
+    invariant has_only_parted(old @slick, @slick)
+
     cut = @cuts.remove(due)
     if cut.finish(edit @slick) is some(splash) {
       @add_splash(splash)
@@ -259,6 +261,8 @@ fn Soup.part_drops(edit self) {
   }
 
   for at in 0..@slick.drops.size {
+    invariant has_only_parted(old @slick, @slick)
+
     if @cuts.any(cut => cut.drop == @slick.drops[at].id) { continue }
     if parting.part_if_thin(edit @slick, at) is some(splash) { @add_splash(splash) }
   }
