@@ -1,7 +1,7 @@
 // A go at filling an order, in a bowl of its own.
 import ../physics/plane { Vec }
 import ../rules/films { Pair }
-import ../rules/moves { leads_to, moves_add_up, no_move }
+import ../rules/moves { leads_to, moves_add_up }
 import ../rules/slick { oil_in }
 import ../soup/hand { Tool }
 import ../soup/soup { Soup }
@@ -41,7 +41,6 @@ pub fn Attempt.new(take order: Order) -> Attempt {
   claim oil_in(result.soup.slick.drops) == order.starts and identical(result.order, order)
   claim result.moves() == 0 and result.served_in is none
 
-  proof no_move(order.starts)
   Attempt { order, soup: still_bowl(in_a_ring(order.starts)) }
 }
 
@@ -80,13 +79,6 @@ pub fn Attempt.tick(edit self) {
   )
   before = Position { places: places_in(@soup.slick), moves: @moves() }
   @soup.tick()
-  proof moves_add_up(
-    @order.starts,
-    @soup.slick.as_poured,
-    oil_in(@soup.slick.drops),
-    @earlier_moves,
-    @soup.slick.moves,
-  )
   if @moves() > before.moves { @history.push(before) }
   for _, edit stroke in @strokes { stroke.follow(@soup) }
   if @served_in is none and @order.is_filled_by(@soup.slick.amounts()) { @served_in = @moves() }

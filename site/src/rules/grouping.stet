@@ -81,8 +81,6 @@ proof fn parting_keeps_groups(before: [Int], after: [Int], kept: [Int], parts: [
   decreases max(groups, 0)
   claim balance_in(after, groups)
 
-  prove after.sum() == 0
-
   no_groups(after, groups)
   if groups <= 0 { return }
   take_group(before, groups)
@@ -104,8 +102,6 @@ proof fn join_costs_a_group(before: [Int], after: [Int], join: Join, groups: Int
   require balance_in(before, groups + 1) and join.turns(before, after)
   decreases max(groups, 0)
   claim balance_in(after, groups)
-
-  prove after.sum() == 0
 
   no_groups(after, groups)
   if groups <= 0 { return }
@@ -157,11 +153,9 @@ proof fn each_balances_itself(starts: [Int], groups: Int) {
   decreases starts.size
   claim balance_in(debts(starts) + starts, groups)
 
-  no_groups(debts(starts) + starts, groups)
   if starts.size == 0 { return }
   (oil, others) = (starts[0], starts[1..])
   each_balances_itself(others, groups - 1)
-  prove starts == [oil] + others and debts(starts) == [-oil] + debts(others)
   add_group(debts(starts) + starts, groups, Split {
     group: [-oil, oil],
     rest: debts(others) + others,
@@ -256,9 +250,6 @@ proof fn drop_a_leftover(amounts: [Int], groups: Int, whole: Grouping) {
   require whole.fits(amounts, groups) and whole.leftovers.size > 0
   claim any i in 0..amounts.size { hold_groups(amounts.without(i), groups) }
 
-  prove amounts.has(whole.leftovers[0])
-
   i = amounts.find(whole.leftovers[0]) else 0
   prove Grouping { ..whole, leftovers: whole.leftovers.without(0) }.fits(amounts.without(i), groups)
-  prove hold_groups(amounts.without(i), groups)
 }

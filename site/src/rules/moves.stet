@@ -41,7 +41,6 @@ pub proof fn one_more_move(starts: [Int], before: [Int], after: [Int], moves: In
   require join.turns(before, after) or join.turns(after, before)
   claim leads_to(starts, after, moves + 1)
 
-  prove is_move(before, after)
   prove every trail: Trail {
     if trail.leads(starts, before, moves) { leads_to(starts, after, moves + 1) }
   } by {

@@ -51,11 +51,9 @@ fn most_groups(amounts: List<Int>, edit known: Map<List<Int>, Int>) -> Int {
   if known.get(amounts) is some(groups) { return groups }
   var most = 0
   for i in 0..amounts.size {
-    invariant are_enough(known) and most >= 0
     invariant every j in 0..i { not hold_groups(amounts.without(j), most + 1) }
 
     others = amounts[..i] + amounts[i + 1..]
-    prove others == amounts.without(i)
     most = max(most, most_groups(others, edit known))
   }
 

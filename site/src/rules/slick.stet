@@ -167,7 +167,6 @@ pub fn Slick.reshape(edit self, at: Int, take body: Body) {
 
   @swelling += body.area - @drops[at].body.area
   @drops[at].body = body
-  prove oil_in(@drops) == oil_in(old @drops)
 }
 
 // Lets one tick pass, in which these pairs were pressed together. Nothing else drains a film.

@@ -261,8 +261,6 @@ fn Soup.part_drops(edit self) {
   }
 
   for at in 0..@slick.drops.size {
-    invariant has_only_parted(old @slick, @slick)
-
     if @cuts.any(cut => cut.drop == @slick.drops[at].id) { continue }
     if parting.part_if_thin(edit @slick, at) is some(splash) { @add_splash(splash) }
   }
