@@ -21,7 +21,7 @@ Pick a tool, and drag in the bowl with a mouse or with several fingers.
 | 4 | Oil | Swells the circle under it at once, or drizzles new ones. |
 | 5, 6 | Scallion, Sesame | Each kind rafts with its own, shuns the other, and ends up at the rim. |
 
-S swirls the bowl, and ? shows the help. The bowl opens no context menu. Without a pointer, tab to the bowl, move with the arrow keys and hold Space. The card of house specials has five things to try for. Its stamps are kept in your browser, but a reload loses the bowl.
+S swirls the bowl, Z takes back a move in an order, and ? shows the help. The bowl opens no context menu. Without a pointer, tab to the bowl, move with the arrow keys and hold Space. The card of house specials has five things to try for. Its stamps are kept in your browser, but a reload loses the bowl.
 
 After Fresh bowl, Undo brings back the last bowl for six seconds. It keeps one bowl only, so if the new one is touched and then replaced too, the first is gone.
 
@@ -37,11 +37,11 @@ A bowl can be too crowded for that once circles lie within a ring's width of the
 
 Orders opens a menu of puzzles in exact units. Each starts with some circles and wants others. There are six house orders, and last comes Chef's choice, which is drawn anew each time. That starts with four to seven circles and wants two to four, each of 5 to 120 units, with equal totals and a par of at least 3.
 
-A move is one join or one parting, whatever caused it. Par is the fewest moves that can fill the order.
+A move is one join or one parting, whatever caused it, so it counts if a current or the wall presses two halves together again. Par is the fewest moves that can fill the order.
 
 - **The bowl** starts with round circles, well apart on still broth, and each shows its units. There are no garnishes. Oil, Scallion and Sesame are off, and Chopstick replaces one that was chosen. Start again brings back the same circles, with no Undo.
 - **The card** shows your moves, par and the wanted circles. Each circle in the bowl ticks off at most one of its size.
-- **The knife aims.** Dragging lays a straight line, and stirs nothing. Each circle that it runs right through shows its two shares, and letting go cuts it into exactly the shares last shown. A single unit, or a circle that's already being cut, shows none. If a circle joins or tears first, its cut is dropped. A stroke that's interrupted, as by leaving the window, cuts nothing. Arrows and Space aim too.
+- **The knife aims.** Dragging lays a straight line, and stirs nothing. Each circle that it runs right through shows its two shares, and letting go cuts it into exactly the shares last shown. A single unit, or a circle that's already being cut, shows none. If a circle joins or tears first, its cut is dropped, though once it's being pinched it holds together until the cut is made. A stroke that's interrupted, as by leaving the window, cuts nothing. Arrows and Space aim too, and there an arrow starts slowly, so that a tap moves the line by very little.
 - **Take back** (Z) undoes the last move and its count, right back to the start. Moves from one tick go back together. The circles return round and apart, about where they were. Tools are lifted, cuts under way are dropped, currents stop and films are full.
 - **An order is served** when a tick ends with exactly the wanted circles. Its count and its card are then final, though you can still stir the bowl. Take back is off, and the card offers the next order. After Banquet or a Chef's choice, that's a new Chef's choice.
 - **The menu** stamps each house order with your fewest moves, in gold at par, and counts the Chef's choices that you've served. One that's started again and served again counts once. These are kept in your browser, but a reload loses an order that's under way.
@@ -67,11 +67,21 @@ That proof stops at the report. Deciding which drops are pressed is physics, and
 
 **No garnish is lost or changes its kind.** This is proved of every tick, and so is that a tick adds a ring or a seed only while that tool is down. That the pieces stay inside the wall is only tested.
 
-**No control adds or loses oil or garnishes, except through a tick, a fresh bowl or Undo.** It's proved that any other code that changes the bowl, including code that's added later, leaves every drop and every piece exactly as it was. So Swirl loses nothing. It's also proved that Fresh bowl keeps all the drops and pieces of a bowl that has been touched, and that Undo brings back just those. Which button does which is only tested. So is that no handler puts back an earlier copy of the page's whole state, for which a test tries every button.
+**No control adds or loses oil or garnishes, except through a tick, a fresh bowl or Undo.** It's proved that any other code that changes your own bowl, including code that's added later, leaves every drop and every piece exactly as it was. So Swirl loses nothing. It's also proved that Fresh bowl keeps all the drops and pieces of a bowl that has been touched, and that Undo brings back just those. Which button does which is only tested. So is that no handler puts back an earlier copy of the page's whole state, for which a test tries every button.
 
 **A fresh bowl that's left alone keeps its 48 circles and 900 units, and every garnish ends up at the rim.** It's proved that moving the garnishes leaves the oil and the currents exactly as they were. That the circles stay apart by themselves, and that the garnishes arrive without jumping or resting on oil, are only tested.
 
-The page runs the very `Soup.tick` that these proofs are about. Its bowls are in a `Sitting`, whose claim ties what they hold to a receipt, and the compiler checks that only a tick, a serving or Undo makes one. That rests on receipt.stet having just the one way to make it.
+**An order is served only with exactly the wanted circles, and never in fewer moves than par.** This is proved. A tick serves it if and only if it ends with just those circles, and later ticks leave the count alone. The count is always that of some run of joins and partings from the starting circles, even after Take back, and no such run fills the order in fewer moves than par. That par can be reached, and that the count is that of the very moves you made, are only tested. Par is compared with a search of every move in small bowls.
+
+**An order's oil keeps its total.** It's proved that its bowl always holds just the oil that it started with and no garnishes, and that it moves by the same tick as any other, so the rules above for joins, outlines and oil in view hold there too. Start again and Take back aren't ticks, and set the circles out round at once. It's proved that Take back brings back the units and the count that were last noted, with no tools, no cuts and full films. That they're noted before each move, that the circles are about where they were, and that they then make no move by themselves, are only tested.
+
+**An aimed cut gives exactly its shares.** It's proved that the two shares are each at least 1 and add up to the circle, and that a cut which parts a circle leaves exactly the shares that it was given. That those go by area, that they're the ones last shown, and that the cut does get made, are only tested.
+
+**Your own bowl comes back with every circle and garnish.** It's proved that nothing done during an order changes any of its drops or pieces, or where they are, and nor does starting or leaving one.
+
+**A Chef's choice keeps to its limits, and a stamp never gets worse.** Both are proved. A draw is tried again until it fits, and that one soon does is only tested. It's proved that a serving which is marked as a repeat isn't counted. Marking it, saving the stamps, making them gold and ticking off the card are only tested.
+
+The page runs the very `Soup.tick` that these proofs are about. Your own bowls are in a `Sitting`, whose claim ties what they hold to a receipt, and the compiler checks that only a tick, a serving or Undo makes one. That rests on receipt.stet having just the one way to make it.
 
 No proof says that a tick ends, or that it never panics. Indexes, arithmetic and `require` lines are checked at run time wherever they aren't proved. So is that a chopstick's drop is still in the bowl.
 
@@ -81,10 +91,11 @@ Everything else is only tested: that drops pull themselves round, quiver and pin
 
 In site/src:
 
-- rules/ has the oil, the films and the outlines, with their proofs.
+- rules/ has the oil, the films, the outlines and par, with their proofs.
 - physics/ has shapes, tension, currents and garnishes.
 - soup/ puts those together into a bowl that moves on a tick at a time. Start at `Soup.tick` and its claims. The controls reach it through sitting.stet.
-- paint/ draws it.
+- orders/ has the menu's orders, and an `Attempt` at one, with its knife and Take back.
+- paint/ draws the bowl.
 - The files at the top are the page, whose state is in meal.stet.
 
-It uses Stet's look, icons, dialog, toasts and shortcuts. It leaves out tooltips, since every button has its label and the chosen tool's hint always shows. It also leaves out extra/gestures, which turns several fingers into one pan or pinch, whereas here each finger holds its own tool.
+It uses Stet's look, icons, dialog, toasts, shortcuts and data table. It leaves out tooltips, since every button has its label and the chosen tool's hint always shows, and menus, since the menu of orders has columns and is a table in a dialog. It leaves out extra/undo, since Take back sets a bowl out afresh and has no redo. It also leaves out extra/gestures, which turns several fingers into one pan or pinch, whereas here each finger holds its own tool.

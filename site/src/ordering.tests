@@ -61,6 +61,9 @@ test "in Three friends, the card ticks off circles, and Z or its button takes ba
     expect tab.is_disabled("Take back")
   }
 
+  // The keys still work, though the button that had the focus is now off.
+  tab.press("2")
+  expect tab.attribute("Knife", "aria-pressed") == "true"
   tab.click("Start again")
   expect not tab.is_visible("Undo")
   press_together(tab, 10, 40)
