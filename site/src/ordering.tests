@@ -47,6 +47,24 @@ test "Company turns off the tools that add, and a join earns its gold stamp but 
   }
 }
 
+test "dragging the 30 right through the 20 in a second serves Company in one move, in gold" {
+  set_time_limit(240s)
+  tab = open_page()
+  start_order(tab, "Company")
+  point(tab, vec(210.0, 0.0))
+  tab.pointer_down()
+  for step in 1..=20 {
+    point(tab, vec(210.0 - 28.5 * F64(step), 0.0))
+    wait(50ms)
+  }
+
+  wait(2s)
+  tab.pointer_up()
+  expect score(tab) == "Served in 1 move"
+  tab.click("Orders")
+  expect tab.name_of(css(".moves-stamp.gold")) == "Company served in 1 move, at par"
+}
+
 test "in Three friends, the card ticks off circles, and Z or its button takes back a join" {
   set_time_limit(240s)
   tab = open_page()

@@ -2,7 +2,9 @@ import ../physics/measure { radius_of }
 import ../physics/plane { distance, origin, vec }
 import ../physics/surveying { gap_between }
 import ./order { Dish, chefs_choice }
-import ./playing { aim_for, circle_of, circles, cut, join, lay_line, pass, shares_shown }
+import ./playing {
+  aim_for, circle_of, circles, cut, drag_and_hold, drag_through, join, lay_line, pass, shares_shown,
+}
 
 test "an order starts with round circles, well apart, which stay so for three minutes" {
   set_time_limit(240s)
@@ -33,6 +35,23 @@ test "Company is served in one move" {
   var attempt = Attempt(Dish.company.order())
   join(edit attempt, 20, 30)
   expect circles(attempt) == [50] and attempt.served_in == 1
+}
+
+test "it still is if the 30 is dragged right through the 20, in half a second to three" {
+  set_time_limit(120s)
+  var attempt = Attempt(Dish.company.order())
+  drag_and_hold(edit attempt, vec(210.0, 0.0), vec(-360.0, 0.0), each(30..181))
+  expect attempt.served_in == 1
+}
+
+test "dragging one circle through another is one move in Three friends and in Banquet" {
+  (dish, held, other, left) = each(
+    (Dish.three_friends, 40, 10, [20, 30, 50, 50].list()),
+    (Dish.banquet, 38, 31, [9, 14, 22, 46, 69].list()),
+  )
+  var attempt = Attempt(dish.order())
+  drag_through(edit attempt, held, other)
+  expect circles(attempt) == left and attempt.moves() == 1
 }
 
 test "in One more guest, one line makes two moves, and par takes five" {

@@ -37,6 +37,24 @@ pub fn join(edit attempt: Attempt, held_oil: Int, other_oil: Int) {
   pass(edit attempt, 120)
 }
 
+// Draws the chopstick steadily along a line, and holds it at the end for two seconds.
+pub fn drag_and_hold(edit attempt: Attempt, from: Vec, to: Vec, ticks: Int) {
+  attempt.dip(0, :chopstick, from)
+  for tick in 1..=ticks {
+    attempt.aim(0, from.mix(to, F64(tick) / F64(ticks)))
+    attempt.tick()
+  }
+
+  pass(edit attempt, 120)
+}
+
+// Drags one circle straight through another in a second, and stops 150 past where that was.
+pub fn drag_through(edit attempt: Attempt, held_oil: Int, other_oil: Int) {
+  from = circle_of(attempt, held_oil).body.center
+  through = circle_of(attempt, other_oil).body.center
+  drag_and_hold(edit attempt, from, through + (through - from).normalize_or_zero() * 150.0, 60)
+}
+
 fn course(tip: Vec, goal: Vec, held: Drop, obstacles: [Drop]) -> Vec {
   ahead = (goal - tip).normalize_or_zero()
   var step = ahead

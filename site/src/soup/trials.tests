@@ -47,6 +47,28 @@ pub fn drag(edit soup: Soup, tool: Tool, from: Vec, to: Vec, ticks: Int = 20, li
   soup.tick()
 }
 
+// Lets ticks pass, in which no drop may part, even if it joins again at once.
+pub fn run_whole(edit soup: Soup, ticks: Int) {
+  for _ in 0..ticks {
+    count = soup.slick.drops.size
+    soup.tick()
+    expect soup.slick.drops.size <= count
+    expect not soup.splashes.any(splash => splash.age == 0 and splash.cause is :parted(_, _))
+  }
+}
+
+// Draws a chopstick along each line at once, holds them for two seconds, and leaves them down. No
+// drop may part meanwhile.
+pub fn push(edit soup: Soup, lines: [(Vec, Vec)], ticks: Int) {
+  for finger, (from, _) in lines { soup.dip(finger, :chopstick, from) }
+  for tick in 1..=ticks {
+    for finger, (from, to) in lines { soup.aim(finger, from.mix(to, F64(tick) / F64(ticks))) }
+    run_whole(edit soup, 1)
+  }
+
+  run_whole(edit soup, 120)
+}
+
 // The pieces that neither touch the wall nor are in a raft that does. This finds rafts in its own
 // plain way, so that it doesn't share a mistake with the soup.
 pub fn count_strays(pieces: [Piece]) -> Int {
