@@ -1,6 +1,9 @@
-import ../physics/plane { origin, vec }
+import random { Rng }
+import ../physics/plane { heading, origin, scatter, vec }
+import ../rules/slick { Oil }
+import ./soup { Soup }
 import ./serving { serve }
-import ./trials { amounts, bowl_of, drag, push, run }
+import ./trials { amounts, bowl_of, drag, push, run, run_whole }
 
 test "whisking with the spoon tears a great lens apart, but gentle stirring doesn't" {
   (ticks, is_torn) = each((30, true), (240, false))
@@ -42,4 +45,51 @@ test "dragging the largest circle across a fresh bowl parts nothing" {
   start = largest.body.center
   push(edit soup, [(start, start.normalize_or_zero() * -400.0)], each(30, 60, 120, 240))
   expect amounts(soup).sum() == 900
+}
+
+fn any_bowl(edit rng: Rng) -> Soup {
+  match rng.below(4) {
+    0 => serve(rng.below(1000))
+    1 => bowl_of([(rng.between(2, 2400), origin)])
+    2 => bowl_of([(rng.between(1, 900), vec(-200.0, 0.0)), (rng.between(1, 900), vec(200.0, 0.0))])
+    else =>
+      bowl_of(List.filled_by(7, i => (Oil(rng.between(1, 120)), heading(F64(i) * 0.9) * 210.0)))
+  }
+}
+
+// Up to ten chopsticks make strokes at any speed, some of them into the wall, and are then lifted.
+fn herd_wildly(edit soup: Soup, edit rng: Rng) {
+  fingers = rng.between(1, 10)
+  for _ in 0..4 {
+    lines = List.filled_by(fingers, _ => (scatter(edit rng, 400.0), scatter(edit rng, 480.0)))
+    for finger, (from, _) in lines { soup.dip(finger, :chopstick, from) }
+    ticks = rng.between(1, 90)
+    for tick in 1..=ticks {
+      for finger, (from, to) in lines { soup.aim(finger, from.mix(to, F64(tick) / F64(ticks))) }
+      run_whole(edit soup, 1)
+    }
+  }
+
+  for finger in 0..fingers { soup.lift(finger) }
+  run_whole(edit soup, 120)
+}
+
+test "no chopsticks part a circle, and nor do the currents that they leave" (seed: Int) {
+  set_time_limit(240s)
+  var rng = random.new(seed), soup = any_bowl(edit rng)
+  herd_wildly(edit soup, edit rng)
+}
+
+test "nor do they once a knife, a spoon or a swirl has done its work" (seed: Int) {
+  set_time_limit(240s)
+  var rng = random.new(seed), soup = any_bowl(edit rng)
+  (from, to) = (scatter(edit rng, 400.0), scatter(edit rng, 400.0))
+  match rng.below(3) {
+    0 => drag(edit soup, :knife, from, to)
+    1 => drag(edit soup, :spoon, from, to)
+    else => soup.swirl()
+  }
+
+  while soup.hands.size > 0 or soup.swirl_ticks_left > 0 or not soup.cuts.is_empty() { soup.tick() }
+  herd_wildly(edit soup, edit rng)
 }

@@ -124,6 +124,11 @@ pub fn Soup.tick(edit self) {
     if @slick.films.is_drained(pair) { not has_both(@slick.drops, pair) }
   }
 
+  // A chopstick parts no drop. That takes a knife, a spoon or a swirl as well.
+  claim if is_down(old @hands, :chopstick) and not is_parting_at_work(old self) {
+    Slick.divide never called
+  }
+
   // No piece is lost or changes its kind, and a new one comes only from its own tool.
   claim are_only_sprinkled(old @pieces, @pieces, old @hands)
 
@@ -139,6 +144,14 @@ pub fn Soup.tick(edit self) {
 
 pub spec fn is_down(hands: Map<Int, Hand>, tool: Tool) -> Bool {
   any _, hand in hands { hand.tool == tool }
+}
+
+// In an order, all that the soup sees of the knife is its cuts.
+spec fn is_parting_at_work(soup: Soup) -> Bool {
+  is_down(soup.hands, :knife)
+    or not soup.cuts.is_empty()
+    or is_down(soup.hands, :spoon)
+    or soup.swirl_ticks_left > 0
 }
 
 spec fn has_join(films: Films, presses: [Press]) -> Bool {
