@@ -6,7 +6,7 @@ import ../physics/neighbors { Disc }
 import ../physics/plane { Vec, bowl_radius, heading, limited, origin }
 import ../rules/films { Pair }
 import ../rules/slick { Oil, Slick, oil_in }
-import ../soup/soup { Soup }
+import ../soup/soup { Soup, has_only_chopsticks }
 
 // Even seven circles of 120 units are well apart on a ring of this radius.
 const ring_radius = 210.0
@@ -74,6 +74,7 @@ pub fn still_bowl(places: [Place]) -> Soup {
   claim oil_in(result.slick.drops) == oil_at(places) and result.slick.poured == oil_at(places).sum()
   claim result.slick.as_poured == oil_at(places) and result.slick.moves == 0
   claim result.pieces.is_empty() and result.hands.size == 0 and result.cuts.is_empty()
+  claim has_only_chopsticks(result)
   claim every pair: Pair { result.slick.films.loss(pair) == 0 }
 
   var soup = Soup.clear(0)

@@ -11,6 +11,11 @@ pub fn Node.nudge(edit self, kick: Vec, shove: Vec, share: F64) {
   @at += shove * share
 }
 
+// Adds to the velocity of a ring as a whole.
+pub fn kick(edit nodes: [Node], change: Vec) {
+  for edit node in nodes { node.velocity += change }
+}
+
 pub fn circle(center: Vec, radius: F64, count: Int) -> List<Node> {
   List.filled_by(count, i => Node { at: center + heading(tau * F64(i) / F64(count)) * radius })
 }

@@ -5,16 +5,43 @@ import ./soup { Soup }
 import ./serving { serve }
 import ./trials { amounts, bowl_of, drag, push, run, run_whole }
 
-test "whisking with the spoon tears a great lens apart, but gentle stirring doesn't" {
-  (ticks, is_torn) = each((30, true), (240, false))
-  var soup = bowl_of([(900, origin)])
+fn whisk(edit soup: Soup, ticks: Int) {
   for y in [0.0, 60.0, -60.0] {
     drag(edit soup, :spoon, vec(-280.0, y), vec(280.0, y), ticks: ticks)
     drag(edit soup, :spoon, vec(y, 280.0), vec(y, -280.0), ticks: ticks)
   }
+}
 
+test "whisking with the spoon tears a great lens apart, but gentle stirring doesn't" {
+  (ticks, is_torn) = each((30, true), (240, false))
+  var soup = bowl_of([(900, origin)])
+  whisk(edit soup, ticks)
   expect (soup.slick.drops.size > 1) == is_torn
   expect amounts(soup).sum() == 900
+}
+
+test "whisking still tears it after a chopstick, or while one is down" {
+  var soup = bowl_of([(900, origin)])
+  soup.dip(1, :chopstick, vec(0.0, -390.0))
+  if each(true, false) { soup.lift(1) }
+  run(edit soup, 10)
+  whisk(edit soup, 30)
+  expect soup.slick.drops.size > 1
+}
+
+test "the spoon's currents go on tearing a lens once it's lifted, until a chopstick comes down" {
+  is_steadied = each(true, false)
+  var soup = bowl_of([(900, origin)])
+  drag(edit soup, :spoon, vec(-280.0, 0.0), vec(280.0, 0.0), ticks: 30)
+  expect soup.hands.size == 0 and amounts(soup) == [900]
+  if is_steadied { soup.dip(0, :chopstick, vec(0.0, -390.0)) }
+  var most = 1
+  for _ in 0..180 {
+    soup.tick()
+    most = max(most, soup.slick.drops.size)
+  }
+
+  expect (most == 1) == is_steadied
 }
 
 test "a sweep of the knife halves a great lens" {

@@ -6,7 +6,7 @@ import ../physics/plane { Vec }
 import ./hand { Tool }
 import ./receipt { Receipt }
 import ./serving { serve }
-import ./soup { Soup, are_only_sprinkled, is_down }
+import ./soup { Soup, are_only_sprinkled, has_only_chopsticks, is_down }
 
 pub type Sitting {
   pub readonly soup: Soup,
@@ -34,6 +34,8 @@ pub fn Sitting.new(seed: Int, is_nudged: Bool) -> Sitting {
 }
 
 fn fresh_soup(seed: Int, is_nudged: Bool) -> Soup {
+  claim has_only_chopsticks(result)
+
   var fresh = serve(seed)
   if is_nudged { fresh.nudge() }
   fresh

@@ -6,6 +6,7 @@ import ../physics/plane { Vec, bowl_radius, scatter, tick_seconds }
 import ../physics/tension
 import ../rules/films { Films, Pair }
 import ../rules/slick { Slick, has_both, has_drop, in_view, keeps_every_drop }
+import ./bracing
 import ./crowding { Press }
 import ./cutting { Cut }
 import ./drift
@@ -43,6 +44,8 @@ pub type Soup {
   // Each is known by the number of its pointer.
   pub hands: Map<Int, Hand> = Map(),
   pub swirl_ticks_left: Int = 0,
+  // Whether a drop that's drawn thin parts there, or holds together.
+  pub readonly may_tear: Bool = false,
   pub rng: Rng,
 }
   // The limits are written out as README.md gives them, so that a slip in the table is caught.
@@ -78,16 +81,22 @@ pub fn Soup.nudge(edit self) {
 pub fn Soup.swirl(edit self) { @swirl_ticks_left = ticks_per_swirl }
 
 pub fn Soup.dip(edit self, pointer: Int, tool: Tool, at: Vec) {
+  claim if has_only_chopsticks(old self) and tool == :chopstick { has_only_chopsticks(self) }
+
   var hand = Hand(tool, at)
   towing.catch_drop(edit hand, @slick.drops)
   @hands[pointer] = hand
 }
 
 pub fn Soup.aim(edit self, pointer: Int, at: Vec) {
+  claim if has_only_chopsticks(old self) { has_only_chopsticks(self) }
+
   if edit @hands.get(pointer) is some(hand) and not hand.is_lifting { hand.aim = at }
 }
 
 pub fn Soup.lift(edit self, pointer: Int) {
+  claim if has_only_chopsticks(old self) { has_only_chopsticks(self) }
+
   if edit @hands.get(pointer) is some(hand) { hand.is_lifting = true }
 }
 
@@ -126,13 +135,24 @@ pub fn Soup.tick(edit self) {
 
   // A chopstick parts no drop. That takes a knife, a spoon or a swirl as well.
   claim if is_down(old @hands, :chopstick) and not is_parting_at_work(old self) {
-    Slick.divide never called
+    Slick.divide never called and not @may_tear
+  }
+
+  // Nor does anything part afterwards, or in a new bowl, until one of those is at work.
+  claim if not old @may_tear and not is_parting_at_work(old self) {
+    Slick.divide never called and not @may_tear
+  }
+
+  // So in a bowl that only chopsticks have touched, the number of circles never rises.
+  claim if has_only_chopsticks(old self) {
+    has_only_chopsticks(self) and @slick.drops.size <= old @slick.drops.size
   }
 
   // No piece is lost or changes its kind, and a new one comes only from its own tool.
   claim are_only_sprinkled(old @pieces, @pieces, old @hands)
 
   @age_splashes()
+  @settle_tearing()
   @move_hands()
   @move_broth()
   @move_oil()
@@ -152,6 +172,14 @@ spec fn is_parting_at_work(soup: Soup) -> Bool {
     or not soup.cuts.is_empty()
     or is_down(soup.hands, :spoon)
     or soup.swirl_ticks_left > 0
+}
+
+// This is true of a new bowl, and stays so for as long as only chopsticks touch it.
+pub spec fn has_only_chopsticks(soup: Soup) -> Bool {
+  not soup.may_tear
+    and soup.cuts.is_empty()
+    and soup.swirl_ticks_left == 0
+    and every _, hand in soup.hands { hand.tool == :chopstick }
 }
 
 spec fn has_join(films: Films, presses: [Press]) -> Bool {
@@ -181,12 +209,24 @@ fn Soup.age_splashes(edit self) {
   @splashes.retain(splash => splash.age < ticks_per_ripple)
 }
 
+// Currents outlast the tool that made them, so this stays as it is while there's none. A whisked
+// lens goes on tearing, and a chopstick's wake tears nothing.
+fn Soup.settle_tearing(edit self) {
+  is_stirred = @swirl_ticks_left > 0 or @hands.any((_, hand) => hand.tool is :knife | :spoon)
+  if is_stirred or not @cuts.is_empty() {
+    @may_tear = true
+  } else if @hands.any((_, hand) => hand.tool == :chopstick) {
+    @may_tear = false
+  }
+}
+
 fn Soup.move_hands(edit self) {
   claim @slick.poured >= old @slick.poured and identical(@slick.films, old @slick.films)
   claim keeps_every_drop(old @slick.drops, @slick.drops)
   claim is_down(old @hands, :oil) or identical(@slick, old @slick)
   claim @slick.poured > old @slick.poured or identical(@slick, old @slick)
   claim are_only_sprinkled(old @pieces, @pieces, old @hands)
+  claim is_down(old @hands, :knife) or @cuts.size == old @cuts.size
 
   for _, edit hand in @hands {
     hand.move()
@@ -221,11 +261,13 @@ fn Soup.move_oil(edit self) {
   claim have_stepped(old @slick.films, @slick.films, @presses)
   claim keeps_every_drop(old @slick.drops, @slick.drops)
   claim in_view(@slick.drops) == in_view(old @slick.drops) + @slick.swelling
+  claim @slick.drops.size == old @slick.drops.size and @cuts.size <= old @cuts.size
 
   var rings = drift.carried(@slick.drops, @broth)
   for _, hand in @hands { towing.tow(hand, @slick, edit rings) }
   cutting.advance(edit @cuts, @slick, edit rings)
   @presses = crowding.jostle(@slick.drops, edit rings)
+  if not @may_tear { bracing.brace(@slick.drops, @presses, edit rings) }
   @slick.press(@presses.map(press => press.pair))
   for at, nodes in take rings {
     moved = tension.advance(nodes, @slick.drops[at].oil)
@@ -247,6 +289,7 @@ fn Soup.merge_drops(edit self) {
   }
 
   claim has_join(@slick.films, @presses) or identical(@slick, old @slick)
+  claim @slick.drops.size <= old @slick.drops.size and @cuts.size == old @cuts.size
 
   for press in copy @presses {
     if merging.merge_if_drained(edit @slick, press) is some(splash) { @add_splash(splash) }
@@ -261,6 +304,11 @@ fn Soup.part_drops(edit self) {
   claim every i in old @slick.drops.size..@slick.drops.size {
     @slick.films.are_full_around(@slick.drops[i].id)
   }
+
+  claim if not old @may_tear { Slick.divide never called and identical(self, old self) }
+
+  // A cut that's under way counts as the knife at work, so this never holds one up.
+  if not @may_tear { return }
 
   while @cuts.find_where(cut => cut.is_due(@slick)) is some(due) {
     invariant has_only_parted(old @slick, @slick)
