@@ -23,6 +23,8 @@ Pick a tool, and drag in the bowl with a mouse or with several fingers.
 
 S swirls the bowl, Z takes back a move in an order, and ? shows the help. The bowl opens no context menu. Without a pointer, tab to the bowl, move with the arrow keys and hold Space. The card of house specials has five things to try for. Its stamps are kept in your browser, but a reload loses the bowl.
 
+A circle that's pushed head on clings to the held one, so a firm, straight push ends in a join. One that's only brushed, or that you back away from, is let go. A very small circle can still get away from a flick, and two small ones can miss or pass each other when fingers cross at speed.
+
 Only the knife, the spoon or a swirl can part a circle. Under chopsticks alone, however many and however fast, a circle may flatten, be shoved along or slip aside, but it stays whole.
 
 There's a limit. While a knife or a spoon is down, a cut is being made or a swirl is working up, which takes under two seconds, any circle that's drawn thin can tear, even if a chopstick drew it so. That goes on afterwards, so that whisked currents can finish their work, until a chopstick is in the bowl with none of those at work. From then on nothing tears until one of them is used again. A fresh bowl's slow turning isn't a swirl, and in an order, a knife that's only being aimed isn't at work.
@@ -55,7 +57,7 @@ A move is one join or one parting, whatever caused it, so it counts if a current
 
 **Oil comes in whole units, and joining or cutting keeps the total.** This is proved. Every drop has at least one unit, and the drops always add up to what was poured. No tick lowers that total, and none raises it unless an Oil tool is down. A joined drop has exactly the oil of the two that made it, and the two parts of a cut one have exactly its oil. A join, a cut or a pour leaves every other drop as it was. That a cut shares the oil out by area, that a drop settles to the area that its oil calls for, that a join keeps both drops in view, and that letting go lifts the Oil tool, are only tested.
 
-**The chopstick never parts a circle.** It's proved that no drop parts in a tick that starts with a chopstick down, and with no knife or spoon down, no cut under way and no swirl. Nor does any in the ticks that follow, until one of those is at work. It's also proved that the number of circles never rises in a fresh bowl or an order's, for as long as only chopsticks are dipped, moved and lifted. That the page dips the tool that you chose, that whisking still tears, and that a pressed circle stays plump, are only tested.
+**The chopstick never parts a circle.** It's proved that no drop parts in a tick that starts with a chopstick down, and with no knife or spoon down, no cut under way and no swirl. Nor does any in the ticks that follow, until one of those is at work. It's also proved that the number of circles never rises in a fresh bowl or an order's, for as long as only chopsticks are dipped, moved and lifted. That the page dips the tool that you chose, that whisking still tears, that a pressed circle stays plump, and that a firm push ends in a join, are only tested.
 
 **Oil doesn't vanish or appear before your eyes.** The oil in view is the area that the drops cover, in units. Except in a tick that pours or joins, it changes by a twentieth of the bowl's oil at most, with any number of hands or circles. Every new shape is checked against that, and it's proved that no tick gets round the check. A drop whose next shape would change too much goes part of the way there, or waits a tick. The proof adds up each drop's own area, so where two overlap it counts both. Measuring an area is only tested, and so is that the drops keep moving.
 

@@ -50,8 +50,20 @@ test "dragging one circle through another is one move in Three friends and in Ba
     (Dish.banquet, 38, 31, [9, 14, 22, 46, 69].list()),
   )
   var attempt = Attempt(dish.order())
-  drag_through(edit attempt, held, other)
+  drag_through(edit attempt, circle_of(attempt, held), circle_of(attempt, other))
   expect circles(attempt) == left and attempt.moves() == 1
+}
+
+test "in a Chef's choice, a circle that's dragged through another joins it, and none parts" {
+  set_time_limit(120s)
+  seed = each(0..200)
+  var attempt = Attempt(chefs_choice(seed))
+  drops = copy attempt.soup.slick.drops
+  held = drops[seed % drops.size]
+  other = drops[(seed + 1 + seed / 7 % (drops.size - 1)) % drops.size]
+  drag_through(edit attempt, held, other)
+  expect attempt.soup.slick.find(held.id) is none or attempt.soup.slick.find(other.id) is none
+  expect attempt.soup.slick.moves == drops.size - circles(attempt).size
 }
 
 test "in One more guest, one line makes two moves, and par takes five" {

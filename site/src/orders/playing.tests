@@ -49,9 +49,8 @@ pub fn drag_and_hold(edit attempt: Attempt, from: Vec, to: Vec, ticks: Int) {
 }
 
 // Drags one circle straight through another in a second, and stops 150 past where that was.
-pub fn drag_through(edit attempt: Attempt, held_oil: Int, other_oil: Int) {
-  from = circle_of(attempt, held_oil).body.center
-  through = circle_of(attempt, other_oil).body.center
+pub fn drag_through(edit attempt: Attempt, held: Drop, other: Drop) {
+  (from, through) = (held.body.center, other.body.center)
   drag_and_hold(edit attempt, from, through + (through - from).normalize_or_zero() * 150.0, 60)
 }
 

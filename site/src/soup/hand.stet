@@ -14,6 +14,9 @@ pub table Tool | wake: F64 | grip: F64 | top_speed: F64 {
 
 pub fn Tool.adds_something(self) -> Bool { self is :oil | :scallion | :sesame }
 
+// The share of a hand's course that it keeps from one tick to the next.
+const course_memory = 0.9
+
 // The drop that clings to a chopstick, and where the tip is from the drop's center.
 pub data Hold { drop: DropId, offset: Vec }
 
@@ -23,6 +26,8 @@ pub data Hand {
   // Where the pointer is. The tip follows it, but can't leave the bowl.
   aim: Vec,
   velocity: Vec = origin,
+  // The way that the tip has come in the last moment. It's steadier than one tick's velocity.
+  course: Vec = origin,
   // How many ticks it has been down for.
   age: Int = 0,
   hold: Hold? = none,
@@ -38,6 +43,7 @@ pub fn Hand.new(tool: Tool, at: Vec) -> Hand { Hand { tool, tip: in_bowl(at), ai
 pub fn Hand.move(edit self) {
   step = limited(in_bowl(@aim) - @tip, @tool.top_speed * tick_seconds)
   @tip += step
+  @course = @course * course_memory + step
   @velocity = step / tick_seconds
 }
 

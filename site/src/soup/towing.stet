@@ -3,7 +3,7 @@ import ../physics/body { Body }
 import ../physics/measure { radius_of }
 import ../physics/plane { Vec, distance, falloff, limited, tick_seconds }
 import ../physics/ring { Node }
-import ../rules/films { DropId }
+import ../rules/films { DropId, Pair }
 import ../rules/slick { Drop, Slick }
 import ./hand { Hand, Hold }
 import ./splash { Cause }
@@ -21,6 +21,14 @@ const lead = 1.3
 
 const meniscus_reach = 22.0
 const meniscus_pull = 380.0
+
+// A drop that clings makes up any gap at this rate.
+const closing_rate = 25.0
+
+// Straying is 0 for a push that's head on and 1 for one that's sideways, so this is 37 degrees. A
+// course that's much shorter than a tremor counts as holding still.
+const most_straying = 0.2
+const tremor = 10.0
 
 pub fn catch_drop(edit hand: Hand, drops: [Drop]) {
   if hand.tool == :chopstick and hand.hold is none {
@@ -66,18 +74,36 @@ pub fn tow(hand: Hand, slick: Slick, edit rings: [List<Node>]) {
   pull = limited(lag * stiffness + (hand.velocity - body.velocity) * damping, strongest_pull)
   pull_by_front(edit rings[at], body, pull * tick_seconds)
   for i, other in slick.drops {
-    if i != at { draw_close(edit rings[i], other.body, body) }
+    gap = distance(other.body.center, body.center) - other.body.reach - body.reach
+    if i == at or gap > meniscus_reach { continue }
+    draw_close(edit rings[i], other.body, body, gap)
+    if slick.films.loss(Pair(hold.drop, other.id)) > 0 {
+      cling(hand.course, slick.drops, at, i, edit rings)
+    }
   }
 }
 
 // The surface climbs the chopstick, so a drop that's beside the held one slides up against it.
 // Without this, small drops would roll off each other before their film had drained.
-fn draw_close(edit nodes: [Node], body: Body, held: Body) {
-  gap = distance(body.center, held.center) - body.reach - held.reach
-  if gap > meniscus_reach { return }
+fn draw_close(edit nodes: [Node], body: Body, held: Body, gap: F64) {
   strength = meniscus_pull * falloff(max(gap, 0.0), meniscus_reach)
-  kick = (held.center - body.center).normalize_or_zero() * (strength * tick_seconds)
-  for edit node in nodes { node.velocity += kick }
+  ring.kick(edit nodes, (held.center - body.center).normalize_or_zero() * (strength * tick_seconds))
+}
+
+// A drop that's being pushed head on keeps its place in front of the held one, so that it neither
+// slides round nor flies on when the chopstick stops. One that's only brushed, or that the
+// chopstick is backing away from, is let go.
+fn cling(course: Vec, drops: [Drop], held: Int, other: Int, edit rings: [List<Node>]) {
+  body = drops[other].body
+  way = (body.center - drops[held].body.center).normalize_or_zero()
+  straying = (course.length() - course.dot(way)) / (course.length() + tremor)
+  gap = max(ring.nearest(drops[held].body.nodes, body.center).gap - body.reach, 0.0)
+  slip = ring.mean(rings[other]).velocity - ring.mean(rings[held]).velocity
+  wanted = way * min(slip.dot(way), -gap * closing_rate)
+  change = (wanted - slip) * falloff(straying, most_straying)
+  share = F64(drops[held].oil) / F64(drops[held].oil + drops[other].oil)
+  ring.kick(edit rings[other], change * share)
+  ring.kick(edit rings[held], change * (share - 1.0))
 }
 
 fn pull_by_front(edit nodes: [Node], body: Body, kick: Vec) {

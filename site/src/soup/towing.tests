@@ -3,7 +3,7 @@ import random
 import ../physics/measure { radius_of }
 import ../physics/plane { heading, origin, scatter, vec }
 import ../rules/slick { Oil }
-import ./trials { amounts, bowl_of, drag, oil_in_view, run }
+import ./trials { amounts, bowl_of, drag, oil_in_view, push, run }
 
 test "the chopstick catches a drop on its way, and leaves it where it's let go" {
   var soup = bowl_of([(each(1, 30, 300), vec(-100.0, 0.0))])
@@ -24,6 +24,39 @@ test "a quick knock doesn't join them" {
   drag(edit soup, :chopstick, vec(-100.0, 0.0), vec(-50.0, 0.0), ticks: 10)
   run(edit soup, 200)
   expect amounts(soup) == [40, 40] and soup.slick.drops[1].body.center.x > 10.0
+}
+
+test "a firm push that's straight at a circle ends in a join, in open broth or at the wall" {
+  set_time_limit(240s)
+  sizes: List<Oil> = [1, 3, 8, 20, 50, 120, 300]
+  (held, other, ticks) = (each(sizes), each(sizes), each(30, 60, 120))
+  way = heading(F64(held + other + ticks))
+  start = way * -(radius_of(held) + 150.0)
+  var soup = bowl_of([(held, start), (other, way * 40.0)])
+  push(edit soup, [(start, way * each(190.0, 400.0))], ticks)
+  expect amounts(soup) == [held + other]
+}
+
+test "a circle that's only brushed in passing is left behind" {
+  (held, other) = each((30, 20), (120, 8), (8, 120))
+  beside = vec(0.0, 0.9 * (radius_of(held) + radius_of(other)))
+  var soup = bowl_of([(held, vec(-250.0, 0.0)), (other, beside)])
+  push(edit soup, [(vec(-250.0, 0.0), vec(280.0, 0.0))], each(40, 80, 160))
+  expect soup.slick.drops.size == 2
+}
+
+test "so is one that the chopstick backs away from before they've joined" {
+  var soup = bowl_of([(40, vec(-100.0, 0.0)), (40, origin)])
+  soup.dip(0, :chopstick, vec(-100.0, 0.0))
+  for tick in 1..=30 {
+    soup.aim(0, vec(-100.0 + 3.0 * F64(tick), 0.0))
+    soup.tick()
+  }
+
+  expect soup.presses.size == 1
+  soup.aim(0, vec(-250.0, 0.0))
+  run(edit soup, 200)
+  expect amounts(soup) == [40, 40] and soup.slick.drops[1].body.center.x > 0.0
 }
 
 test "two chopsticks squeeze their drops into one, and both keep hold of it" {
