@@ -61,7 +61,7 @@ A move is one join or one parting, whatever caused it, so it counts if a current
 
 **Oil doesn't vanish or appear before your eyes.** The oil in view is the area that the drops cover, in units. Except in a tick that pours or joins, it changes by a twentieth of the bowl's oil at most, with any number of hands or circles. Every new shape is checked against that, and it's proved that no tick gets round the check. A drop whose next shape would change too much goes part of the way there, or waits a tick. The proof adds up each drop's own area, so where two overlap it counts both. Measuring an area is only tested, and so is that the drops keep moving.
 
-A drop that's drawn too thin holds together by a thread until it can part, and then shares its oil out by area. Where its edges meet across broth, they rest against each other and the bay stays open until the drop pulls itself round. Only loops of up to three units are snipped off. All of that is only tested.
+A drop that's drawn too thin holds together by a thread until it pulls itself round or can part, and a parting shares its oil out by area. Where its edges meet across broth, they rest against each other and the bay stays open until the drop pulls itself round. Only loops of up to three units are snipped off. All of that is only tested.
 
 A join is the limit. Two drops that graze round a bay leave it open as they join. But if one has been driven deep into the other, or right through a thread of it, their join can hide a lobe or fill in a bay, until the drop regains its area a moment later. That's rare, even with several fingers whisking.
 
