@@ -15,7 +15,7 @@ Pick a tool, and drag in the bowl with a mouse or with several fingers.
 
 | Key | Tool | What it does |
 |-|-|-|
-| 1 | Chopstick | Tows the first circle that it touches. Press that against another until they join. It never parts one. |
+| 1 | Chopstick | Tows the first circle that it touches. Press that against another until they join. It never parts one. In an order, you can also tap two circles to join them. |
 | 2 | Knife | Sweep through a circle, and it pinches in two. |
 | 3 | Spoon | Stir in circles to gather the oil, or whisk to tear it. |
 | 4 | Oil | Swells the circle under it at once, or drizzles new ones. |
@@ -41,12 +41,15 @@ A bowl can be too crowded for that once circles lie within a ring's width of the
 
 ## Orders
 
-Orders opens a menu of puzzles in exact units. Each starts with some circles and wants others. There are six house orders, and last comes Chef's choice, which is drawn anew each time. That starts with four to seven circles and wants two to four, each of 5 to 120 units, with equal totals and a par of at least 3.
+Orders opens a menu of puzzles in exact units. Each starts with some circles and wants others. There are six house orders, and last comes Chef's choice, which is drawn anew each time. That starts with four to seven circles and wants two to four, each of 5 to 120 units, with equal totals and a par of at least 3. Joining everything and cutting it up is always over par, so it's never four circles into two.
 
 A move is one join or one parting, whatever caused it, so it counts if a current or the wall presses two halves together again. Par is the fewest moves that can fill the order.
 
 - **The bowl** starts with round circles, well apart on still broth, and each shows its units. There are no garnishes. Oil, Scallion and Sesame are off, and Chopstick replaces one that was chosen. Start again brings back the same circles, with no Undo.
-- **The card** shows your moves, par and the wanted circles. Each circle in the bowl ticks off at most one of its size.
+- **The card** shows your moves, par and the wanted circles. Each circle in the bowl ticks off at most one of its size. If you serve the order at par, it says "At par" in place of the figure.
+- **The chopstick taps,** as well as dragging. A tap is a press of under a third of a second that moves less than 20, by mouse, finger or Space. It picks the circle that's under it as it comes down, or else the nearest within 30 of its edge, the smaller in a tie. The first tap marks a circle with a halo, and tapping that again, or the broth, clears it.
+- **Tap a second circle,** and the two glide together and become one, which is one move. On still broth with up to ten circles lying apart, that takes three seconds at most, or five if others are in the way. Those may be nudged, but don't join. Both stay marked meanwhile. Tapping either calls it off, and other taps pick nothing. A pair that hasn't joined after eight seconds is let go.
+- **Marks clear,** and a pair is let go, on a press that isn't a tap, another tool, Swirl, Take back, Start again or leaving the order, or if a marked circle parts or joins a third. Nothing is ever marked in your own bowl.
 - **The knife aims.** Dragging lays a straight line, and stirs nothing. Each circle that it runs right through shows its two shares, and letting go cuts it into exactly the shares last shown. A single unit, or a circle that's already being cut, shows none. If a circle joins or tears first, its cut is dropped, though once it's being pinched it holds together until the cut is made. A stroke that's interrupted, as by leaving the window, cuts nothing. Arrows and Space aim too, and there an arrow starts slowly, so that a tap moves the line by very little.
 - **Take back** (Z) undoes the last move and its count, right back to the start. Moves from one tick go back together. The circles return round and apart, about where they were. Tools are lifted, cuts under way are dropped, currents stop and films are full.
 - **An order is served** when a tick ends with exactly the wanted circles. Its count and its card are then final, though you can still stir the bowl. Take back is off, and the card offers the next order. After Banquet or a Chef's choice, that's a new Chef's choice.
