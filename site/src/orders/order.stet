@@ -68,9 +68,13 @@ pub fn chefs_choice(seed: Int) -> Order {
   claim 4 <= result.starts.size <= 7 and 2 <= result.wants.size <= 4
   claim every oil in result.starts + result.wants { 5 <= oil <= 120 }
   claim result.starts.sum() == result.wants.sum() and result.par >= 3
+  claim result.par < (result.starts.size - 1) + (result.wants.size - 1)
 
   var rng = random.new(seed)
-  (start_count, want_count) = (rng.between(4, 7), rng.between(2, 4))
+  start_count = rng.between(4, 7)
+
+  // Four into two takes either two moves or all four, so no such draw would ever fit.
+  want_count = rng.between(if start_count == 4 { 3 } else { 2 }, 4)
   loop {
     starts = portions(edit rng, start_count)
     var wants = portions(edit rng, want_count - 1)
@@ -86,5 +90,6 @@ fn portions(edit rng: Rng, count: Int) -> List<Int> {
 fn fit_for_the_chef(starts: [Int], wants: [Int]) -> Order? {
   if not wants.all(oil => 5 <= oil <= 120) { return none }
   order = Order(none, starts, wants)
-  if order.par >= 3 { order } else { none }
+  by_one_lens = (starts.size - 1) + (wants.size - 1)
+  if 3 <= order.par < by_one_lens { order } else { none }
 }

@@ -29,19 +29,28 @@ test "only exactly the wanted circles fill an order" {
 
 test "a Chef's choice whose par is 2 is never drawn" {
   expect fit_for_the_chef([7, 11, 13, 17, 19, 23], [30, 30, 30])?.par == 3
-  expect fit_for_the_chef([10, 20, 30, 40], [45, 55])?.par == 4
   expect fit_for_the_chef([10, 20, 30, 40], [50, 50]) is none
 }
 
-test "Chef's choices keep to their limits, come in every shape, and don't repeat" {
+test "nor is one whose par can be made by joining everything and cutting it up" {
+  expect Order(none, [11, 23, 37, 49], [55, 65]).par == 4
+  expect fit_for_the_chef([11, 23, 37, 49], [55, 65]) is none
+  expect fit_for_the_chef([10, 20, 30, 40], [45, 55]) is none
+  expect fit_for_the_chef([10, 20, 30, 40, 50], [45, 52, 53]) is none
+  expect fit_for_the_chef([9, 14, 22, 31, 38, 46], [35, 56, 69])?.par == 5
+}
+
+test "Chef's choices keep to their limits, come in every shape but four into two, and don't repeat" {
   set_time_limit(120s)
   orders = List.filled_by(300, seed => chefs_choice(seed))
   for order in orders {
     expect 4 <= order.starts.size <= 7 and 2 <= order.wants.size <= 4
     expect (order.starts + order.wants).all(oil => 5 <= oil <= 120)
     expect order.starts.sum() == order.wants.sum() and order.par >= 3
+    expect order.par < order.starts.size + order.wants.size - 2
   }
 
-  expect Set.of(orders.map(order => (order.starts.size, order.wants.size))).size == 12
+  shapes = Set.of(orders.map(order => (order.starts.size, order.wants.size)))
+  expect shapes.size == 11 and not shapes.has((4, 2))
   expect Set.of(orders.map(order => order.starts)).size == 300
 }
