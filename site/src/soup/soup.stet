@@ -11,6 +11,7 @@ import ./crowding { Press }
 import ./cutting { Cut }
 import ./drift
 import ./gathering
+import ./gliding { Glide }
 import ./hand { Hand, Tool }
 import ./merging
 import ./parting { has_only_parted }
@@ -102,7 +103,8 @@ pub fn Soup.lift(edit self, pointer: Int) {
 
 pub fn Soup.without_hands(self) -> Soup { Soup { ..self, hands: Map() } }
 
-pub fn Soup.tick(edit self) {
+// In an order, two drops may be gliding together.
+pub fn Soup.tick(edit self, glide: Glide? = none) {
   // No oil is ever lost, and only the Oil tool adds any.
   claim @slick.poured >= old @slick.poured
   claim is_down(old @hands, :oil) or @slick.poured == old @slick.poured
@@ -152,10 +154,10 @@ pub fn Soup.tick(edit self) {
   claim are_only_sprinkled(old @pieces, @pieces, old @hands)
 
   @age_splashes()
-  @settle_tearing()
+  @settle_tearing(glide is some(:closing(_, _)))
   @move_hands()
   @move_broth()
-  @move_oil()
+  @move_oil(glide)
   @merge_drops()
   @part_drops()
   @move_garnish()
@@ -210,12 +212,12 @@ fn Soup.age_splashes(edit self) {
 }
 
 // Currents outlast the tool that made them, so this stays as it is while there's none. A whisked
-// lens goes on tearing, and a chopstick's wake tears nothing.
-fn Soup.settle_tearing(edit self) {
+// lens goes on tearing, and neither a chopstick's wake nor a glide tears anything.
+fn Soup.settle_tearing(edit self, is_gliding: Bool) {
   is_stirred = @swirl_ticks_left > 0 or @hands.any((_, hand) => hand.tool is :knife | :spoon)
   if is_stirred or not @cuts.is_empty() {
     @may_tear = true
-  } else if @hands.any((_, hand) => hand.tool == :chopstick) {
+  } else if is_gliding or @hands.any((_, hand) => hand.tool == :chopstick) {
     @may_tear = false
   }
 }
@@ -256,7 +258,7 @@ fn Soup.move_broth(edit self) {
   }
 }
 
-fn Soup.move_oil(edit self) {
+fn Soup.move_oil(edit self, glide: Glide?) {
   claim @slick.poured == old @slick.poured
   claim have_stepped(old @slick.films, @slick.films, @presses)
   claim keeps_every_drop(old @slick.drops, @slick.drops)
@@ -265,6 +267,7 @@ fn Soup.move_oil(edit self) {
 
   var rings = drift.carried(@slick.drops, @broth)
   for _, hand in @hands { towing.tow(hand, @slick, edit rings) }
+  if not @may_tear and glide is some(stage) { gliding.carry(stage, @slick, edit rings) }
   cutting.advance(edit @cuts, @slick, edit rings)
   @presses = crowding.jostle(@slick.drops, edit rings)
   if not @may_tear { bracing.brace(@slick.drops, @presses, edit rings) }
