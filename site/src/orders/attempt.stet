@@ -3,12 +3,14 @@ import ../physics/plane { Vec }
 import ../rules/films { Pair }
 import ../rules/moves { leads_to, moves_add_up }
 import ../rules/slick { oil_in }
+import ../soup/gliding { Glide }
 import ../soup/hand { Tool }
 import ../soup/soup { Soup }
 import ./aiming { Stroke }
 import ./order { Order }
 import ./placing { Place, in_a_ring, oil_at, places_in, spread_out, still_bowl }
 import ./stamps { Serving }
+import ./tapping { Tapping }
 
 // How things stood just before a tick that made a move.
 type Position { places: List<Place>, moves: Int }
@@ -18,6 +20,7 @@ pub type Attempt {
   pub readonly soup: Soup,
   // The knives that are down, by the number of their pointers. They never touch the soup itself.
   pub readonly strokes: Map<Int, Stroke> = Map(),
+  pub readonly tapping: Tapping = Tapping(),
   // How many moves it took, once it has been served.
   pub readonly served_in: Int? = none,
   // The moves that still stood after the last Take back. The soup counts those since.
@@ -68,7 +71,7 @@ pub fn Attempt.tick(edit self) {
   claim identical(@order, old @order)
 
   // The bowl moves just as any other does, so it keeps the rules for joins and for oil in view.
-  claim identical(@soup, ticked(old @soup))
+  claim identical(@soup, ticked(old @soup, old @tapping.glide()))
 
   proof moves_add_up(
     @order.starts,
@@ -78,14 +81,15 @@ pub fn Attempt.tick(edit self) {
     @soup.slick.moves,
   )
   before = Position { places: places_in(@soup.slick), moves: @moves() }
-  @soup.tick()
+  @soup.tick(glide: @tapping.glide())
+  @tapping.tick(@soup.slick.drops)
   if @moves() > before.moves { @history.push(before) }
   for _, edit stroke in @strokes { stroke.follow(@soup) }
   if @served_in is none and @order.is_filled_by(@soup.slick.amounts()) { @served_in = @moves() }
 }
 
-fn ticked(take soup: Soup) -> Soup {
-  soup.tick()
+fn ticked(take soup: Soup, glide: Glide?) -> Soup {
+  soup.tick(glide: glide)
   soup
 }
 
@@ -100,8 +104,10 @@ pub fn Attempt.take_back(edit self) {
       and @moves() == last.moves
       and @history.size == old @history.size - 1
   } else {
-    identical(self, old self)
+    identical(self, Attempt { ..old self, tapping: @tapping })
   }
+
+  claim @tapping.marks.is_empty()
 
   claim if old @can_take_back() {
     @soup.hands.size == 0
@@ -110,6 +116,7 @@ pub fn Attempt.take_back(edit self) {
       and every pair: Pair { @soup.slick.films.loss(pair) == 0 }
   }
 
+  @clear_marks()
   if @served_in is not none { return }
   last = @history.pop() else return
   var soup = still_bowl(spread_out(last.places))
@@ -126,11 +133,17 @@ pub fn Attempt.start_again(edit self) {
   }
 }
 
-pub fn Attempt.swirl(edit self) { @soup.swirl() }
+pub fn Attempt.clear_marks(edit self) { @tapping.clear() }
+
+pub fn Attempt.swirl(edit self) {
+  @clear_marks()
+  @soup.swirl()
+}
 
 pub fn Attempt.dip(edit self, pointer: Int, tool: Tool, at: Vec) {
   // If this pointer is still down, its release went unheard.
   @interrupt(pointer)
+  if tool == :chopstick { @tapping.press(pointer, at, @soup.slick.drops) } else { @clear_marks() }
   if tool == :knife {
     @strokes[pointer] = Stroke(at)
   } else if not tool.adds_something() {
@@ -140,16 +153,19 @@ pub fn Attempt.dip(edit self, pointer: Int, tool: Tool, at: Vec) {
 
 pub fn Attempt.aim(edit self, pointer: Int, at: Vec) {
   if edit @strokes.get(pointer) is some(stroke) { stroke.aim = at }
+  @tapping.aim(pointer, at)
   @soup.aim(pointer, at)
 }
 
 pub fn Attempt.lift(edit self, pointer: Int) {
   if @strokes.swap_remove(pointer) is some(stroke) { stroke.let_go(edit @soup) }
+  @tapping.release(pointer, @soup.slick.drops)
   @soup.lift(pointer)
 }
 
-// Lifts a tool that wasn't let go on purpose, so a knife cuts nothing.
+// Lifts a tool that wasn't let go on purpose, so a knife cuts nothing and a chopstick doesn't tap.
 pub fn Attempt.interrupt(edit self, pointer: Int) {
   _ = @strokes.swap_remove(pointer)
+  @tapping.rule_out(pointer)
   @soup.lift(pointer)
 }

@@ -37,6 +37,19 @@ pub fn join(edit attempt: Attempt, held_oil: Int, other_oil: Int) {
   pass(edit attempt, 120)
 }
 
+// Presses the chopstick for a tenth of a second.
+pub fn tap_at(edit attempt: Attempt, at: Vec) {
+  attempt.dip(0, :chopstick, at)
+  pass(edit attempt, 6)
+  attempt.lift(0)
+}
+
+pub fn tap(edit attempt: Attempt, oil: Int) {
+  tap_at(edit attempt, circle_of(attempt, oil).body.center)
+}
+
+pub fn marked(attempt: Attempt) -> List<Int> { attempt.tapping.marks.map(mark => Int(mark.oil)) }
+
 // Draws the chopstick steadily along a line, and holds it at the end for two seconds.
 pub fn drag_and_hold(edit attempt: Attempt, from: Vec, to: Vec, ticks: Int) {
   attempt.dip(0, :chopstick, from)

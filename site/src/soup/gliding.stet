@@ -31,7 +31,7 @@ const rounds = 8
 // A drop that has just joined quivers hard enough to swallow a small neighbor, and two that are let
 // go while they're pressed flat would join anyway. So a glide ends by settling for a while.
 pub const ticks_to_settle = 120
-pub const ticks_to_let_go = 20
+pub const ticks_to_let_go = 30
 
 // `age` is in ticks. While a glide is settling, it only keeps every drop apart.
 pub type Glide = closing(pair: Pair, age: Int) | settling
@@ -51,6 +51,7 @@ pub fn carry(glide: Glide, slick: Slick, edit rings: [List<Node>]) {
     advance(slick.drops, other, one, step, edit shifts)
   }
 
+  for meeting in meetings { meeting.brake(slick.drops, edit rings) }
   for _ in 0..rounds {
     for meeting in meetings { meeting.make_room(edit shifts) }
     for at, drop in slick.drops { shifts[at] = within_wall(drop.body, shifts[at]) }
@@ -64,8 +65,16 @@ pub fn carry(glide: Glide, slick: Slick, edit rings: [List<Node>]) {
 // Whatever the currents do, the two then close in head on, and can't roll off each other.
 fn press(drops: [Drop], one: Int, other: Int, edit rings: [List<Node>]) {
   way = (drops[other].body.center - drops[one].body.center).normalize_or_zero()
-  slip = ring.mean(rings[other]).velocity - ring.mean(rings[one]).velocity
-  change = way * -pressing_speed - slip
+  add_slip(drops, one, other, way * -pressing_speed - slip(rings, one, other), edit rings)
+}
+
+// How fast the other drop moves, as it's seen from the one.
+fn slip(rings: [List<Node>], one: Int, other: Int) -> Vec {
+  ring.mean(rings[other]).velocity - ring.mean(rings[one]).velocity
+}
+
+// The lighter drop takes more of the change.
+fn add_slip(drops: [Drop], one: Int, other: Int, change: Vec, edit rings: [List<Node>]) {
   share = F64(drops[one].oil) / F64(drops[one].oil + drops[other].oil)
   ring.kick(edit rings[other], change * share)
   ring.kick(edit rings[one], change * (share - 1.0))
@@ -114,6 +123,14 @@ fn meetings_among(drops: [Drop]) -> List<Meeting> {
   margin = berth / 2.0 + 2.0 * longest_step
   discs = drops.map(drop => Disc { center: drop.body.center, radius: drop.body.reach + margin })
   neighbors.overlapping(discs).map(((one, other)) => Meeting.of(drops, one, other))
+}
+
+// Two drops that were only held off would run into each other as soon as the glide was over.
+fn Meeting.brake(self, drops: [Drop], edit rings: [List<Node>]) {
+  closing = -slip(rings, @one, @other).dot(@way)
+  if closing > 0.0 and @gap < pressing_gap {
+    add_slip(drops, @one, @other, @way * closing, edit rings)
+  }
 }
 
 fn Meeting.make_room(self, edit shifts: [Vec]) {
