@@ -16,6 +16,15 @@ li {
   font: 700 max(0.875rem, 2.7cqw) / 1 var(--font-sans);
 }
 
+/* The least width keeps a small circle's halo clear of its figure. */
+.halos li {
+  min-width: 2em;
+  aspect-ratio: 1;
+  border: 2px solid #fffdf7;
+  border-radius: 50%;
+  box-shadow: 0 0 0.6em 0.15em rgb(255 246 200 / 0.8), inset 0 0 0.4em rgb(255 246 200 / 0.7);
+}
+
 .shares li {
   padding: 0.2em 0.4em;
   border: 1px solid var(--cream);

@@ -37,10 +37,13 @@ pub view Help(on.close) {
       "An order is a puzzle in a bowl of its own, while yours waits. Join and cut its circles until they're exactly those on the card. Each join or parting is a move, whatever caused it, and par is the fewest that can do it."
     </p>
     <p>
-      "There the knife aims. Drag a line right through a circle to see its two shares, and let go to cut just those. A longer line is easier to adjust. Take back, or Z, undoes a move."
+      "With the chopstick, tap a circle to give it a halo, and tap a second to have the two glide together and join. Tap a marked circle again to call that off. Dragging still tows."
+    </p>
+    <p>
+      "In an order, the knife aims. Drag a line right through a circle to see its two shares, and let go to cut just those. A longer line is easier to adjust. Take back, or Z, undoes a move."
     </p>
     <h3>"Keys"</h3>
-    <p>"Tab to the bowl, move with the arrow keys, and hold Space to dip in."</p>
+    <p>"Tab to the bowl, move with the arrow keys, and hold Space to dip in. A quick press of Space is a tap."</p>
     <shortcuts.Sheet commands={@commands}/>
     <button type="button" on.click={on.close()}>"Back to the soup"</button>
   </dialog.Dialog>

@@ -112,6 +112,32 @@ pub fn press_together(tab: BrowserTab, held: Int, other: Int) {
   wait(1s)
 }
 
+pub fn hold(tab: BrowserTab, key: Str, time: Duration) {
+  tab.key_down(key)
+  wait(time)
+  tab.key_up(key)
+  wait(50ms)
+}
+
+// Clicks for a tenth of a second.
+pub fn tap_at(tab: BrowserTab, at: Vec) {
+  point(tab, at)
+  tab.pointer_down()
+  wait(100ms)
+  tab.pointer_up()
+}
+
+pub fn tap(tab: BrowserTab, oil: Int) { tap_at(tab, find_circle(tab, oil)) }
+
+// What the circles that have a halo round them read, smallest first.
+pub fn haloed(tab: BrowserTab) -> List<Int> {
+  if tab.count(css(".halos li")) == 0 { return [] }
+  (places, readings) = (places_of(tab, ".units li"), numbers(tab, ".units li"))
+  places_of(tab, ".halos li").map(halo => {
+    readings[places.find_where(place => distance(place, halo) < 2.0) else panic("a halo is adrift")]
+  }).sorted()
+}
+
 pub fn shares(tab: BrowserTab) -> List<Int> { numbers(tab, ".shares li") }
 
 // Where a circle stops, once it has finished coasting.

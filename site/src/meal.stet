@@ -90,7 +90,10 @@ action show_the_bowl() {
 
 pub fn offers(utensil: Tool) -> Bool { not (@has_order and utensil.adds_something()) }
 
-pub fn choose(chosen: Tool) { @tool = chosen }
+pub fn choose(chosen: Tool) {
+  if chosen != @tool { @sitting.clear_marks() }
+  @tool = chosen
+}
 
 pub fn poise(at: Vec?) { @hover = at }
 

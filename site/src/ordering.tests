@@ -1,7 +1,7 @@
 // Orders, as they're played on the page.
 import test_tabs { BrowserTab, becomes_true, css, wait }
 import ./looking {
-  cut, find_circle, lay_line, pixel, places_of, shares, numbers, open_page, point, press_together,
+  cut, find_circle, hold, lay_line, pixel, places_of, shares, numbers, open_page, point, press_together,
   score, shows_oil, start_order, tally, units,
 }
 import ./physics/plane { origin, vec }
@@ -182,13 +182,6 @@ test "a finger's line cuts when it's lifted, but not when it's interrupted" {
   if ending == "canceled" { tab.cancel_touch() } else { tab.finger_up() }
   wait(1s)
   expect shares(tab).is_empty() and units(tab).size == if ending == "lifted" { 2 } else { 1 }
-}
-
-fn hold(tab: BrowserTab, key: Str, time: Duration) {
-  tab.key_down(key)
-  wait(time)
-  tab.key_up(key)
-  wait(50ms)
 }
 
 test "the arrows and Space aim a unit at a time, and cut nothing if the focus leaves" {

@@ -15,7 +15,8 @@ pub table label(tool: Tool) -> Str {
 }
 
 table hint(tool: Tool, has_order: Bool) -> Str {
-  :chopstick | _     => "Drag one circle against another, and keep pressing until they join."
+  :chopstick | true  => "Tap two circles to join them, or drag one against another. Tap a halo to clear it."
+  :chopstick | false => "Drag one circle against another, and keep pressing until they join."
   :knife     | true  => "Drag a line right through a circle, and let go when it shows the shares that you want."
   :knife     | false => "Sweep right through a circle, and it pinches in two. A single unit is too small to cut."
   :spoon     | _     => "Stir in circles to draw the oil to the middle, or whisk to tear it apart."

@@ -109,6 +109,10 @@ pub fn Sitting.take_back(edit self) {
   if edit @attempt is some(attempt) { attempt.take_back() }
 }
 
+pub fn Sitting.clear_marks(edit self) {
+  if edit @attempt is some(attempt) { attempt.clear_marks() }
+}
+
 pub fn Sitting.swirl(edit self) {
   if edit @attempt is some(attempt) { return attempt.swirl() }
   @soup.swirl()

@@ -1,6 +1,6 @@
 import ../orders/order { Dish }
 import ../physics/garnish { Kind }
-import ../physics/plane { origin, vec }
+import ../physics/plane { distance, origin, vec }
 import ./trials { amounts }
 
 fn pass(edit sitting: Sitting, ticks: Int) {
@@ -99,4 +99,23 @@ test "starting an order ends a pour, and lets Undo lapse" {
   sitting.bring_back_last()
   pass(edit sitting, 30)
   expect stock(sitting) == [900, 12, 24]
+}
+
+test "in my own bowl, tapping the 190 and then the farthest circle moves neither" {
+  var sitting = Sitting(each(1, 2, 3), false)
+  drops = copy sitting.soup.slick.drops
+  farthest = drops.max_by(
+    drop => distance(drop.body.center, drops[0].body.center).to_int_clamped(0, 800)
+  ) else panic("the bowl is empty")
+  for drop in [drops[0], farthest] {
+    sitting.dip(0, :chopstick, drop.body.center)
+    pass(edit sitting, 6)
+    sitting.lift(0)
+  }
+
+  pass(edit sitting, 300)
+  expect drops[0].oil == 190 and sitting.soup.slick.drops.size == 48
+  for drop in [drops[0], farthest] {
+    expect distance(sitting.soup.slick.drops[drop.id].body.center, drop.body.center) < 10.0
+  }
 }
