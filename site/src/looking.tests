@@ -1,5 +1,5 @@
 // Helpers for page tests, which find the oil as a person does, by looking at the canvas.
-import test_tabs { BrowserTab, TestColor, css, open_blank_tab, wait }
+import test_tabs { BrowserTab, TestColor, becomes_true, css, open_blank_tab, wait }
 import ./paint/bowl { outer_radius }
 import ./physics/measure { radius_of }
 import ./physics/plane { Vec, distance, heading, limited, vec }
@@ -128,6 +128,14 @@ pub fn tap_at(tab: BrowserTab, at: Vec) {
 }
 
 pub fn tap(tab: BrowserTab, oil: Int) { tap_at(tab, find_circle(tab, oil)) }
+
+pub fn tap_together(tab: BrowserTab, one: Int, other: Int) {
+  count = units(tab).size
+  tab.press("1")
+  tap(tab, one)
+  tap(tab, other)
+  expect becomes_true(5s, () => units(tab).size < count)
+}
 
 // What the circles that have a halo round them read, smallest first.
 pub fn haloed(tab: BrowserTab) -> List<Int> {

@@ -2,9 +2,9 @@
 
 h2 { margin: 0; font: italic 1.3rem var(--font-heading); color: #9c241b }
 
-.score { display: flex; align-items: baseline; justify-content: space-between; gap: 0.6rem; margin: 0 }
+.score { display: flex; flex-wrap: wrap; align-items: baseline; justify-content: space-between; gap: 0 0.6rem; margin: 0; white-space: nowrap }
 .score b { font: 1.15rem var(--font-heading); font-variant-numeric: lining-nums }
-.score span { white-space: nowrap; color: #65563f }
+.score span { color: #65563f }
 
 .wanted { display: flex; gap: 0.3rem; margin: 0; padding: 0; list-style: none }
 

@@ -14,7 +14,10 @@ pub view OrderCard(attempt: Attempt) {
         if attempt.served_in is not none { "Served in " } {attempt.moves()
           .with_noun("move", "moves")}
       </b>
-      " "<span>"Par {attempt.order.par}"</span>
+      " "
+      <span>
+        if attempt.served_in == attempt.order.par { "At par" } else { "Par {attempt.order.par}" }
+      </span>
     </p>
     <ul class="wanted" aria-label="Wanted circles">
       for i, is_ticked in attempt.ticked_off() key i {

@@ -1,8 +1,8 @@
 // Orders, as they're played on the page.
 import test_tabs { BrowserTab, becomes_true, css, wait }
 import ./looking {
-  cut, find_circle, hold, lay_line, pixel, places_of, shares, numbers, open_page, point, press_together,
-  score, shows_oil, start_order, tally, units,
+  cut, find_circle, hold, lay_line, pixel, places_of, shares, numbers, open_page, point,
+  press_together, score, shows_oil, start_order, tally, tap_together, units,
 }
 import ./physics/plane { origin, vec }
 
@@ -285,6 +285,33 @@ test "on a phone, an order's bowl, tools and card are all in view, even after sc
 
   expect units(tab) == [40, 40, 40]
   expect tab.bounding_boxes(css(".units li")).all(box => box.height >= 14.0)
+}
+
+test "on a laptop, Served in 5 moves keeps to one line, and only then is Banquet At par" {
+  set_time_limit(10m)
+  (joins, cuts, moves, par) = each(
+    ([(31, 38), (9, 14), (23, 46), (69, 22)].list(), [(91, 35)].list(), 5, "At par"),
+    (
+      [(9, 14), (23, 22), (45, 31), (76, 38), (114, 46)].list(),
+      [(160, 35), (125, 56)].list(),
+      7,
+      "Par 5",
+    ),
+  )
+  tab = open_page()
+  start_order(tab, "Banquet")
+  for (one, other) in joins { tap_together(tab, one, other) }
+  for (oil, share) in cuts {
+    expect tab.texts(css(".score span")) == ["Par 5"]
+    cut(tab, oil, share)
+  }
+
+  expect score(tab) == "Served in {moves} moves" and tab.texts(css(".score span")) == [par]
+  for (width, height) in [(1280, 800), (1024, 768), (320, 540)] {
+    tab.resize(width, height)
+    expect tab.bounding_box(css(".score b")).height < 30.0
+    expect not tab.overflows_horizontally(css(".order-card"))
+  }
 }
 
 test "the help explains orders, and lists just the keys that work in one" {
