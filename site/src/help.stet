@@ -43,7 +43,9 @@ pub view Help(on.close) {
       "In an order, the knife aims. Drag a line right through a circle to see its two shares, and let go to cut just those. A longer line is easier to adjust. Take back, or Z, undoes a move."
     </p>
     <h3>"Keys"</h3>
-    <p>"Tab to the bowl, move with the arrow keys, and hold Space to dip in. A quick press of Space is a tap."</p>
+    <p>
+      "Tab to the bowl, move with the arrow keys, and hold Space to dip in. A quick press of Space is a tap."
+    </p>
     <shortcuts.Sheet commands={@commands}/>
     <button type="button" on.click={on.close()}>"Back to the soup"</button>
   </dialog.Dialog>

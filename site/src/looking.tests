@@ -141,9 +141,13 @@ pub fn tap_together(tab: BrowserTab, one: Int, other: Int) {
 pub fn haloed(tab: BrowserTab) -> List<Int> {
   if tab.count(css(".halos li")) == 0 { return [] }
   (places, readings) = (places_of(tab, ".units li"), numbers(tab, ".units li"))
-  places_of(tab, ".halos li").map(halo => {
-    readings[places.find_where(place => distance(place, halo) < 2.0) else panic("a halo is adrift")]
-  }).sorted()
+  places_of(tab, ".halos li")
+    .map(halo => {
+      readings[
+        places.find_where(place => distance(place, halo) < 2.0) else panic("a halo is adrift")
+      ]
+    })
+    .sorted()
 }
 
 pub fn shares(tab: BrowserTab) -> List<Int> { numbers(tab, ".shares li") }

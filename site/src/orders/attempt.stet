@@ -33,6 +33,10 @@ pub type Attempt {
   // The oil keeps its total, and nothing is ever added.
   claim @soup.slick.poured == @order.starts.sum() and @soup.pieces.is_empty()
   claim every _, hand in @soup.hands { hand.tool is :chopstick | :spoon }
+  // A marked circle is in the bowl, with just the oil that it had when it was tapped.
+  claim every mark in @tapping.marks {
+    any drop in @soup.slick.drops { drop.id == mark.id and drop.oil == mark.oil }
+  }
   // Take back only returns to circles that its count of moves can account for.
   claim leads_to(@order.starts, @soup.slick.as_poured, @earlier_moves)
   claim every position in @history {
@@ -70,6 +74,20 @@ pub fn Attempt.tick(edit self) {
   claim if old @served_in is none { leads_to(@order.starts, oil_in(@soup.slick.drops), @moves()) }
   claim identical(@order, old @order)
 
+  // A tapped pair that joins by itself leaves just the oil that was tapped, for one move.
+  claim if old @tapping.marks.size == 2 {
+    one = old @tapping.marks[0]
+    other = old @tapping.marks[1]
+    if @soup.slick.films.is_alone_drained(Pair(one.id, other.id)) and not @soup.may_tear {
+      @soup.slick.drops.size == old @soup.slick.drops.size - 1
+        and (old @served_in is not none or @moves() == old @moves() + 1)
+        and @tapping.marks.is_empty()
+        and any drop in @soup.slick.drops {
+          (drop.id == one.id or drop.id == other.id) and drop.oil == one.oil + other.oil
+        }
+    }
+  }
+
   // The bowl moves just as any other does, so it keeps the rules for joins and for oil in view.
   claim identical(@soup, ticked(old @soup, old @tapping.glide()))
 
@@ -82,6 +100,18 @@ pub fn Attempt.tick(edit self) {
   )
   before = Position { places: places_in(@soup.slick), moves: @moves() }
   @soup.tick(glide: @tapping.glide())
+  proof moves_add_up(
+    @order.starts,
+    @soup.slick.as_poured,
+    oil_in(@soup.slick.drops),
+    @earlier_moves,
+    @soup.slick.moves,
+  )
+  prove if @served_in is none { leads_to(@order.starts, oil_in(@soup.slick.drops), @moves()) }
+  prove if @served_in is none and is_permutation(oil_in(@soup.slick.drops), @order.wants) {
+    @moves() >= @order.par
+  }
+
   @tapping.tick(@soup.slick.drops)
   if @moves() > before.moves { @history.push(before) }
   for _, edit stroke in @strokes { stroke.follow(@soup) }
@@ -133,7 +163,11 @@ pub fn Attempt.start_again(edit self) {
   }
 }
 
-pub fn Attempt.clear_marks(edit self) { @tapping.clear() }
+pub fn Attempt.clear_marks(edit self) {
+  claim @tapping.marks.is_empty() and identical(self, Attempt { ..old self, tapping: @tapping })
+
+  @tapping.clear()
+}
 
 pub fn Attempt.swirl(edit self) {
   @clear_marks()

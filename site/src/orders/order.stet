@@ -1,6 +1,7 @@
 // What can be ordered: the circles that a bowl starts with, and those that it should end with.
 import json { Json }
 import random { Rng }
+import ../rules/moves { count_keeps_pace, leads_to }
 import ../rules/par { fewest_moves, is_unbeatable }
 
 pub table Dish   | title: Str {
@@ -81,6 +82,16 @@ pub fn chefs_choice(seed: Int) -> Order {
     wants.push(starts.sum() - wants.sum())
     if fit_for_the_chef(starts.sorted(), wants.sorted()) is some(order) { return order }
   }
+}
+
+// However a Chef's choice is played, if it's ever one lens then it's served over par.
+pub proof fn one_lens_misses_par(seed: Int, lens: Int, joins: Int, circles: [Int], cuts: Int) {
+  require leads_to(chefs_choice(seed).starts, [lens], joins) and leads_to([lens], circles, cuts)
+  require is_permutation(circles, chefs_choice(seed).wants)
+  claim joins + cuts > chefs_choice(seed).par
+
+  count_keeps_pace(chefs_choice(seed).starts, [lens], joins)
+  count_keeps_pace([lens], circles, cuts)
 }
 
 fn portions(edit rng: Rng, count: Int) -> List<Int> {

@@ -47,6 +47,12 @@ pub fn Tapping.new() -> Tapping { Tapping {} }
 fn Tapping.is_gliding(self) -> Bool { @marks.size == 2 }
 
 pub fn Tapping.glide(self) -> Glide? {
+  // Just the two marked circles glide.
+  claim (result is some(:closing(_, _))) == (@marks.size == 2)
+  claim if result is some(:closing(pair, _)) {
+    every mark in @marks { pair.has(mark.id) }
+  }
+
   if @is_gliding() {
     return :closing(Pair(@marks[0].id, @marks[1].id), @ticks_gliding)
   }
@@ -101,6 +107,11 @@ pub fn Tapping.clear(edit self) {
 
 // `drops` are as the soup's tick has left them.
 pub fn Tapping.tick(edit self, drops: [Drop]) {
+  claim @marks.is_empty() or identical(@marks, old @marks)
+  claim every mark in @marks {
+    any drop in drops { drop.id == mark.id and drop.oil == mark.oil }
+  }
+
   if @settling_ticks_left > 0 { @settling_ticks_left -= 1 }
   if not @marks.all(mark => mark.is_among(drops)) or @ticks_gliding + 1 == ticks_to_give_up {
     @unmark()

@@ -47,6 +47,10 @@ pub fn Films.is_drained(self, pair: Pair) -> Bool {
   @loss(pair) == ticks_to_drain
 }
 
+pub spec fn Films.is_alone_drained(self, pair: Pair) -> Bool {
+  @is_drained(pair) and every other: Pair { other == pair or not @is_drained(other) }
+}
+
 pub spec fn Films.are_full_around(self, drop: DropId) -> Bool {
   every pair: Pair { not pair.has(drop) or @loss(pair) == 0 }
 }

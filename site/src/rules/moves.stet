@@ -62,3 +62,26 @@ pub proof fn moves_add_up(starts: [Int], midway: [Int], circles: [Int], first: I
     prove Trail { bowls: one.bowls[..first] + other.bowls }.leads(starts, circles, first + then)
   }
 }
+
+// A move makes one circle more or one fewer.
+pub proof fn count_keeps_pace(starts: [Int], circles: [Int], moves: Int) {
+  require leads_to(starts, circles, moves)
+  claim (circles.size - starts.size).abs() <= moves
+
+  prove every trail: Trail {
+    if trail.leads(starts, circles, moves) { (circles.size - starts.size).abs() <= moves }
+  } by {
+    if trail.leads(starts, circles, moves) { trail.keeps_pace(starts, circles, moves, moves) }
+  }
+}
+
+proof fn Trail.keeps_pace(self, starts: [Int], circles: [Int], moves: Int, made: Int) {
+  require @leads(starts, circles, moves) and 0 <= made <= moves
+  decreases made
+  claim (@bowls[made].size - starts.size).abs() <= made
+
+  if made > 0 {
+    @keeps_pace(starts, circles, moves, made - 1)
+    prove is_move(@bowls[made - 1], @bowls[made])
+  }
+}

@@ -1,4 +1,3 @@
-import random
 import ../physics/measure { radius_of }
 import ../physics/plane { Vec, heading, origin }
 import ../rules/slick { Oil }

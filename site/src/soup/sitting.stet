@@ -3,6 +3,7 @@
 import ../orders/attempt { Attempt }
 import ../orders/order { Order }
 import ../physics/plane { Vec }
+import ./gliding
 import ./hand { Tool }
 import ./receipt { Receipt }
 import ./serving { serve }
@@ -53,6 +54,9 @@ pub fn Sitting.tick(edit self) {
   claim are_only_sprinkled(old @soup.pieces, @soup.pieces, old @soup.hands)
   claim identical(@cleared_away, old @cleared_away)
   claim old @attempt is none or identical(@soup, old @soup)
+
+  // Nothing glides in the player's own bowl.
+  claim if old @attempt is none { gliding.carry never called }
 
   if edit @attempt is some(attempt) { return attempt.tick() }
   @soup.tick()

@@ -13,7 +13,7 @@ import ./drift
 import ./gathering
 import ./gliding { Glide }
 import ./hand { Hand, Tool }
-import ./merging
+import ./merging { has_only_joined }
 import ./parting { has_only_parted }
 import ./shaping
 import ./splash { Splash, ticks_per_ripple }
@@ -135,10 +135,24 @@ pub fn Soup.tick(edit self, glide: Glide? = none) {
     if @slick.films.is_drained(pair) { not has_both(@slick.drops, pair) }
   }
 
+  // If theirs is the only one, they make one drop with just their oil, in one move.
+  claim every pair: Pair {
+    if @slick.films.is_alone_drained(pair) and not @may_tear and not is_down(old @hands, :oil) {
+      has_only_joined(old @slick, @slick, pair)
+    }
+  }
+
   // A chopstick parts no drop. That takes a knife, a spoon or a swirl as well.
   claim if is_down(old @hands, :chopstick) and not is_parting_at_work(old self) {
     Slick.divide never called and not @may_tear
   }
+
+  // Nor does a glide, which moves nothing in a tick when a drop can part.
+  claim if glide is some(:closing(_, _)) and not is_parting_at_work(old self) {
+    Slick.divide never called and not @may_tear
+  }
+
+  claim gliding.carry never called or Slick.divide never called
 
   // Nor does anything part afterwards, or in a new bowl, until one of those is at work.
   claim if not old @may_tear and not is_parting_at_work(old self) {
@@ -246,6 +260,8 @@ fn Soup.move_hands(edit self) {
 }
 
 fn Soup.move_broth(edit self) {
+  claim @swirl_ticks_left == old @swirl_ticks_left - Int(old @swirl_ticks_left > 0)
+
   if @swirl_ticks_left > 0 {
     @swirl_ticks_left -= 1
     @broth.swirl(swirl_spin)
@@ -264,6 +280,9 @@ fn Soup.move_oil(edit self, glide: Glide?) {
   claim keeps_every_drop(old @slick.drops, @slick.drops)
   claim in_view(@slick.drops) == in_view(old @slick.drops) + @slick.swelling
   claim @slick.drops.size == old @slick.drops.size and @cuts.size <= old @cuts.size
+  claim @slick.moves == old @slick.moves
+  claim every i, drop in old @slick.drops { @slick.drops[i].oil == drop.oil }
+  claim every press in @presses { has_both(old @slick.drops, press.pair) }
 
   var rings = drift.carried(@slick.drops, @broth)
   for _, hand in @hands { towing.tow(hand, @slick, edit rings) }
@@ -289,6 +308,12 @@ fn Soup.merge_drops(edit self) {
 
   claim every press in @presses {
     if @slick.films.is_drained(press.pair) { not has_both(@slick.drops, press.pair) }
+  }
+
+  claim every press in @presses {
+    if @slick.films.is_alone_drained(press.pair) and has_both(old @slick.drops, press.pair) {
+      has_only_joined(old @slick, @slick, press.pair)
+    }
   }
 
   claim has_join(@slick.films, @presses) or identical(@slick, old @slick)
