@@ -90,7 +90,10 @@ pub proof fn one_lens_misses_par(seed: Int, lens: Int, joins: Int, circles: [Int
   require is_permutation(circles, chefs_choice(seed).wants)
   claim joins + cuts > chefs_choice(seed).par
 
+  // It takes a join for each starting circle but one.
   count_keeps_pace(chefs_choice(seed).starts, [lens], joins)
+
+  // And then it takes a cut for each wanted circle but one.
   count_keeps_pace([lens], circles, cuts)
 }
 

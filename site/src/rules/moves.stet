@@ -80,8 +80,5 @@ proof fn Trail.keeps_pace(self, starts: [Int], circles: [Int], moves: Int, made:
   decreases made
   claim (@bowls[made].size - starts.size).abs() <= made
 
-  if made > 0 {
-    @keeps_pace(starts, circles, moves, made - 1)
-    prove is_move(@bowls[made - 1], @bowls[made])
-  }
+  if made > 0 { @keeps_pace(starts, circles, moves, made - 1) }
 }

@@ -228,6 +228,10 @@ fn Soup.age_splashes(edit self) {
 // Currents outlast the tool that made them, so this stays as it is while there's none. A whisked
 // lens goes on tearing, and neither a chopstick's wake nor a glide tears anything.
 fn Soup.settle_tearing(edit self, is_gliding: Bool) {
+  claim @may_tear
+    == (is_parting_at_work(old self)
+      or (old @may_tear and not is_gliding and not is_down(@hands, :chopstick)))
+
   is_stirred = @swirl_ticks_left > 0 or @hands.any((_, hand) => hand.tool is :knife | :spoon)
   if is_stirred or not @cuts.is_empty() {
     @may_tear = true
@@ -371,6 +375,8 @@ fn Soup.move_garnish(edit self) {
 }
 
 fn Soup.add_splash(edit self, splash: Splash) {
+  claim if splash.cause is :joined(_, _) { identical(@cuts, old @cuts) }
+
   for _, edit hand in @hands { towing.keep_hold(edit hand, @slick, splash.cause) }
   cutting.pass_on(edit @cuts, @slick, splash.cause)
   @splashes.push(splash)
