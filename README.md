@@ -47,9 +47,10 @@ A move is one join or one parting, whatever caused it, so it counts if a current
 
 - **The bowl** starts with round circles, well apart on still broth, and each shows its units. There are no garnishes. Oil, Scallion and Sesame are off, and Chopstick replaces one that was chosen. Start again brings back the same circles, with no Undo.
 - **The card** shows your moves, par and the wanted circles. Each circle in the bowl ticks off at most one of its size. If you serve the order at par, it says "At par" in place of the figure.
-- **The chopstick taps,** as well as dragging. A tap is a press of under a third of a second that moves less than 20, by mouse, finger or Space. It picks the circle that's under it as it comes down, or else the nearest within 30 of its edge, the smaller in a tie. The first tap marks a circle with a halo, and tapping that again, or the broth, clears it.
-- **Tap a second circle,** and the two glide together and become one, which is one move. On still broth with up to ten circles lying apart, that takes three seconds at most, or five if others are in the way. Those may be nudged, but don't join. Both stay marked meanwhile. Tapping either calls it off, and other taps pick nothing. A pair that hasn't joined after eight seconds is let go.
-- **Marks clear,** and a pair is let go, on a press that isn't a tap, another tool, Swirl, Take back, Start again or leaving the order, or if a marked circle parts or joins a third. Nothing is ever marked in your own bowl.
+- **The chopstick taps,** as well as dragging. A tap is a press of under a third of a second that moves less than 20, by mouse, finger or Space. It picks the circle that's under it as it comes down, or else the nearest within 30 of its edge, the smaller if two are within 1 of a tie. The first tap marks a circle with a halo, and tapping that again, or the broth, clears it.
+- **Tap a second circle,** and the two glide together and become one, which is one move. On still broth with up to ten circles lying apart, that takes three seconds at most, or five if others are in the way. Those may be nudged, but don't join. Both stay marked meanwhile. Tapping either calls it off as soon as you press, and other taps pick nothing. A pair that hasn't joined after eight seconds is let go.
+- **Marks clear,** and a pair is let go, on a press that isn't a tap, another tool, Swirl, Take back, Start again or leaving the order, or if a marked circle parts or joins a third. Z clears them even when there's no move to take back. Nothing is ever marked in your own bowl.
+- **Taps join nothing else.** Other circles are kept from pressing together while a pair glides, for two seconds afterwards, and for half a second after any tap. A drag ends that, though a pair that it interrupts is still eased apart. While a spoon is down, a cut is being made or a swirl is working up, a pair waits and nothing is kept apart. These times are the soup's, so they stretch on a machine that draws under 20 frames a second.
 - **The knife aims.** Dragging lays a straight line, and stirs nothing. Each circle that it runs right through shows its two shares, and letting go cuts it into exactly the shares last shown. A single unit, or a circle that's already being cut, shows none. If a circle joins or tears first, its cut is dropped, though once it's being pinched it holds together until the cut is made. A stroke that's interrupted, as by leaving the window, cuts nothing. Arrows and Space aim too, and there an arrow starts slowly, so that a tap moves the line by very little.
 - **Take back** (Z) undoes the last move and its count, right back to the start. Moves from one tick go back together. The circles return round and apart, about where they were. Tools are lifted, cuts under way are dropped, currents stop and films are full.
 - **An order is served** when a tick ends with exactly the wanted circles. Its count and its card are then final, though you can still stir the bowl. Take back is off, and the card offers the next order. After Banquet or a Chef's choice, that's a new Chef's choice.
@@ -61,6 +62,10 @@ A move is one join or one parting, whatever caused it, so it counts if a current
 **Oil comes in whole units, and joining or cutting keeps the total.** This is proved. Every drop has at least one unit, and the drops always add up to what was poured. No tick lowers that total, and none raises it unless an Oil tool is down. A joined drop has exactly the oil of the two that made it, and the two parts of a cut one have exactly its oil. A join, a cut or a pour leaves every other drop as it was. That a cut shares the oil out by area, that a drop settles to the area that its oil calls for, that a join keeps both drops in view, and that letting go lifts the Oil tool, are only tested.
 
 **The chopstick never parts a circle.** It's proved that no drop parts in a tick that starts with a chopstick down, and with no knife or spoon down, no cut under way and no swirl. Nor does any in the ticks that follow, until one of those is at work. It's also proved that the number of circles never rises in a fresh bowl or an order's, for as long as only chopsticks are dipped, moved and lifted. That the page dips the tool that you chose, that whisking still tears, that a pressed circle stays plump, and that a firm push ends in a join, are only tested.
+
+**A tapped join has just the oil that was tapped, and is one move.** It's proved that at most two circles are marked, and that each is in the bowl with the oil that it had when it was tapped. It's proved that when their film drains, in a tick when no other does and nothing can tear, they become one circle with exactly that oil, the count rises by one unless the order has been served, and the marks clear. That no other film drains meanwhile, that they do meet and how soon, what counts as a tap, which circle it picks, and that the controls clear the marks, are only tested.
+
+**Taps never part a circle.** A tap is a chopstick in the soup, so the chopstick's rule covers it, with the same limit. It's also proved that nothing parts while a pair is marked unless a spoon, a cut or a swirl is at work, that no tick both glides and parts, and that nothing glides in your own bowl.
 
 **Oil doesn't vanish or appear before your eyes.** The oil in view is the area that the drops cover, in units. Except in a tick that pours or joins, it changes by a twentieth of the bowl's oil at most, with any number of hands or circles. Every new shape is checked against that, and it's proved that no tick gets round the check. A drop whose next shape would change too much goes part of the way there, or waits a tick. The proof adds up each drop's own area, so where two overlap it counts both. Measuring an area is only tested, and so is that the drops keep moving.
 
@@ -90,11 +95,11 @@ That proof stops at the report. Deciding which drops are pressed is physics, and
 
 **Your own bowl comes back with every circle and garnish.** It's proved that nothing done during an order changes any of its drops or pieces, or where they are, and nor does starting or leaving one.
 
-**A Chef's choice keeps to its limits, and a stamp never gets worse.** Both are proved. A draw is tried again until it fits, and that one soon does is only tested. It's proved that a serving which is marked as a repeat isn't counted. Marking it, saving the stamps, making them gold and ticking off the card are only tested.
+**A Chef's choice keeps to its limits, and a stamp never gets worse.** Both are proved, and so is that any way of serving a Chef's choice that goes through one great lens is over par. A draw is tried again until it fits, and that one soon does is only tested. It's proved that a serving which is marked as a repeat isn't counted. Marking it, saving the stamps, making them gold, saying At par and ticking off the card are only tested.
 
 The page runs the very `Soup.tick` that these proofs are about. Your own bowls are in a `Sitting`, whose claim ties what they hold to a receipt, and the compiler checks that only a tick, a serving or Undo makes one. That rests on receipt.stet having just the one way to make it.
 
-No proof says that a tick ends, or that it never panics. Indexes, arithmetic and `require` lines are checked at run time wherever they aren't proved. So is that a chopstick's drop is still in the bowl.
+No proof says that a tick ends, or that it never panics. Indexes, arithmetic and `require` lines are checked at run time wherever they aren't proved. So is that a chopstick's drop, or a gliding one, is still in the bowl.
 
 Everything else is only tested: that drops pull themselves round, quiver and pinch apart, the currents, how garnishes raft, what each special counts, that each can be reached, and the page's controls and figures. Some tests have up to ten hands play at random at the same time. No test hears the sound.
 
@@ -105,7 +110,7 @@ In site/src:
 - rules/ has the oil, the films, the outlines and par, with their proofs.
 - physics/ has shapes, tension, currents and garnishes.
 - soup/ puts those together into a bowl that moves on a tick at a time. Start at `Soup.tick` and its claims. The controls reach it through sitting.stet.
-- orders/ has the menu's orders, and an `Attempt` at one, with its knife and Take back.
+- orders/ has the menu's orders, and an `Attempt` at one, with its knife, its taps and Take back.
 - paint/ draws the bowl.
 - The files at the top are the page, whose state is in meal.stet.
 
