@@ -59,49 +59,112 @@ A move is one join or one parting, whatever caused it, so it counts if a current
 
 ## The rules that it keeps
 
-**Oil comes in whole units, and joining or cutting keeps the total.** This is proved. Every drop has at least one unit, and the drops always add up to what was poured. No tick lowers that total, and none raises it unless an Oil tool is down. A joined drop has exactly the oil of the two that made it, and the two parts of a cut one have exactly its oil. A join, a cut or a pour leaves every other drop as it was. That a cut shares the oil out by area, that a drop settles to the area that its oil calls for, that a join keeps both drops in view, and that letting go lifts the Oil tool, are only tested.
+The soup moves in steps called ticks, 60 to the second. Under each rule, "proved" means that the compiler has shown it for every case, and "only tested" that it held in the cases that were tried.
 
-**The chopstick never parts a circle.** It's proved that no drop parts in a tick that starts with a chopstick down, and with no knife or spoon down, no cut under way and no swirl. Nor does any in the ticks that follow, until one of those is at work. It's also proved that the number of circles never rises in a fresh bowl or an order's, for as long as only chopsticks are dipped, moved and lifted. That the page dips the tool that you chose, that whisking still tears, that a pressed circle stays plump, and that a firm push ends in a join, are only tested.
+All the proofs stop at the same places:
 
-**A tapped join has just the oil that was tapped, and is one move.** It's proved that at most two circles are marked, and that each is in the bowl with the oil that it had when it was tapped. It's proved that when their film drains, in a tick when no other does and nothing can tear, they become one circle with exactly that oil, the count rises by one unless the order has been served, and the marks clear. That no other film drains meanwhile, that they do meet and how soon, what counts as a tap, which circle it picks, and that the controls clear the marks, are only tested.
+- **The controls are only tested.** The proofs cover what the soup does with the tools that are in it. They don't show that a press puts down the tool that you chose, that letting go lifts it, or that a button does its own job and nothing else.
+- **So is what you see,** on the canvas and the cards, and the pace of the ticks. No test hears the sound.
+- **So is measuring,** such as a circle's area, or whether two circles are pressed together.
+- **No proof says that a tick ends, or that it never stops with an error.** Indexes, arithmetic and the like are checked as the page runs, wherever they aren't proved.
 
-**Taps never part a circle.** A tap is a chopstick in the soup, so the chopstick's rule covers it, with the same limit. It's also proved that nothing parts while a pair is marked unless a spoon, a cut or a swirl is at work, that no tick both glides and parts, and that nothing glides in your own bowl.
+### In any bowl
 
-**Oil doesn't vanish or appear before your eyes.** The oil in view is the area that the drops cover, in units. Except in a tick that pours or joins, it changes by a twentieth of the bowl's oil at most, with any number of hands or circles. Every new shape is checked against that, and it's proved that no tick gets round the check. A drop whose next shape would change too much goes part of the way there, or waits a tick. The proof adds up each drop's own area, so where two overlap it counts both. Measuring an area is only tested, and so is that the drops keep moving.
+**Oil comes in whole units, and joining or cutting keeps the total.**
 
-A drop that's drawn too thin holds together by a thread until it pulls itself round or can part, and a parting shares its oil out by area. Where its edges meet across broth, they rest against each other and the bay stays open until the drop pulls itself round. Only loops of up to three units are snipped off. All of that is only tested.
+- Proved: every circle has at least one unit, and they add up to what was poured. No tick lowers that total, or raises it unless the Oil tool is down. A join has exactly the oil of its two circles, and the two parts of a cut add up to the circle that was cut. A join, a cut or a pour leaves every other circle as it was.
+- Only tested: that a cut shares the oil out by area.
 
-A join is the limit. Two drops that graze round a bay leave it open as they join. But if one has been driven deep into the other, or right through a thread of it, their join can hide a lobe or fill in a bay, until the drop regains its area a moment later. That's rare, even with several fingers whisking.
+**Two circles join only after being pressed together for long enough.** The film of broth between them has to drain first. Oil that's poured straight onto a circle has no film, and swells it at once.
 
-**Two drops merge only after being pressed together for long enough.** It's proved that no drop vanishes in a tick unless that tick reports it as pressed against another, and that pair has been reported as pressed on at least 45 ticks. A new drop starts with full films. Each tick drains a pressed pair's film by one step of 45 and refills every other by one, so a pause loses some of the progress. A join is refused unless the film between those two drops has drained, and once it has, they don't both outlast the tick.
+- Proved: a film drains by one step of 45 in each tick that its circles are pressed together, and refills by one in any other. A new circle's films are full. No circle vanishes unless it's being pressed against another, and those two have been pressed for at least 45 ticks, which is three quarters of a second. Once a film has drained, one of its two circles is swallowed in that tick.
 
-That proof stops at the report. Deciding which drops are pressed is physics, and is only tested, against a plain measure of the gap between them. So is the page's pace of 60 ticks a second, which makes 45 of them three quarters of a second. Oil that's poured straight onto a drop has no film to drain, so it swells that drop at once.
+**The chopstick never parts a circle,** unless a knife, a spoon, a cut or a swirl is at work too.
 
-**An outline never crosses itself.** This is checked for every new shape, and the check is proved: in any outline, two edges that aren't neighbors have no point in common. The physics can propose a tangled shape, and then a small loop is snipped off, the edges are pushed back to their own sides, or a drop that covers under six units is made round again. That this leaves no drop stuck is only tested. The page draws the checked outline edge for edge, except that a small drop that's nearly round is drawn as a circle. No proof covers the drawing.
+- Proved: with none of those at work, nothing parts while a chopstick is down, or afterwards until one of them is used. In a bowl that only chopsticks have touched, the number of circles never rises.
+- Only tested: that a pressed circle stays plump, that a firm push ends in a join, and that whisking still tears.
 
-**A bowl never holds more than 2,400 units, 500 circles, 80 rings or 220 seeds.** This is proved of every bowl. That the tools can fill one right up to each limit is only tested.
+**An outline never crosses itself.**
 
-**No garnish is lost or changes its kind.** This is proved of every tick, and so is that a tick adds a ring or a seed only while that tool is down. That the pieces stay inside the wall is only tested.
+- Checked for every new shape, by a check that's proved: two edges that aren't neighbors have no point in common. The page draws that outline, except that a small one that's nearly round is drawn as a true circle.
+- Only tested: that no circle gets stuck when its next shape fails the check. A small loop is then snipped off, the edges are pushed back to their own sides, or a circle that covers under six units is made round again.
 
-**No control adds or loses oil or garnishes, except through a tick, a fresh bowl or Undo.** It's proved that any other code that changes your own bowl, including code that's added later, leaves every drop and every piece exactly as it was. So Swirl loses nothing. It's also proved that Fresh bowl keeps all the drops and pieces of a bowl that has been touched, and that Undo brings back just those. Which button does which is only tested. So is that no handler puts back an earlier copy of the page's whole state, for which a test tries every button.
+**Oil doesn't vanish or appear before your eyes.**
 
-**A fresh bowl that's left alone keeps its 48 circles and 900 units, and every garnish ends up at the rim.** It's proved that moving the garnishes leaves the oil and the currents exactly as they were. That the circles stay apart by themselves, and that the garnishes arrive without jumping or resting on oil, are only tested.
+- Proved: unless a tick pours or joins, it changes the total area of the circles by a twentieth of the bowl's oil at most. Where two overlap, both count. That's 45 units a tick in a fresh bowl, so the proof alone wouldn't stop a small circle from shrinking away.
+- Only tested: that each circle settles to the size that its oil calls for, and that a join keeps both circles in view. A circle whose shape would change too much goes part of the way or waits a tick, but keeps moving. One that's drawn too thin holds by a thread until it pulls itself round or can part. One that's bent round a bay of broth leaves the bay open. Only loops of up to three units are snipped off.
+- The limit: if one circle has been driven deep into another, or through a thread of it, their join can hide a lobe or fill in a bay for a moment. That's rare, even with several fingers whisking.
 
-**An order is served only with exactly the wanted circles, and never in fewer moves than par.** This is proved. A tick serves it if and only if it ends with just those circles, and later ticks leave the count alone. The count is always that of some run of joins and partings from the starting circles, even after Take back, and no such run fills the order in fewer moves than par. That par can be reached, and that the count is that of the very moves you made, are only tested. Par is compared with a search of every move in small bowls.
+**A bowl never holds more than 2,400 units, 500 circles, 80 rings or 220 seeds.**
 
-**An order's oil keeps its total.** It's proved that its bowl always holds just the oil that it started with and no garnishes, and that it moves by the same tick as any other, so the rules above for joins, outlines and oil in view hold there too. Start again and Take back aren't ticks, and set the circles out round at once. It's proved that Take back brings back the units and the count that were last noted, with no tools, no cuts and full films. That they're noted before each move, that the circles are about where they were, and that they then make no move by themselves, are only tested.
+- Proved: all four limits, for every bowl.
+- Only tested: that the tools can fill a bowl right up to each.
 
-**An aimed cut gives exactly its shares.** It's proved that the two shares are each at least 1 and add up to the circle, and that a cut which parts a circle leaves exactly the shares that it was given. That those go by area, that they're the ones last shown, and that the cut does get made, are only tested.
+### In your own bowl
 
-**Your own bowl comes back with every circle and garnish.** It's proved that nothing done during an order changes any of its drops or pieces, or where they are, and nor does starting or leaving one.
+**No garnish is lost or changes its kind.**
 
-**A Chef's choice keeps to its limits, and a stamp never gets worse.** Both are proved, and so is that any way of serving a Chef's choice that goes through one great lens is over par. A draw is tried again until it fits, and that one soon does is only tested. It's proved that a serving which is marked as a repeat isn't counted. Marking it, saving the stamps, making them gold, saying At par and ticking off the card are only tested.
+- Proved: every tick keeps each piece and its kind, and adds a ring or a seed only while that tool is down.
+- Only tested: that the pieces stay inside the wall.
 
-The page runs the very `Soup.tick` that these proofs are about. Your own bowls are in a `Sitting`, whose claim ties what they hold to a receipt, and the compiler checks that only a tick, a serving or Undo makes one. That rests on receipt.stet having just the one way to make it.
+**No control adds or loses oil or garnishes, except through a tick, a fresh bowl or Undo.**
 
-No proof says that a tick ends, or that it never panics. Indexes, arithmetic and `require` lines are checked at run time wherever they aren't proved. So is that a chopstick's drop, or a gliding one, is still in the bowl.
+- Proved: nothing else changes a circle or a garnish in the bowl, so Swirl loses nothing. Fresh bowl sets aside all the circles and garnishes of a bowl that has been touched, and Undo brings back just what was set aside.
+- Only tested: that playing in a bowl counts as touching it, and that no other button swaps the whole bowl for a new one or an earlier copy.
 
-Everything else is only tested: that drops pull themselves round, quiver and pinch apart, the currents, how garnishes raft, what each special counts, that each can be reached, and the page's controls and figures. Some tests have up to ten hands play at random at the same time. No test hears the sound.
+**A fresh bowl that's left alone keeps its 48 circles and 900 units, and every garnish ends up at the rim.**
+
+- Proved: garnishes move neither the oil nor the broth, so they can't press two circles together.
+- Only tested: that the circles stay apart by themselves, and that the garnishes arrive without jumping or resting on oil.
+
+**Your own bowl comes back from an order with every circle and garnish.**
+
+- Proved: starting an order, playing it and leaving it don't change or move any of them.
+- Only tested: that Back to my bowl shows you that bowl, and not a new one.
+
+### In an order
+
+**An order's oil keeps its total.**
+
+- Proved: its bowl always holds just the oil that it started with, and no garnishes. It moves by the same tick as any other, so the rules for any bowl hold there too. Start again and Take back aren't ticks, and set the circles out round at once.
+
+**An order is served only with exactly the wanted circles, and never in fewer moves than par.**
+
+- Proved: a tick serves the order exactly when it ends with the wanted circles, and later ticks leave the count alone. No joins and partings can fill an order in fewer moves than par, and it's never served with a lower count, even after Take back.
+- Only tested: that nothing but a tick serves an order, that the count is of the very moves you made, and that par can be reached. Par is compared with a search of every move in small bowls.
+
+**Take back undoes the last move.**
+
+- Proved: it brings back the units and the count that were last noted, with no tools down, no cuts under way and full films.
+- Only tested: that they're noted before each move, that the circles return about where they were, and that they then make no move by themselves.
+
+**An aimed cut gives exactly its shares.**
+
+- Proved: the two shares are each at least 1, and add up to the circle. A cut that's made leaves exactly the shares that it was given.
+- Only tested: that those go by area and are the ones last shown, and that the cut does get made.
+
+**A tapped join has just the oil that was tapped, and is one move.**
+
+- Proved: at most two circles are marked, and each still has the oil that it had when it was tapped. When their film drains, they become one circle with exactly that oil and the marks clear. That adds one move, unless the order is already served. The proof leaves out a tick in which another film drains too, or a spoon, a cut or a swirl is at work.
+- Only tested: that the two do meet and how soon, that no other circle joins meanwhile, what counts as a tap, which circle it picks, and that the controls clear the marks.
+
+**Taps never part a circle.** A tap dips a chopstick, so the chopstick's rule covers it, with the same limit.
+
+- Proved: nothing parts while a pair is marked, unless a spoon, a cut or a swirl is at work, and no tick both glides and parts. Nothing glides in your own bowl.
+
+**A Chef's choice keeps to its limits.**
+
+- Proved: every draw is within the limits under Orders, and any way of serving it that goes through one great lens is over par.
+- Only tested: that a draw which fits turns up soon, since it's tried again until one does.
+
+**A stamp never gets worse.**
+
+- Proved: recording a served order loses no stamp and makes none worse, and doesn't count a Chef's choice that's known to be a repeat.
+- Only tested: that the page saves the stamps and keeps them, and that it knows a repeat.
+
+### Everything else
+
+The rest is only tested: that circles pull themselves round, quiver and pinch apart, the currents, how garnishes raft, what each special counts, and that each can be reached. Some tests have up to ten hands play at random at the same time.
 
 ## The code
 
@@ -113,5 +176,7 @@ In site/src:
 - orders/ has the menu's orders, and an `Attempt` at one, with its knife, its taps and Take back.
 - paint/ draws the bowl.
 - The files at the top are the page, whose state is in meal.stet.
+
+The page runs the very `Soup.tick` that the proofs are about. Your own bowls are in a `Sitting`, whose claim ties what they hold to a receipt, and the compiler checks that only a tick, a fresh bowl or Undo makes one, even in code that's added later. That rests on receipt.stet having just the one way to make it.
 
 It uses Stet's look, icons, dialog, toasts, shortcuts and data table. It leaves out tooltips, since every button has its label and the chosen tool's hint always shows, and menus, since the menu of orders has columns and is a table in a dialog. It leaves out extra/undo, since Take back sets a bowl out afresh and has no redo. It also leaves out extra/gestures, which turns several fingers into one pan or pinch, whereas here each finger holds its own tool.
