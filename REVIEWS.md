@@ -44,3 +44,52 @@ In the soup itself, by throwaway tests, all without a fault:
 Five slips were planted in a copy, and `stet prove` passed with all of them, though a test caught each. They were: an order's chopstick dips a spoon, Swirl serves the order, Back to my bowl serves a new bowl, the stamps are wiped after each serving, and playing in a bowl doesn't count as touching it.
 
 No real phone or other browser was tried, and nor was the sound.
+
+## 2027-01-08, second review, of 90b0839
+
+Two more bugs were found, both in what's drawn. None was found in the oil, the moves, par or the stamps. The code hasn't changed since the first review, so its bug is still open.
+
+### Bugs
+
+**1. After the browser resets its graphics, the bowl is gone and doesn't come back.**
+
+- Input: open the page in a window of 1280 by 800, and have Chromium restart its graphics process, by the DevTools command `Browser.crashGpuProcess`. That stands in for a graphics driver that resets, or a phone that takes back a hidden tab's graphics memory. The canvas gets `contextlost`, and then `contextrestored`.
+- The right answer: the bowl is drawn again as it was. The browser has given the canvas back, and the soup is still running.
+- What it did: 30 seconds later there's only the blue cloth, with no bowl, no broth and no message. A few circles at most are drawn, in the wrong places. In Banquet, the six figures float on nothing.
+- Fresh bowl, an order, Start again and Back to my bowl don't mend it. Resizing the window does, but a player is likelier to reload, which loses their bowl or their order.
+- It happened in all four tries, with the canvas accelerated and without, and at a phone's 390 by 750.
+
+**2. In a high-contrast theme, the units on an order's circles can't be read.**
+
+- Input: turn on forced colors, as Windows' contrast themes do. Here that was DevTools' emulation of `forced-colors: active`, at 1280 by 800. Then press Orders, and Banquet.
+- The right answer: 9, 14, 22, 31, 38 and 46. README.md says that each circle shows its units, and an order can't be worked out without them.
+- What it did: each figure is a thick blot with its holes filled in, black in a light theme and white in a dark one. The 9 could be a 0 or an 8, and the 38 and the 46 can't be made out. The card's figures stay sharp.
+
+### For the owner to decide
+
+README.md allows each of these, but a player could lose something by it.
+
+1. **Holding Z takes back move after move, and there's no redo.** After three joins in Banquet, one press of Z that lasted for five of the key's repeats left 0 moves.
+2. **Take back can't cancel just the move that's under way.** In Three friends, join the 10 and the 40. Then tap the 20 and the 50 and press Z as they glide, or cut the 30 and press Z before it has parted. That stops the mistake, but undoes the good join too. If the cut is the order's first move, as in Halves, Z does nothing and the cut is made.
+3. **Neither Escape nor another tool calls off a knife that's being aimed.** In Banquet, lay a line through the 9 and the 31, press 1 and Escape, and let go. Both are cut, for two moves, though Chopstick is now the chosen tool.
+4. **The wall can undo a cut on still broth.** A lone 450 that lay against the wall was cut into 396 and 54, which joined again, for two moves. That was one of about 1,300 cuts at the wall.
+
+### What was tried
+
+In Chromium, with real input events, all without another fault:
+
+- Help opened in the middle of a pour, by mouse, finger and Space, and a knife that's let go outside the bowl.
+- An order served in 15 more windows, from 568 by 280 to 1920 by 950, and a default font of 24 pixels. A double click on Back to my bowl in 23 windows never cleared the bowl, though Fresh bowl can come to lie under it.
+- Storage that's blocked, cut short or names an unknown order, and Undo by the keyboard.
+- The sound, by counting its notes. A join plays one, and none once Sound is off. Nobody listened to it.
+- A bowl left for 56 minutes on a quickened clock. It kept its 48 circles, and its memory didn't grow. From about 33 minutes on, a frame took about three times the work, though not enough to slow the soup here.
+- A bowl with all 2,400 units, 500 circles and 300 garnishes. It drew 11 to 19 frames a second without a graphics card, and 300 circles cut from a fresh bowl drew 58.
+
+In the soup itself, by throwaway tests that watched for some seconds afterwards:
+
+- About 7,000 aimed cuts: of lone circles from 2 to 450 units, just after a join, beside a close neighbor, and four in a row. Only the one above made an extra move.
+- 1,500 sweeps of the knife through circles of 3 to 2,400 units, at all speeds. Each left just two.
+- 72 fresh bowls with up to all 300 garnishes sprinkled in. Every piece was at the rim after three minutes, and after six.
+- 96 bowls and orders that three fingers played at random for 83 seconds, at times far outside the bowl. None panicked, or left a cut unfinished or a circle out of shape.
+
+No real phone, contrast theme, screen reader or other browser was tried.
