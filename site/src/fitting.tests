@@ -52,3 +52,18 @@ test "on a phone and a laptop, the bowls take all the room that there is for the
   start_order(tab, "Banquet")
   expect tab.bounding_box(css("canvas")).width >= least
 }
+
+// Small sizes are tried most closely, since that's where the layouts change and room runs out.
+test "every window from 320 by 256 up shows a whole bowl of 200, and nothing sticks out sideways" {
+  set_time_limit(10m)
+  title: Str? = each(none, "One more guest", "Banquet")
+  tab = open_page()
+  if title is some(order) { start_order(tab, order) }
+  for width in [320, 321, 360, 412, 471, 520, 567, 568, 583, 640, 800, 1023, 1024, 1280, 1920] {
+    for height in [256, 290, 320, 380, 471, 540, 800, width - 1, width] {
+      tab.resize(width, height)
+      expect_room_to_play(tab, width, height)
+      if title is not none { expect not tab.overflows_horizontally(css(".order-card")) }
+    }
+  }
+}
