@@ -23,6 +23,8 @@ Pick a tool, and drag in the bowl with a mouse or with several fingers.
 
 S swirls the bowl, Z takes back a move in an order, and ? shows the help. The bowl opens no context menu. Without a pointer, tab to the bowl, move with the arrow keys and hold Space. The card of house specials has five things to try for. Its stamps are kept in your browser, but a reload loses the bowl.
 
+The smallest window is 320 by 256. From there up, your bowl and an order's are at least 200 pixels wide and fit whole in the window. You may have to scroll down to the tools and the card, but never sideways. A window that's under 568 wide, and wider than it's tall, leaves out the title.
+
 A circle that's pushed head on clings to the held one, so a firm, straight push ends in a join. One that's only brushed, or that you back away from, is let go. A very small circle can still get away from a flick, and two small ones can miss or pass each other when fingers cross at speed.
 
 Only the knife, the spoon or a swirl can part a circle. Under chopsticks alone, however many and however fast, a circle may flatten, be shoved along or slip aside, but it stays whole.

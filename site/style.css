@@ -8,6 +8,8 @@
   --cream: #f4efe3;
   --faint: #aeb8c8;
   --rule: rgb(244 239 227 / 0.16);
+  /* No layout makes the bowl narrower than this. The controls give way, or are scrolled to. */
+  --least-bowl: 200px;
   background: #101a2a;
 }
 
@@ -17,7 +19,7 @@
   grid-template:
     "title bowl aside" auto
     "tools bowl aside" 1fr
-    / clamp(14rem, 18vw, 19rem) minmax(0, calc(100dvh - 3rem)) clamp(13rem, 16vw, 19rem);
+    / clamp(14rem, 18vw, 19rem) minmax(0, max(100dvh - 3rem, var(--least-bowl))) clamp(13rem, 16vw, 19rem);
   justify-content: center;
   gap: 1.25rem 1.75rem;
   min-height: 100dvh;
@@ -133,14 +135,19 @@ h1 em { font-size: 0.6em; color: var(--cream) }
 .orders :is(th, td):first-child { padding-inline-start: 0 }
 .orders td button { justify-content: start; width: 100%; font: 1.05rem var(--font-heading) }
 
+/* The controls are taller than a short window, so a bowl that's centered on them would be cut off. */
+@media (width >= 64rem) and (height < 35rem) {
+  .bowl { position: sticky; top: 1.5rem; align-self: start }
+}
+
 /* A short, narrow window has the bowl on the left, and everything else scrolls past it. */
-@media (width < 64rem) and (orientation: landscape) {
+@media (35.5rem <= width < 64rem) and (orientation: landscape) {
   .counter {
     grid-template:
       "bowl title" auto
       "bowl tools" auto
       "bowl aside" 1fr
-      / minmax(0, calc(100dvh - 1.5rem)) minmax(15rem, 21rem);
+      / minmax(0, calc(100dvh - 1.5rem)) min(21rem, 100% - 1.5rem - var(--least-bowl));
     gap: 0.75rem 1.5rem;
     padding: 0.75rem;
   }
@@ -148,14 +155,15 @@ h1 em { font-size: 0.6em; color: var(--cream) }
   .bowl { position: sticky; top: 0.75rem; align-self: start }
 }
 
-/* An upright one has a single column, with the tools under the thumb. */
-@media (orientation: portrait) {
+/* One that's upright, or too narrow for that, has a single column, with the tools under the thumb. */
+@media (width < 35.5rem) or (orientation: portrait) {
   .counter {
-    grid-template: "title" auto "bowl" auto "tools" auto "aside" 1fr / minmax(0, 68dvh);
+    grid-template: "title" auto "bowl" auto "tools" auto "aside" 1fr / minmax(0, max(68dvh, 20rem));
     gap: 0.9rem;
     padding: 1rem 0.6rem;
   }
 
+  .bowl { justify-self: center; width: clamp(var(--least-bowl), 68dvh, 100%) }
   .counter > header, .hint { text-align: center }
   .tools { grid-template-columns: repeat(6, 1fr); gap: 0.25rem }
   .tools button { font-size: 0.68rem }
@@ -186,21 +194,26 @@ h1 em { font-size: 0.6em; color: var(--cream) }
   .ordering .tally { grid-area: tally; align-self: start }
 }
 
-@media (width < 64rem) and (orientation: landscape) {
+@media (35.5rem <= width < 64rem) and (orientation: landscape) {
   .ordering {
     grid-template-areas: "bowl tools" "bowl card" "bowl hint" "bowl actions" "bowl tally";
-    grid-template-columns: minmax(0, calc(100dvh - 1.5rem)) minmax(19rem, 21rem);
     grid-template-rows: repeat(4, auto) 1fr;
   }
 }
 
-@media (orientation: portrait) {
+@media (width < 35.5rem) or (orientation: portrait) {
   .ordering {
     grid-template-areas: "bowl" "tools" "card" "hint" "actions" "tally";
     grid-template-rows: repeat(5, auto) 1fr;
   }
 
-  .ordering .bowl { justify-self: center; width: min(100%, 100dvh - 17rem) }
+  .ordering .bowl { width: clamp(var(--least-bowl), 100dvh - 17rem, 100%) }
+}
+
+/* There's no room for the title above the bowl. */
+@media (width < 35.5rem) and (orientation: landscape) {
+  .counter > header { position: absolute; clip-path: inset(50%) }
+  .counter:not(.ordering) { grid-template-areas: "bowl" "tools" "aside"; grid-template-rows: auto auto 1fr }
 }
 
 @media (width < 34rem) {

@@ -22,6 +22,7 @@ fn expect_room_to_play(tab: BrowserTab, width: Int, height: Int) {
     expect not boxes[..i].any(other => other.overlaps(box))
   }
 
+  if tab.count(css(".units li")) == 0 { return }
   figures = tab.bounding_boxes(css(".units li"))
   for i, box in figures { expect not figures[..i].any(other => other.overlaps(box)) }
 }
@@ -59,6 +60,7 @@ test "every window from 320 by 256 up shows a whole bowl of 200, and nothing sti
   title: Str? = each(none, "One more guest", "Banquet")
   tab = open_page()
   if title is some(order) { start_order(tab, order) }
+  tab.point_at(css("main"), 1.0, 1.0)
   for width in [320, 321, 360, 412, 471, 520, 567, 568, 583, 640, 800, 1023, 1024, 1280, 1920] {
     for height in [256, 290, 320, 380, 471, 540, 800, width - 1, width] {
       tab.resize(width, height)
