@@ -19,10 +19,13 @@ def look(tab):
     return tab.pixels(tab.boxes("canvas")[0], scale=0.5)
 
 
-def reset_graphics(tab):
-    tab.run("""window.isBack = false;
+def reset_graphics(tab, meanwhile=lambda: None):
+    tab.run("""window.isLost = window.isBack = false;
+      document.querySelector("canvas").addEventListener("contextlost", () => isLost = true);
       document.querySelector("canvas").addEventListener("contextrestored", () => isBack = true)""")
     tab.tell_browser("Browser.crashGpuProcess")
+    tab.wait_until("isLost")
+    meanwhile()
     tab.wait_until("isBack")
     time.sleep(1)
 
@@ -31,6 +34,12 @@ def expect_the_same_shades(before, after):
     for name, is_shade in SHADES.items():
         was, now = (sum(is_shade(*pixel) for pixel in picture) for picture in (before, after))
         assert abs(now - was) <= was / 5, f"{was} pixels showed {name}, and now {now} do"
+
+
+def expect_the_same_picture(before, after):
+    assert len(before) == len(after)
+    changed = sum(max(abs(a - b) for a, b in zip(*pair)) > 40 for pair in zip(before, after))
+    assert changed <= 20, f"{changed} pixels have changed"
 
 
 with open_page() as tab:
@@ -50,3 +59,23 @@ with open_page() as tab:
     expect_the_same_shades(before, look(tab))
     assert sorted(map(int, tab.texts(".units li"))) == [22, 23, 31, 38, 46]
     assert tab.texts(".score b") == ["1 move"]
+
+# An order's bowl lies still, so every pixel can be compared. After a few resets, Chromium stops
+# using the graphics card, and that's tried too.
+with open_page() as tab:
+    tab.start_order("Banquet")
+    time.sleep(3)
+    before = look(tab)
+
+    def resize_and_back():
+        tab.resize(900, 600)
+        tab.wait_for_frames()
+        tab.resize(1280, 800)
+
+    def change_bowls():
+        tab.click("Back to my bowl")
+        tab.start_order("Banquet")
+
+    for meanwhile in [lambda: None, resize_and_back, change_bowls, lambda: None, lambda: None]:
+        reset_graphics(tab, meanwhile)
+        expect_the_same_picture(before, look(tab))
