@@ -11,6 +11,9 @@ import ./utensils { Utensils }
 // A larger canvas would cost more to paint than it gained in sharpness.
 const most_pixels = 1600
 
+// When a browser resets its graphics, it wipes the canvas and every picture that the scene keeps.
+var is_wiped = false
+
 pub view Bowl() {
   live circles = meal.sitting.shown().slick.drops.size
 
@@ -53,6 +56,7 @@ fn leave(event: PointerEvent) {
 
 fn animate(canvas: HTMLCanvasElement) {
   pen = canvas.get_context("2d") else return
+  canvas.on_contextrestored(_ => @is_wiped = true)
   var scene = Scene(pen, pixels_across(canvas))
   scene.paint(meal.sitting.shown())
   var last_frame = await Window.next_frame()
@@ -61,7 +65,11 @@ fn animate(canvas: HTMLCanvasElement) {
     has_moved = meal.pass_time((now - last_frame) / 1000.0)
     last_frame = now
     if not has_moved { continue }
-    if pixels_across(canvas) != scene.pixels { scene = Scene(pen, pixels_across(canvas)) }
+    if @is_wiped or pixels_across(canvas) != scene.pixels {
+      scene = Scene(pen, pixels_across(canvas))
+      @is_wiped = false
+    }
+
     scene.paint(meal.sitting.shown())
   }
 }

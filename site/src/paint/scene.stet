@@ -1,4 +1,5 @@
-// The whole picture. What never moves is painted once, and kept until the canvas changes size.
+// The whole picture. What never moves is painted once, and kept until the canvas changes size or
+// the browser resets its graphics.
 import browser
 import ../physics/plane { bowl_radius, origin }
 import ../soup/soup { Soup }
