@@ -94,7 +94,7 @@ class Tab:
 
     def pixels(self, box, scale=1):
         """The red, green and blue of each pixel that the screen shows in a box, in reading order."""
-        clip = {side: box[side] for side in ("x", "y", "width", "height")} | {"scale": scale}
+        clip = {side: round(box[side]) for side in ("x", "y", "width", "height")} | {"scale": scale}
         png = self.tell("Page.captureScreenshot", clip=clip)["data"]
         raw = base64.b64decode(self.run(f"({DECODE_PNG})({png!r})"))
         return list(zip(raw[0::4], raw[1::4], raw[2::4]))
