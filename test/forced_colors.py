@@ -1,5 +1,5 @@
 #!/usr/bin/env python3
-"""An order can be read in a high-contrast theme, light or dark.
+"""An order, and every other word on the page, can be read in a high-contrast theme, light or dark.
 
 A page test can't force colors, so this has Chromium do it, and looks at the pixels.
 """
@@ -25,7 +25,8 @@ FIND_WORDS = """selector => {
     const box = range.getClientRects()[0];
     if (!box || box.bottom > Math.min(bounds.bottom, innerHeight) || !/\\w/.test(node.data)) continue;
     if (node.parentElement.closest(":disabled, .sr-only")) continue;
-    words.push({ text: node.data, box: box.toJSON() });
+    const isOutlined = getComputedStyle(node.parentElement).webkitTextStrokeWidth != "0px";
+    words.push({ text: node.data, box: box.toJSON(), isOutlined });
   }
   return words;
 }"""
@@ -75,6 +76,20 @@ def read_figures(tab, selector, paper):
     return [int(word["text"]) for word in words]
 
 
+def find_unclear_words(tab, selector):
+    """A theme draws an outline in the text's own ink, which blots it."""
+    screen = tab.pixels({"x": 0, "y": 0, "width": 1280, "height": 800})
+
+    def is_clear(word):
+        left, top, right, bottom = (round(word["box"][side]) for side in ("left", "top", "right", "bottom"))
+        pixels = [screen[y * 1280 + x] for y in range(top, bottom) for x in range(left, right)]
+        return not word["isOutlined"] and greatest_contrast(pixels) >= TEXT_CONTRAST
+
+    words = tab.run(f"({FIND_WORDS})({selector!r})")
+    assert words
+    return [word["text"] for word in words if not is_clear(word)]
+
+
 def expect_plain_choice(tab):
     chosen, other = (tab.pixels(box | {"y": box["bottom"] - 28, "height": 22}) for box in tab.boxes(".tools button")[:2])
     assert greatest_contrast(chosen) >= TEXT_CONTRAST, "the chosen tool's name is faint"
@@ -92,9 +107,27 @@ def expect_plain_halo(tab, units):
     assert changed >= math.pi * tab.boxes(".halos li")[0]["width"], "the halo is faint"
 
 
+def expect_every_screen_clear(tab):
+    tab.click("Sound")
+    tab.click("Fresh bowl")
+    unclear = find_unclear_words(tab, "main")
+    tab.start_order("Company")
+    unclear += find_unclear_words(tab, "main")
+    tab.tap(20)
+    tab.tap(30)
+    tab.wait_until("document.querySelector('.next')")
+    unclear += find_unclear_words(tab, "main")
+    for button in ["Help", "Orders"]:
+        tab.click(button)
+        unclear += find_unclear_words(tab, "dialog")
+        tab.click("Back to the soup")
+    assert not unclear, f"these are hard to read: {sorted(set(unclear))}"
+
+
 for scheme, paper in [("light", (255, 255, 255)), ("dark", (0, 0, 0))]:
     with open_page() as tab:
-        tab.set_media({"forced-colors": "active", "prefers-color-scheme": scheme})
+        tab.set_media({"forced-colors": "active", "prefers-color-scheme": scheme, "prefers-reduced-motion": "reduce"})
+        expect_every_screen_clear(tab)
         tab.start_order("Banquet")
         assert read_figures(tab, ".units", paper) == [9, 14, 22, 31, 38, 46]
         expect_plain_choice(tab)
