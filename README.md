@@ -27,6 +27,8 @@ The smallest window is 320 by 256. From there up, your bowl and an order's are a
 
 If the browser resets its graphics, the bowl is drawn again within a second of their coming back. The soup plays on meanwhile.
 
+In a high-contrast theme, units, shares and halos take the theme's colors, and the chosen tool has them reversed. The soup keeps its own.
+
 A circle that's pushed head on clings to the held one, so a firm, straight push ends in a join. One that's only brushed, or that you back away from, is let go. A very small circle can still get away from a flick, and two small ones can miss or pass each other when fingers cross at speed.
 
 Only the knife, the spoon or a swirl can part a circle. Under chopsticks alone, however many and however fast, a circle may flatten, be shoved along or slip aside, but it stays whole.

@@ -226,3 +226,14 @@ h1 em { font-size: 0.6em; color: var(--cream) }
   .counter > aside { gap: 0.75rem }
   .tally dd { line-height: 1.15 }
 }
+
+/* A high-contrast theme leaves a pressed button's colors to us, so it's the theme's own, reversed. */
+@media (forced-colors: active) {
+  .counter button[aria-pressed="true"]:enabled {
+    forced-color-adjust: none;
+    border-color: ButtonText;
+    outline-color: Highlight;
+    background: ButtonText;
+    color: ButtonFace;
+  }
+}

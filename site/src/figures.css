@@ -38,3 +38,10 @@ li {
   -webkit-text-stroke: 0.22em #ffe9a8;
   paint-order: stroke;
 }
+
+/* A high-contrast theme draws an outline in the figure's own ink, and drops a halo's glow. It leaves
+   the broth dark, so a halo needs both the theme's ink and its paper. */
+@media (forced-colors: active) {
+  .units li { padding: 0 0.1em; border-radius: 0.3em; background: Canvas; -webkit-text-stroke: 0 }
+  .halos li { forced-color-adjust: none; border-color: CanvasText; box-shadow: 0 0 0 2px Canvas }
+}
