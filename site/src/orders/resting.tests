@@ -1,9 +1,11 @@
 // A chopstick that rests in an order's bowl, and never moves 20 from where it came down.
-import ../physics/plane { Vec, heading }
+import math { tau }
+import random { Rng }
+import ../physics/plane { Vec, heading, scatter }
 import ../rules/films { Pair }
 import ./attempt { Attempt }
-import ./order { Dish }
-import ./playing { circle_of, circles, drag_and_hold, marked, pass, tap }
+import ./order { Dish, chefs_choice }
+import ./playing { circle_of, circles, drag_and_hold, cut, marked, pass, tap, tap_at }
 
 // Three friends, with the 10 and the 20 as close as Take back leaves them.
 fn close_friends() -> Attempt {
@@ -52,4 +54,81 @@ test "in Company, a long press calls off a pair that has met, and two more taps 
   tap(edit attempt, 30)
   pass(edit attempt, 180)
   expect attempt.served_in == 1
+}
+
+// Taps two circles at random, and lets them glide until their film has lost this much.
+fn glide_any_two(edit attempt: Attempt, edit rng: Rng, loss: Int) -> Pair {
+  var drops = copy attempt.soup.slick.drops
+  rng.shuffle(edit drops)
+  for drop in drops[..2] { tap_at(edit attempt, drop.body.center) }
+  pair = Pair(drops[0].id, drops[1].id)
+  while marked(attempt).size == 2 and attempt.soup.slick.films.loss(pair) < loss { attempt.tick() }
+  pair
+}
+
+// A still bowl in which joins that were taken back have left circles close, perhaps with a crumb.
+fn huddle(edit rng: Rng) -> Attempt {
+  var attempt = Attempt(chefs_choice(rng.below(1000)))
+  if rng.chance(0.5) {
+    cut(edit attempt, circles(attempt).max() else 0, rng.between(1, 4))
+  }
+
+  for _ in 0..rng.between(1, 5) {
+    _ = glide_any_two(edit attempt, edit rng, 45)
+    attempt.take_back()
+  }
+
+  attempt
+}
+
+// A finger leans, shakes to and fro or goes round, but always within 20 of where it came down.
+data Finger { start: Vec, lean: Vec, roundness: F64, pace: F64, ticks: Int }
+
+fn Finger.new(edit rng: Rng, start: Vec) -> Finger {
+  Finger {
+    start,
+    lean: heading(rng.float() * tau) * [0.0, 5.0, 19.9, 19.9][rng.below(4)],
+    roundness: F64(rng.between(-1, 1)),
+    pace: [0.0, 0.1, 0.3, 0.8, 2.4][rng.below(5)],
+    ticks: rng.between(20, [30, 120, 400][rng.below(3)]),
+  }
+}
+
+fn Finger.place(self, tick: Int) -> Vec {
+  turn = heading(F64(tick) * @pace)
+  @start + @lean * turn.x + @lean.perpendicular() * (turn.y * @roundness)
+}
+
+test "however up to three fingers rest in a still bowl, and however they leave, it costs no move" {
+  set_time_limit(240s)
+  seed = each(0..120)
+  var rng = random.new(seed)
+  var attempt = huddle(edit rng)
+  (units, moves) = (circles(attempt), attempt.moves())
+  var fingers = List<Finger>()
+  if rng.chance(0.3) {
+    pair = glide_any_two(edit attempt, edit rng, rng.between(1, 44))
+    at = attempt.soup.slick.find(pair.low) else panic("it hasn't joined yet")
+    fingers.push(Finger(edit rng, attempt.soup.slick.drops[at].body.center))
+  }
+
+  for _ in fingers.size..rng.between(1, 3) {
+    body = attempt.soup.slick.drops[rng.below(units.size)].body
+    fingers.push(Finger(edit rng, body.center + scatter(edit rng, body.reach + 15.0)))
+  }
+
+  for pointer, finger in fingers { attempt.dip(pointer, :chopstick, finger.start) }
+  for tick in 0..700 {
+    for pointer, finger in fingers {
+      if tick < finger.ticks { attempt.aim(pointer, finger.place(tick)) }
+      if tick != finger.ticks { continue }
+      if rng.chance(0.7) { attempt.lift(pointer) } else { attempt.interrupt(pointer) }
+    }
+
+    // Choosing another tool does this, and leaves the chopstick in the soup.
+    if rng.chance(0.005) { attempt.clear_marks() }
+    attempt.tick()
+  }
+
+  expect circles(attempt) == units and attempt.moves() == moves and attempt.soup.presses.is_empty()
 }
