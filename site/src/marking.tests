@@ -2,7 +2,7 @@
 import test_tabs { css, role, wait }
 import ./looking {
   find_circle, find_large_circle, haloed, hold, open_page, pixel, point, score, shows_oil,
-  start_order, tally, tap, tap_at, units,
+  start_order, tally, tap, tap_at, tap_together, units,
 }
 import ./physics/plane { origin, vec }
 
@@ -84,6 +84,31 @@ test "in Banquet, the 9 and the 31 join past the 46, and Take back undoes that" 
     expect units(tab) == [9, 14, 22, 31, 38, 46] and score(tab) == "0 moves"
     expect haloed(tab).is_empty()
   }
+}
+
+test "in Three friends, holding the 20 still doesn't join it to the 10, but a drag does" {
+  set_time_limit(240s)
+  tab = open_page()
+  start_order(tab, "Three friends")
+  tap_together(tab, 10, 20)
+  tab.press("z")
+  point(tab, find_circle(tab, 20))
+  tab.pointer_down()
+  wait(5s)
+  tab.pointer_up()
+  wait(10s)
+  expect units(tab) == [10, 20, 30, 40, 50] and score(tab) == "0 moves"
+  from = find_circle(tab, 20)
+  way = (find_circle(tab, 10) - from).normalize_or_zero()
+  point(tab, from)
+  tab.pointer_down()
+  for step in 1..=10 {
+    point(tab, from + way * (6.0 * F64(step)))
+    wait(100ms)
+  }
+
+  wait(2s)
+  expect units(tab) == [30, 30, 40, 50] and score(tab) == "1 move"
 }
 
 test "choosing the knife lets a pair go, though choosing the chopstick again doesn't" {

@@ -5,7 +5,7 @@ import ../rules/moves { leads_to, moves_add_up }
 import ../rules/slick { oil_in }
 import ../soup/gliding { Glide }
 import ../soup/hand { Tool }
-import ../soup/soup { Soup }
+import ../soup/soup { Soup, is_down }
 import ./aiming { Stroke }
 import ./order { Order }
 import ./placing { Place, in_a_ring, oil_at, places_in, spread_out, still_bowl }
@@ -88,8 +88,13 @@ pub fn Attempt.tick(edit self) {
     }
   }
 
+  // Chopsticks that only rest cost no move, unless a tapped pair, a cut or a swirl is at work.
+  claim if is_only_rested_in(old @soup) and old @tapping.marks.size < 2 {
+    @moves() == old @moves() and oil_in(@soup.slick.drops) == oil_in(old @soup.slick.drops)
+  }
+
   // The bowl moves just as any other does, so it keeps the rules for joins and for oil in view.
-  claim identical(@soup, ticked(old @soup, old @tapping.glide()))
+  claim identical(@soup, ticked(old @soup, old @tapping.glide(@soup.is_rested_in())))
 
   proof moves_add_up(
     @order.starts,
@@ -99,7 +104,8 @@ pub fn Attempt.tick(edit self) {
     @soup.slick.moves,
   )
   before = Position { places: places_in(@soup.slick), moves: @moves() }
-  @soup.tick(glide: @tapping.glide())
+  is_rested_in = @soup.is_rested_in()
+  @soup.tick(glide: @tapping.glide(is_rested_in))
   proof moves_add_up(
     @order.starts,
     @soup.slick.as_poured,
@@ -112,10 +118,17 @@ pub fn Attempt.tick(edit self) {
     @moves() >= @order.par
   }
 
-  @tapping.tick(@soup.slick.drops)
+  @tapping.tick(@soup.slick.drops, is_rested_in)
   if @moves() > before.moves { @history.push(before) }
   for _, edit stroke in @strokes { stroke.follow(@soup) }
   if @served_in is none and @order.is_filled_by(@soup.slick.amounts()) { @served_in = @moves() }
+}
+
+spec fn is_only_rested_in(soup: Soup) -> Bool {
+  is_down(soup.hands, :chopstick)
+    and soup.cuts.is_empty()
+    and soup.swirl_ticks_left == 0
+    and every _, hand in soup.hands { hand.tool == :chopstick and hand.rests_at is not none }
 }
 
 fn ticked(take soup: Soup, glide: Glide?) -> Soup {
@@ -181,14 +194,19 @@ pub fn Attempt.dip(edit self, pointer: Int, tool: Tool, at: Vec) {
   if tool == :knife {
     @strokes[pointer] = Stroke(at)
   } else if not tool.adds_something() {
-    @soup.dip(pointer, tool, at)
+    @soup.dip(pointer, tool, at, may_rest: true)
   }
 }
 
 pub fn Attempt.aim(edit self, pointer: Int, at: Vec) {
   if edit @strokes.get(pointer) is some(stroke) { stroke.aim = at }
-  @tapping.aim(pointer, at)
+  was_resting = @is_resting(pointer)
   @soup.aim(pointer, at)
+  if was_resting and not @is_resting(pointer) { @tapping.start_drag(pointer) }
+}
+
+fn Attempt.is_resting(self, pointer: Int) -> Bool {
+  @soup.hands.get(pointer)?.is_resting() else false
 }
 
 pub fn Attempt.lift(edit self, pointer: Int) {

@@ -5,7 +5,7 @@ import ../physics/plane { Vec, heading, scatter }
 import ../rules/films { Pair }
 import ./attempt { Attempt }
 import ./order { Dish, chefs_choice }
-import ./playing { circle_of, circles, drag_and_hold, cut, marked, pass, tap, tap_at }
+import ./playing { circle_of, circles, drag_and_hold, cut, join, marked, pass, tap, tap_at }
 
 // Three friends, with the 10 and the 20 as close as Take back leaves them.
 fn close_friends() -> Attempt {
@@ -36,6 +36,47 @@ test "in Three friends, resting on the 20 doesn't join it to the 10, but a drag 
   way = (circle_of(attempt, 10).body.center - from).normalize_or_zero()
   drag_and_hold(edit attempt, from, from + way * 60.0, 60)
   expect circles(attempt) == [30, 30, 40, 50] and attempt.moves() == 1
+}
+
+test "a press that has once moved 20 presses on, though it comes back or has rested first" {
+  (stray, moves) = each((19.9, 0), (20.0, 1))
+  var attempt = close_friends()
+  at = circle_of(attempt, 20).body.center
+  attempt.dip(0, :chopstick, at)
+  pass(edit attempt, each(0, 120))
+  attempt.aim(0, at + heading(0.0) * stray)
+  attempt.aim(0, at)
+  pass(edit attempt, 180)
+  expect attempt.moves() == moves
+}
+
+// During a drag, the 10 could join a 20 that's rested on, which is README.md's limit.
+test "while one finger rests, another still joins two circles, by a drag or by taps" {
+  (rested_on, drags) = each((40, true), (50, true), (20, false), (40, false), (50, false))
+  var attempt = close_friends()
+  attempt.dip(1, :chopstick, circle_of(attempt, rested_on).body.center)
+  pass(edit attempt, 60)
+  if drags {
+    join(edit attempt, 30, 40)
+  } else {
+    tap(edit attempt, 30)
+    tap(edit attempt, 40)
+    pass(edit attempt, 300)
+  }
+
+  expect circles(attempt) == [10, 20, 50, 70]
+}
+
+test "a pair that a press lets go is eased apart, even if that press then drags" {
+  var attempt = Attempt(Dish.company.order())
+  tap(edit attempt, 20)
+  tap(edit attempt, 30)
+  while attempt.soup.slick.films.loss(Pair(0, 1)) < 24 { attempt.tick() }
+  attempt.dip(0, :chopstick, heading(1.5) * 300.0)
+  pass(edit attempt, 20)
+  attempt.aim(0, heading(1.5) * 330.0)
+  pass(edit attempt, 300)
+  expect circles(attempt) == [20, 30]
 }
 
 test "in Company, a long press calls off a pair that has met, and two more taps serve it" {

@@ -1,14 +1,14 @@
 // The chopstick's taps in an order. One marks a circle, and a second sends the two gliding
 // together. The chopstick is in the soup all the while, since any press may turn out to be a drag.
-import ../physics/plane { Vec, distance }
+// Until one does, the circles are kept apart.
+import ../physics/plane { Vec }
 import ../physics/ring
 import ../rules/films { DropId, Pair }
 import ../rules/slick { Drop, Oil }
 import ../soup/gliding { Glide, ticks_to_let_go, ticks_to_settle }
 
-// A tap lasts under a third of a second, and moves less than this.
-const ticks_to_drag = 20
-const distance_to_drag = 20.0
+// A tap only rests in the soup, and for under a third of a second.
+const ticks_to_hold = 20
 
 // A tap picks a circle from this far outside its edge. Edges are polygons, so gaps that differ by
 // less than a hair are a tie.
@@ -27,7 +27,7 @@ pub fn Mark.is_among(self, drops: [Drop]) -> Bool { drops.any(drop => @is_on(dro
 
 // A press that may yet be a tap. It goes by what was there as it came down, which is what the
 // player saw. One that came down during a glide is spent, and marks nothing.
-data Tap { start: Vec, pick: Mark?, is_spent: Bool, age: Int = 0 }
+data Tap { pick: Mark?, is_spent: Bool, age: Int = 0 }
 
 pub type Tapping {
   pub readonly marks: List<Mark> = [],
@@ -35,6 +35,8 @@ pub type Tapping {
   taps: Map<Int, Tap> = Map(),
   ticks_gliding: Int = 0,
   settling_ticks_left: Int = 0,
+  // A pair that a press has let go is eased apart for this long, even if that press drags.
+  easing_ticks_left: Int = 0,
 }
   // No more than two circles are marked, and none is paired with itself.
   claim @marks.size <= 2
@@ -46,37 +48,39 @@ pub fn Tapping.new() -> Tapping { Tapping {} }
 
 fn Tapping.is_gliding(self) -> Bool { @marks.size == 2 }
 
-pub fn Tapping.glide(self) -> Glide? {
+pub fn Tapping.glide(self, is_rested_in: Bool) -> Glide? {
   // Just the two marked circles glide.
   claim (result is some(:closing(_, _))) == (@marks.size == 2)
   claim if result is some(:closing(pair, _)) {
     every mark in @marks { pair.has(mark.id) }
   }
 
+  claim if is_rested_in { result is not none }
+
   if @is_gliding() {
     return :closing(Pair(@marks[0].id, @marks[1].id), @ticks_gliding)
   }
 
-  if @settling_ticks_left > 0 { Glide.settling } else { none }
+  is_settling = is_rested_in or @settling_ticks_left > 0 or @easing_ticks_left > 0
+  if is_settling { Glide.settling } else { none }
 }
 
 // A press on one of a gliding pair calls it off at once, since it would however it ended.
 pub fn Tapping.press(edit self, pointer: Int, at: Vec, drops: [Drop]) {
   pick = circle_near(at, drops)
-  @taps[pointer] = Tap { start: at, pick, is_spent: @is_gliding() }
+  @taps[pointer] = Tap { pick, is_spent: @is_gliding() }
   if @is_gliding() and pick is some(mark) and @marks.has(mark) { @unmark() }
 }
 
-pub fn Tapping.aim(edit self, pointer: Int, at: Vec) {
-  tap = @taps.get(pointer) else return
-  if distance(tap.start, at) >= distance_to_drag { @rule_out(pointer) }
+// A drag may be pressing two circles together, so they aren't kept apart any longer.
+pub fn Tapping.start_drag(edit self, pointer: Int) {
+  @rule_out(pointer)
+  @settling_ticks_left = 0
 }
 
 pub fn Tapping.release(edit self, pointer: Int, drops: [Drop]) {
   tap = @taps.swap_remove(pointer) else return
-
-  // The chopstick may have drawn a neighbor up against its circle, and a tap mustn't join those.
-  @settling_ticks_left = max(@settling_ticks_left, ticks_to_let_go)
+  @let_go()
   if tap.is_spent { return }
   if tap.pick is some(mark) {
     if not mark.is_among(drops) { return }
@@ -90,13 +94,11 @@ pub fn Tapping.release(edit self, pointer: Int, drops: [Drop]) {
   }
 }
 
-// This pointer's press isn't a tap after all. It may be pressing two circles together, so they
-// aren't kept apart for any longer than it takes to let a pair go.
+// This pointer's press isn't a tap after all.
 pub fn Tapping.rule_out(edit self, pointer: Int) {
   if @taps.swap_remove(pointer) is none { return }
-  was_gliding = @is_gliding()
+  if @is_gliding() { @easing_ticks_left = ticks_to_let_go }
   @unmark()
-  @settling_ticks_left = if was_gliding { ticks_to_let_go } else { 0 }
 }
 
 // A press that's still down then marks nothing either.
@@ -106,13 +108,15 @@ pub fn Tapping.clear(edit self) {
 }
 
 // `drops` are as the soup's tick has left them.
-pub fn Tapping.tick(edit self, drops: [Drop]) {
+pub fn Tapping.tick(edit self, drops: [Drop], was_rested_in: Bool) {
   claim @marks.is_empty() or identical(@marks, old @marks)
   claim every mark in @marks {
     any drop in drops { drop.id == mark.id and drop.oil == mark.oil }
   }
 
+  if was_rested_in { @let_go() }
   if @settling_ticks_left > 0 { @settling_ticks_left -= 1 }
+  if @easing_ticks_left > 0 { @easing_ticks_left -= 1 }
   if not @marks.all(mark => mark.is_among(drops)) or @ticks_gliding + 1 == ticks_to_give_up {
     @unmark()
   } else if @is_gliding() {
@@ -121,8 +125,14 @@ pub fn Tapping.tick(edit self, drops: [Drop]) {
 
   for _, edit tap in @taps { tap.age += 1 }
   for pointer, tap in copy @taps {
-    if tap.age >= ticks_to_drag { @rule_out(pointer) }
+    if tap.age >= ticks_to_hold { @rule_out(pointer) }
   }
+}
+
+// The chopstick may have drawn a neighbor up against its circle, and those mustn't join as it
+// lifts.
+fn Tapping.let_go(edit self) {
+  @settling_ticks_left = max(@settling_ticks_left, ticks_to_let_go)
 }
 
 fn Tapping.unmark(edit self) {

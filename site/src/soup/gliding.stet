@@ -33,7 +33,8 @@ const rounds = 8
 pub const ticks_to_settle = 120
 pub const ticks_to_let_go = 30
 
-// `age` is in ticks. While a glide is settling, it only keeps every drop apart.
+// `age` is in ticks. While a glide is settling, it only keeps every drop apart, and that's also
+// how an order's bowl is while chopsticks rest in it.
 pub type Glide = closing(pair: Pair, age: Int) | settling
 
 pub fn carry(glide: Glide, slick: Slick, edit rings: [List<Node>]) {

@@ -17,6 +17,9 @@ pub fn Tool.adds_something(self) -> Bool { self is :oil | :scallion | :sesame }
 // The share of a hand's course that it keeps from one tick to the next.
 const course_memory = 0.9
 
+// A chopstick that rests starts to drag once its pointer is this far from where it came down.
+const distance_to_drag = 20.0
+
 // The drop that clings to a chopstick, and where the tip is from the drop's center.
 pub data Hold { drop: DropId, offset: Vec }
 
@@ -31,6 +34,8 @@ pub data Hand {
   // How many ticks it has been down for.
   age: Int = 0,
   hold: Hold? = none,
+  // In an order, where a chopstick came down, for as long as it only rests there.
+  rests_at: Vec? = none,
   // Where a knife went into each drop that it's now inside, measured from the drop's center.
   entries: Map<DropId, Vec> = Map(),
   // A hand that has been let go finishes its stroke, so that one too quick for a frame still
@@ -39,6 +44,13 @@ pub data Hand {
 }
 
 pub fn Hand.new(tool: Tool, at: Vec) -> Hand { Hand { tool, tip: in_bowl(at), aim: at } }
+
+pub fn Hand.is_resting(self) -> Bool { @rests_at is not none }
+
+pub fn Hand.aim_at(edit self, at: Vec) {
+  @aim = at
+  if @rests_at is some(start) and distance(start, at) >= distance_to_drag { @rests_at = none }
+}
 
 pub fn Hand.move(edit self) {
   step = limited(in_bowl(@aim) - @tip, @tool.top_speed * tick_seconds)

@@ -5,7 +5,7 @@ import ../physics/garnish { Kind, Piece, have_same_kinds }
 import ../physics/plane { Vec, bowl_radius, scatter, tick_seconds }
 import ../physics/tension
 import ../rules/films { Films, Pair }
-import ../rules/slick { Slick, has_both, has_drop, in_view, keeps_every_drop }
+import ../rules/slick { Slick, has_both, has_drop, in_view, keeps_every_drop, oil_in }
 import ./bracing
 import ./crowding { Press }
 import ./cutting { Cut }
@@ -81,10 +81,11 @@ pub fn Soup.nudge(edit self) {
 
 pub fn Soup.swirl(edit self) { @swirl_ticks_left = ticks_per_swirl }
 
-pub fn Soup.dip(edit self, pointer: Int, tool: Tool, at: Vec) {
+pub fn Soup.dip(edit self, pointer: Int, tool: Tool, at: Vec, may_rest: Bool = false) {
   claim if has_only_chopsticks(old self) and tool == :chopstick { has_only_chopsticks(self) }
 
   var hand = Hand(tool, at)
+  if may_rest and tool == :chopstick { hand.rests_at = at }
   towing.catch_drop(edit hand, @slick.drops)
   @hands[pointer] = hand
 }
@@ -92,13 +93,18 @@ pub fn Soup.dip(edit self, pointer: Int, tool: Tool, at: Vec) {
 pub fn Soup.aim(edit self, pointer: Int, at: Vec) {
   claim if has_only_chopsticks(old self) { has_only_chopsticks(self) }
 
-  if edit @hands.get(pointer) is some(hand) and not hand.is_lifting { hand.aim = at }
+  if edit @hands.get(pointer) is some(hand) and not hand.is_lifting { hand.aim_at(at) }
 }
 
 pub fn Soup.lift(edit self, pointer: Int) {
   claim if has_only_chopsticks(old self) { has_only_chopsticks(self) }
 
   if edit @hands.get(pointer) is some(hand) { hand.is_lifting = true }
+}
+
+// Whether there's a tool in the soup, and every one that's there is a resting chopstick.
+pub fn Soup.is_rested_in(self) -> Bool {
+  @hands.size > 0 and @hands.all((_, hand) => hand.tool == :chopstick and hand.is_resting())
 }
 
 pub fn Soup.without_hands(self) -> Soup { Soup { ..self, hands: Map() } }
@@ -162,6 +168,11 @@ pub fn Soup.tick(edit self, glide: Glide? = none) {
   // So in a bowl that only chopsticks have touched, the number of circles never rises.
   claim if has_only_chopsticks(old self) {
     has_only_chopsticks(self) and @slick.drops.size <= old @slick.drops.size
+  }
+
+  // No move is made while drops are kept apart.
+  claim if glide is some(:settling) and not @may_tear and not is_down(old @hands, :oil) {
+    @slick.moves == old @slick.moves and oil_in(@slick.drops) == oil_in(old @slick.drops)
   }
 
   // No piece is lost or changes its kind, and a new one comes only from its own tool.
@@ -250,7 +261,9 @@ fn Soup.move_hands(edit self) {
 
   for _, edit hand in @hands {
     hand.move()
-    if hand.tool.grip > 0.0 {
+
+    // A tremble's eddies would outlast the press, and could push two drops together afterwards.
+    if hand.tool.grip > 0.0 and not hand.is_resting() {
       @broth.stir(hand.tip, hand.velocity, hand.tool.wake, hand.tool.grip)
     }
 
@@ -287,6 +300,7 @@ fn Soup.move_oil(edit self, glide: Glide?) {
   claim @slick.moves == old @slick.moves
   claim every i, drop in old @slick.drops { @slick.drops[i].oil == drop.oil }
   claim every press in @presses { has_both(old @slick.drops, press.pair) }
+  claim if glide is some(:settling) and not @may_tear { @presses.is_empty() }
 
   var rings = drift.carried(@slick.drops, @broth)
   for _, hand in @hands { towing.tow(hand, @slick, edit rings) }
@@ -294,6 +308,9 @@ fn Soup.move_oil(edit self, glide: Glide?) {
   cutting.advance(edit @cuts, @slick, edit rings)
   @presses = crowding.jostle(@slick.drops, edit rings)
   if not @may_tear { bracing.brace(@slick.drops, @presses, edit rings) }
+
+  // Drops that are being kept apart may brush in a crowd, but that isn't pressing.
+  if not @may_tear and glide is some(:settling) { @presses = [] }
   @slick.press(@presses.map(press => press.pair))
   for at, nodes in take rings {
     moved = tension.advance(nodes, @slick.drops[at].oil)
