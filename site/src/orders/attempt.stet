@@ -141,6 +141,13 @@ pub fn Attempt.can_take_back(self) -> Bool { @served_in is none and not @history
 // The circles were being pressed or pinched, and would only make the same move again. So they're
 // set out afresh, round and apart, in a bowl that has no tools, cuts or currents.
 pub fn Attempt.take_back(edit self) {
+  // Calling off a pair or a cut costs no move that has been made.
+  claim if old @tapping.marks.size == 2 or not old @soup.cuts.is_empty() {
+    oil_in(@soup.slick.drops) == oil_in(old @soup.slick.drops)
+      and @moves() == old @moves()
+      and identical(@history, old @history)
+  }
+
   claim if old @can_take_back() {
     last = old (@history[@history.size - 1])
     oil_in(@soup.slick.drops) == oil_at(last.places)
