@@ -21,7 +21,7 @@ Pick a tool, and drag in the bowl with a mouse or with several fingers.
 | 4 | Oil | Swells the circle under it at once, or drizzles new ones. |
 | 5, 6 | Scallion, Sesame | Each kind rafts with its own, shuns the other, and ends up at the rim. |
 
-S swirls the bowl, Z takes back a move in an order, and ? shows the help. The bowl opens no context menu. Without a pointer, tab to the bowl, move with the arrow keys and hold Space. The card of house specials has five things to try for. Its stamps are kept in your browser, but a reload loses the bowl.
+S swirls the bowl, Z takes back or calls off a move in an order, and ? shows the help. The bowl opens no context menu. Without a pointer, tab to the bowl, move with the arrow keys and hold Space. The card of house specials has five things to try for. Its stamps are kept in your browser, but a reload loses the bowl.
 
 The smallest window is 320 by 256. From there up, your bowl and an order's are at least 200 pixels wide and fit whole in the window. You may have to scroll down to the tools and the card, but never sideways. A window that's under 568 wide, and wider than it's tall, leaves out the title.
 
@@ -59,7 +59,8 @@ A move is one join or one parting, whatever caused it, so it counts if a current
 - **A resting chopstick joins nothing,** however long it's held, nor as it's lifted. A press rests until it has moved 20 from where it came down. Until then it holds its circle, but stirs no broth. From then on it's a drag, which tows and presses even if it holds still. The limit: while a spoon, a cut, a swirl or another finger's drag is at work, circles may join, even the one that's rested on.
 - **Taps join nothing else.** Other circles are kept from pressing together while a pair glides and for two seconds afterwards, and while chopsticks only rest or tap and for half a second afterwards. A drag ends that, though a pair that it interrupts is still eased apart. While a spoon is down, a cut is being made or a swirl is working up, a pair waits and nothing is kept apart. These times are the soup's, so they stretch on a machine that draws under 20 frames a second.
 - **The knife aims.** Dragging lays a straight line, and stirs nothing. Each circle that it runs right through shows its two shares, and letting go cuts it into exactly the shares last shown. A single unit, or a circle that's already being cut, shows none. If a circle joins or tears first, its cut is dropped, though once it's being pinched it holds together until the cut is made. A stroke that's interrupted, as by leaving the window, cuts nothing. Arrows and Space aim too, and there an arrow starts slowly, so that a tap moves the line by very little.
-- **Take back** (Z) undoes the last move and its count, right back to the start. Moves from one tick go back together. The circles return round and apart, about where they were. Tools are lifted, cuts under way are dropped, currents stop and films are full.
+- **Take back** (Z) undoes the last move and its count, right back to the start. Moves from one tick go back together. The circles return round and apart, about where they were. Tools are lifted, currents stop and films are full.
+- **While a pair is gliding or a cut is being made,** Take back calls off all that's under way instead, and keeps every move already made. It's on then even at 0 moves, and sets the bowl out in the same way. A pair that's waiting to glide counts, but one halo doesn't, and nor does a drag or a knife that's only being aimed.
 - **An order is served** when a tick ends with exactly the wanted circles. Its count and its card are then final, though you can still stir the bowl. Take back is off, and the card offers the next order. After Banquet or a Chef's choice, that's a new Chef's choice.
 - **The menu** stamps each house order with your fewest moves, in gold at par, and counts the Chef's choices that you've served. One that's started again and served again counts once. These are kept in your browser, but a reload loses an order that's under way.
 - **Your own bowl** waits, unmoving, until you press Back to my bowl. Starting an order lifts any tool that's in it, and an Undo on offer lapses. Orders earn no specials.
@@ -140,9 +141,9 @@ All the proofs stop at the same places:
 - Proved: a tick serves the order exactly when it ends with the wanted circles, and later ticks leave the count alone. No joins and partings can fill an order in fewer moves than par, and it's never served with a lower count, even after Take back.
 - Only tested: that nothing but a tick serves an order, that the count is of the very moves you made, and that par can be reached. Par is compared with a search of every move in small bowls.
 
-**Take back undoes the last move.**
+**Take back calls off what's under way, or else undoes the last move.**
 
-- Proved: it brings back the units and the count that were last noted, with no tools down, no cuts under way and full films.
+- Proved: while a pair is marked or a cut is being made, it leaves the units, the count and the moves that can be taken back as they were. Otherwise it brings back the units and the count that were last noted. Either way there are then no marks, no tools down, no cuts under way and full films. It's on just when the order isn't served and there's something to call off or undo, and while it's off, it only clears the marks.
 - Only tested: that they're noted before each move, that the circles return about where they were, and that they then make no move by themselves.
 
 **An aimed cut gives exactly its shares.**

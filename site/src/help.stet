@@ -40,7 +40,10 @@ pub view Help(on.close) {
       "With the chopstick, tap a circle to give it a halo, and tap a second to have the two glide together and join. Tap a marked circle again to call that off. Dragging still tows."
     </p>
     <p>
-      "In an order, the knife aims. Drag a line right through a circle to see its two shares, and let go to cut just those. A longer line is easier to adjust. Take back, or Z, undoes a move."
+      "In an order, the knife aims. Drag a line right through a circle to see its two shares, and let go to cut just those. A longer line is easier to adjust."
+    </p>
+    <p>
+      "Take back, or Z, undoes a move. While a pair is gliding or a cut is being made, it calls that off instead, and keeps every move that you've already made."
     </p>
     <h3>"Keys"</h3>
     <p>

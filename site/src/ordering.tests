@@ -1,8 +1,8 @@
 // Orders, as they're played on the page.
 import test_tabs { BrowserTab, becomes_true, css, wait }
 import ./looking {
-  cut, find_circle, hold, lay_line, pixel, places_of, shares, numbers, open_page, point,
-  press_together, score, shows_oil, start_order, tally, tap_together, units,
+  cut, find_circle, haloed, hold, lay_line, pixel, places_of, shares, numbers, open_page, point,
+  press_together, score, shows_oil, start_order, tally, tap, tap_together, units,
 }
 import ./physics/plane { origin, vec }
 
@@ -88,6 +88,47 @@ test "in Three friends, the card ticks off circles, and Z or its button takes ba
   expect numbers(tab, ".ticked") == [50, 50]
   press_together(tab, 20, 30)
   expect score(tab) == "Served in 2 moves"
+}
+
+test "in Three friends, Z calls off a wrong pair or cut, and keeps the good join" {
+  set_time_limit(240s)
+  tab = open_page()
+  start_order(tab, "Three friends")
+  tap_together(tab, 10, 40)
+  if each(true, false) {
+    tap(tab, 20)
+    tap(tab, 50)
+    wait(200ms)
+    expect haloed(tab) == [20, 50]
+  } else {
+    middle = find_circle(tab, 30)
+    lay_line(tab, middle - vec(50.0, 0.0), middle + vec(50.0, 0.0))
+    expect shares(tab).sum() == 30
+    tab.pointer_up()
+    wait(100ms)
+  }
+
+  tab.press("z")
+  expect haloed(tab).is_empty()
+  wait(10s)
+  expect units(tab) == [20, 30, 50, 50] and score(tab) == "1 move"
+  tab.press("z")
+  expect units(tab) == [10, 20, 30, 40, 50] and score(tab) == "0 moves"
+}
+
+test "in Halves, Take back is on during the first cut, and calls it off" {
+  set_time_limit(240s)
+  tab = open_page()
+  start_order(tab, "Halves")
+  lay_line(tab, vec(-100.0, -11.6), vec(100.0, -11.6))
+  expect shares(tab) == [20, 40] and tab.is_disabled("Take back")
+  tab.pointer_up()
+  wait(100ms)
+  tab.click("Take back")
+  wait(10s)
+  expect units(tab) == [60] and score(tab) == "0 moves" and tab.is_disabled("Take back")
+  cut(tab, 60, 30)
+  expect score(tab) == "Served in 1 move"
 }
 
 test "Chef's choice is drawn anew each time, but not by Start again" {
@@ -320,6 +361,7 @@ test "the help explains orders, and lists just the keys that work in one" {
   start_order(tab, "Halves")
   tab.press("?")
   expect tab.has_text(css(".help"), "par is the fewest") and tab.is_visible("Take back a move")
+  expect tab.has_text(css(".help"), "it calls that off instead, and keeps every move")
   expect tab.has_text(css(".help .shortcuts"), "Spoon")
     and not tab.has_text(css(".help .shortcuts"), "Sesame")
 }

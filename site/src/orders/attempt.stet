@@ -12,7 +12,7 @@ import ./placing { Place, in_a_ring, oil_at, places_in, spread_out, still_bowl }
 import ./stamps { Serving }
 import ./tapping { Tapping }
 
-// How things stood just before a tick that made a move.
+// Where the circles are, and how many moves have led to them.
 type Position { places: List<Place>, moves: Int }
 
 pub type Attempt {
@@ -25,6 +25,7 @@ pub type Attempt {
   pub readonly served_in: Int? = none,
   // The moves that still stood after the last Take back. The soup counts those since.
   earlier_moves: Int = 0,
+  // How things stood just before each tick that made a move.
   history: List<Position> = [],
   was_served_before: Bool = false,
 }
@@ -60,6 +61,10 @@ pub fn Attempt.ticked_off(self) -> List<Bool> {
 
 pub fn Attempt.serving(self) -> Serving? {
   Serving { dish: @order.dish, moves: try @served_in, is_repeat: @was_served_before }
+}
+
+fn Attempt.position(self) -> Position {
+  Position { places: places_in(@soup.slick), moves: @moves() }
 }
 
 pub fn Attempt.tick(edit self) {
@@ -103,7 +108,7 @@ pub fn Attempt.tick(edit self) {
     @earlier_moves,
     @soup.slick.moves,
   )
-  before = Position { places: places_in(@soup.slick), moves: @moves() }
+  before = @position()
   is_rested_in = @soup.is_rested_in()
   @soup.tick(glide: @tapping.glide(is_rested_in))
   proof moves_add_up(
@@ -136,10 +141,19 @@ fn ticked(take soup: Soup, glide: Glide?) -> Soup {
   soup
 }
 
-pub fn Attempt.can_take_back(self) -> Bool { @served_in is none and not @history.is_empty() }
+fn Attempt.is_making_move(self) -> Bool { @tapping.is_gliding() or not @soup.cuts.is_empty() }
 
-// The circles were being pressed or pinched, and would only make the same move again. So they're
-// set out afresh, round and apart, in a bowl that has no tools, cuts or currents.
+pub fn Attempt.can_take_back(self) -> Bool {
+  claim result
+    == (@served_in is none
+      and (@history.size > 0 or @tapping.marks.size == 2 or @soup.cuts.size > 0))
+
+  @served_in is none and (@is_making_move() or not @history.is_empty())
+}
+
+// Calls off the moves that are under way, or else undoes the last. The circles were being pressed
+// or pinched, and would only make the same move again. So they're set out afresh, round and apart,
+// in a bowl that has no tools, cuts or currents.
 pub fn Attempt.take_back(edit self) {
   // Calling off a pair or a cut costs no move that has been made.
   claim if old @tapping.marks.size == 2 or not old @soup.cuts.is_empty() {
@@ -148,15 +162,14 @@ pub fn Attempt.take_back(edit self) {
       and identical(@history, old @history)
   }
 
-  claim if old @can_take_back() {
+  claim if old @can_take_back() and not old @is_making_move() {
     last = old (@history[@history.size - 1])
     oil_in(@soup.slick.drops) == oil_at(last.places)
       and @moves() == last.moves
       and @history.size == old @history.size - 1
-  } else {
-    identical(self, Attempt { ..old self, tapping: @tapping })
   }
 
+  claim old @can_take_back() or identical(self, Attempt { ..old self, tapping: @tapping })
   claim @tapping.marks.is_empty()
 
   claim if old @can_take_back() {
@@ -166,9 +179,10 @@ pub fn Attempt.take_back(edit self) {
       and every pair: Pair { @soup.slick.films.loss(pair) == 0 }
   }
 
+  calls_off = @is_making_move()
   @clear_marks()
   if @served_in is not none { return }
-  last = @history.pop() else return
+  last = if calls_off { @position() } else { @history.pop() else return }
   var soup = still_bowl(spread_out(last.places))
   soup.specks = @soup.specks
   @soup = soup

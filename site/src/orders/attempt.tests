@@ -180,19 +180,20 @@ test "moves from one tick go back together, and those made after a Take back cou
 }
 
 test "Take back lifts the tools, drops the cuts under way and stops a swirl" {
+  (cuts, left) = each((0, [9, 14, 22, 31, 38, 46].list()), (1, [9, 12, 14, 22, 31, 34, 38].list()))
   var attempt = Attempt(Dish.banquet.order())
   cut(edit attempt, 46, 12)
   aim_for(edit attempt, 38, 10)
-  attempt.lift(0)
+  if cuts == 1 { attempt.lift(0) }
   lay_line(edit attempt, vec(-400.0, 0.0), origin)
   attempt.dip(1, :spoon, origin)
   attempt.swirl()
   attempt.tick()
-  expect attempt.soup.cuts.size == 1 and shares_shown(attempt).size == 1
+  expect attempt.soup.cuts.size == cuts and shares_shown(attempt).size == 1
   attempt.take_back()
   attempt.aim(1, vec(200.0, 0.0))
   attempt.lift(0)
   pass(edit attempt, 120)
-  expect circles(attempt) == [9, 14, 22, 31, 38, 46] and attempt.soup.hands.size == 0
+  expect circles(attempt) == left and attempt.soup.hands.size == 0
   expect attempt.soup.slick.drops.all(drop => drop.body.velocity.length() < 0.1)
 }

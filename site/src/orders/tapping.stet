@@ -46,7 +46,7 @@ pub type Tapping {
 
 pub fn Tapping.new() -> Tapping { Tapping {} }
 
-fn Tapping.is_gliding(self) -> Bool { @marks.size == 2 }
+pub fn Tapping.is_gliding(self) -> Bool { @marks.size == 2 }
 
 pub fn Tapping.glide(self, is_rested_in: Bool) -> Glide? {
   // Just the two marked circles glide.
