@@ -179,6 +179,13 @@ pub fn Attempt.take_back(edit self) {
       and every pair: Pair { @soup.slick.films.loss(pair) == 0 }
   }
 
+  proof moves_add_up(
+    @order.starts,
+    @soup.slick.as_poured,
+    oil_in(@soup.slick.drops),
+    @earlier_moves,
+    @soup.slick.moves,
+  )
   calls_off = @is_making_move()
   @clear_marks()
   if @served_in is not none { return }
