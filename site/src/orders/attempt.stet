@@ -155,14 +155,16 @@ pub fn Attempt.can_take_back(self) -> Bool {
 // or pinched, and would only make the same move again. So they're set out afresh, round and apart,
 // in a bowl that has no tools, cuts or currents.
 pub fn Attempt.take_back(edit self) {
+  spec is_under_way = old @tapping.marks.size == 2 or not old @soup.cuts.is_empty()
+
   // Calling off a pair or a cut costs no move that has been made.
-  claim if old @tapping.marks.size == 2 or not old @soup.cuts.is_empty() {
+  claim if is_under_way {
     oil_in(@soup.slick.drops) == oil_in(old @soup.slick.drops)
       and @moves() == old @moves()
       and identical(@history, old @history)
   }
 
-  claim if old @can_take_back() and not old @is_making_move() {
+  claim if old @can_take_back() and not is_under_way {
     last = old (@history[@history.size - 1])
     oil_in(@soup.slick.drops) == oil_at(last.places)
       and @moves() == last.moves
