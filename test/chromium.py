@@ -116,7 +116,9 @@ class Tab:
 
     def tap(self, units):
         x, y = self.find_circle(units)
-        self.mouse("Pressed", x, y)
+        # This doesn't wait for an answer, so that the press is a tap on a busy machine too.
+        press = dict(type="mousePressed", x=x, y=y, button="left", clickCount=1)
+        self.post("Input.dispatchMouseEvent", press, self.session)
         self.mouse("Released", x, y)
         self.wait_for_frames()
 
