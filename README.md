@@ -56,7 +56,7 @@ A move is one join or one parting, whatever caused it, so it counts if a current
 - **The chopstick taps,** as well as dragging. A tap is a press of under a third of a second that moves less than 20, by mouse, finger or Space. It picks the circle that's under it as it comes down, or else the nearest within 30 of its edge, the smaller if two are within 1 of a tie. The first tap marks a circle with a halo, and tapping that again, or the broth, clears it.
 - **Tap a second circle,** and the two glide together and become one, which is one move. On still broth with up to ten circles lying apart, that takes three seconds at most, or five if others are in the way. Those may be nudged, but don't join. Both stay marked meanwhile. Tapping either calls it off as soon as you press, and other taps pick nothing. A pair that hasn't joined after eight seconds is let go.
 - **Marks clear,** and a pair is let go, on a press that isn't a tap, another tool, Swirl, Take back, Start again or leaving the order, or if a marked circle parts or joins a third. Z clears them even when there's no move to take back. Nothing is ever marked in your own bowl.
-- **A resting chopstick joins nothing,** however long it's held, nor as it's lifted. A press rests until it has moved 20 from where it came down. Until then it holds its circle, but stirs no broth. From then on it's a drag, which tows and presses even if it holds still. The limit: while a spoon, a cut, a swirl or another finger's drag is at work, circles may join, even the one that's rested on.
+- **A resting chopstick joins nothing,** however long it's held, nor as it's lifted. A press rests until it has moved 20 from where it came down. Until then it holds its circle, but stirs no broth. From then on it's a drag, which tows and presses even if it holds still. The limit: while a spoon, a cut, a swirl or another finger's drag is at work, circles may join, even the one that's rested on. And a current that was already running can join circles once the chopstick has left.
 - **Taps join nothing else.** Other circles are kept from pressing together while a pair glides and for two seconds afterwards, and while chopsticks only rest or tap and for half a second afterwards. A drag ends that, though a pair that it interrupts is still eased apart. While a spoon is down, a cut is being made or a swirl is working up, a pair waits and nothing is kept apart. These times are the soup's, so they stretch on a machine that draws under 20 frames a second.
 - **The knife aims.** Dragging lays a straight line, and stirs nothing. Each circle that it runs right through shows its two shares, and letting go cuts it into exactly the shares last shown. A single unit, or a circle that's already being cut, shows none. If a circle joins or tears first, its cut is dropped, though once it's being pinched it holds together until the cut is made. A stroke that's interrupted, as by leaving the window, cuts nothing. Arrows and Space aim too, and there an arrow starts slowly, so that a tap moves the line by very little.
 - **Take back** (Z) undoes the last move and its count, right back to the start. Moves from one tick go back together. The circles return round and apart, about where they were. Tools are lifted, currents stop and films are full.
@@ -177,7 +177,7 @@ All the proofs stop at the same places:
 
 ### Everything else
 
-The rest is only tested: that circles pull themselves round, quiver and pinch apart, the currents, how garnishes raft, what each special counts, and that each can be reached. Some tests have up to ten hands play at random at the same time.
+The rest is only tested: that circles pull themselves round, quiver and pinch apart, the currents, how garnishes raft, what each special counts, that each can be reached, how the page fits each window, that it outlasts a graphics reset, and how it reads in high contrast. Those last two were forced through Chromium's DevTools. Some tests have up to ten hands play at random at the same time.
 
 ## The code
 
