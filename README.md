@@ -43,7 +43,9 @@ A garnish is at the rim if it touches the wall, or is in a raft of its own kind 
 
 In a fresh bowl that's left alone, even after more pinches, every garnish reaches the rim within three minutes. Once the broth is calm, pieces have about ten seconds to form rafts before they drift outward. One that's held up wades through, over the oil if there's no way round. A raft can shed a piece as it settles, and that piece finds its own way back.
 
-A bowl can be too crowded for that once circles lie within a ring's width of the wall, since a few pieces may then be held behind them, wedged between them or left on top of the oil.
+A bowl can be too crowded for that once circles lie within a ring's width of the wall, since pieces may then be held behind them, wedged between them or left on top of the oil. A full bowl can hold back dozens: in eight that were tried, from 12 to 49 of the 300 pieces hadn't reached the rim after three minutes.
+
+A held Z repeats, so it takes back move after move. With forced colors, the menu's gold stamp looks like any other.
 
 ## Orders
 
