@@ -48,6 +48,27 @@ test "a swirl gathers the oil, and a fresh bowl starts over unless that's undone
   expect tally(tab) == gathered
 }
 
+test "Z does nothing in my own bowl, and Fresh bowl's Undo lapses" {
+  set_time_limit(240s)
+  tab = open_page()
+  tab.click("Oil")
+  point(tab, origin)
+  tab.pointer_down()
+  wait(1s)
+  tab.pointer_up()
+  wait(100ms)
+  total = tally(tab)[1]
+  tab.press("z")
+  wait(100ms)
+  expect total > 900 and tally(tab)[1] == total
+  tab.click("Fresh bowl")
+  tab.hover(css("h1"))
+  wait(5s)
+  expect tab.is_visible("Undo")
+  wait(3s)
+  expect not tab.is_visible("Undo") and tally(tab) == [48, 900, 190]
+}
+
 // No claim stops a handler from putting back an earlier copy of the whole sitting. So there's a
 // drip before each control is used, and every such copy has less oil.
 test "no button but Fresh bowl changes the oil, and nor does a key or a tap" {
@@ -143,6 +164,13 @@ test "the card writes a full bowl's 2,400 with its comma" {
   largest = tally(tab)[2]
   expect largest >= 1000
   expect tab.texts(css(".so-far"))[0] == "{largest / 1000},{(largest % 1000).zero_pad(3)}/2,400"
+
+  // The hint says why the pouring has stopped, until there's room again.
+  expect tab.texts(css(".hint")) == ["That's all the oil that the bowl can hold."]
+  tab.pointer_up()
+  tab.click("Fresh bowl")
+  expect tab.texts(css(".hint"))
+    == ["Hold still to swell one circle, or move along to drizzle a string of them."]
 }
 
 test "a bowl that was cleared away in the middle of a pour doesn't go on pouring after Undo" {

@@ -54,6 +54,14 @@ test "on a phone and a laptop, the bowls take all the room that there is for the
   expect tab.bounding_box(css("canvas")).width >= least
 }
 
+test "in a short, wide window, the bowl stays at the top" {
+  set_time_limit(240s)
+  tab = open_page()
+  tab.resize(1280, 400)
+  bowl = tab.bounding_box(css("canvas"))
+  expect bowl.width == 352.0 and bowl.y == 24.0
+}
+
 // Small sizes are tried most closely, since that's where the layouts change and room runs out.
 test "every window from 320 by 256 up shows a whole bowl of 200, and nothing sticks out sideways" {
   set_time_limit(10m)

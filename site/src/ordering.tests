@@ -47,6 +47,31 @@ test "Company turns off the tools that add, and a join earns its gold stamp but 
   }
 }
 
+test "an order keeps the chosen tool unless it's one that adds, and my bowl keeps the order's" {
+  set_time_limit(240s)
+  tab = open_page()
+  for (chosen, kept) in [("Spoon", "Spoon"), ("Sesame", "Chopstick")] {
+    tab.click(chosen)
+    start_order(tab, "Halves")
+    expect tab.texts(css(".tools [aria-pressed=true]")) == [kept]
+    tab.click("Back to my bowl")
+    expect tab.texts(css(".tools [aria-pressed=true]")) == [kept]
+  }
+}
+
+test "in Fair shares, a join and a cut serve it at par, for a gold 2" {
+  set_time_limit(240s)
+  tab = open_page()
+  start_order(tab, "Fair shares")
+  tap_together(tab, 20, 70)
+  cut(tab, 90, 45)
+  expect score(tab) == "Served in 2 moves" and tab.is_visible("At par")
+  expect tab.is_visible("Next: One more guest")
+  tab.click("Orders")
+  expect tab.name_of(css(".moves-stamp.gold")) == "Fair shares served in 2 moves, at par"
+  expect numbers(tab, ".moves-stamp.gold") == [2]
+}
+
 test "dragging the 30 right through the 20 in a second serves Company in one move, in gold" {
   set_time_limit(240s)
   tab = open_page()
@@ -129,6 +154,19 @@ test "in Halves, Take back is on during the first cut, and calls it off" {
   expect units(tab) == [60] and score(tab) == "0 moves" and tab.is_disabled("Take back")
   cut(tab, 60, 30)
   expect score(tab) == "Served in 1 move"
+}
+
+test "in One more guest, Z calls off both cuts of one line" {
+  set_time_limit(240s)
+  tab = open_page()
+  start_order(tab, "One more guest")
+  lay_line(tab, vec(105.0, -300.0), vec(105.0, 300.0))
+  expect shares(tab) == [20, 20, 20, 20]
+  tab.pointer_up()
+  wait(100ms)
+  tab.press("z")
+  wait(5s)
+  expect units(tab) == [40, 40, 40] and score(tab) == "0 moves" and tab.is_disabled("Take back")
 }
 
 test "Chef's choice is drawn anew each time, but not by Start again" {
@@ -268,6 +306,23 @@ test "a stamp over par isn't gold, a better one replaces it, and the specials ke
 
   tab.reload()
   expect tab.name_of(css(".stamp")) == "A hundred suns is done"
+}
+
+test "stamps that were stored cut short count as none, and new ones are kept" {
+  set_time_limit(240s)
+  tab = open_page()
+  for key in ["card", "orders"] { tab.store(:local, key, `{"cut`) }
+  tab.reload()
+  expect tally(tab) == [48, 900, 190] and tab.count(css(".stamp")) == 0
+  tab.click("Orders")
+  expect tab.count(css(".moves-stamp")) == 0 and tab.texts(css(".chefs-count")) == ["0 times"]
+  tab.press("escape")
+  start_order(tab, "Company")
+  tap_together(tab, 20, 30)
+  expect score(tab) == "Served in 1 move"
+  tab.reload()
+  tab.click("Orders")
+  expect tab.name_of(css(".moves-stamp.gold")) == "Company served in 1 move, at par"
 }
 
 // Swirls the oil into one lens, and cuts the wanted circles off that. Take back stops the current.
