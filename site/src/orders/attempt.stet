@@ -3,7 +3,7 @@ import ../physics/plane { Vec }
 import ../rules/films { Pair }
 import ../rules/moves { leads_to, moves_add_up }
 import ../rules/slick { oil_in }
-import ../soup/gliding { Glide }
+import ../soup/guiding { Guidance }
 import ../soup/hand { Tool }
 import ../soup/soup { Soup, is_down }
 import ./aiming { Stroke }
@@ -99,7 +99,7 @@ pub fn Attempt.tick(edit self) {
   }
 
   // The bowl moves just as any other does, so it keeps the rules for joins and for oil in view.
-  claim identical(@soup, ticked(old @soup, old @tapping.glide(@soup.is_rested_in())))
+  claim identical(@soup, ticked(old @soup, old @tapping.guidance(@soup.is_rested_in())))
 
   proof moves_add_up(
     @order.starts,
@@ -110,7 +110,7 @@ pub fn Attempt.tick(edit self) {
   )
   before = @position()
   is_rested_in = @soup.is_rested_in()
-  @soup.tick(glide: @tapping.glide(is_rested_in))
+  @soup.tick(guidance: @tapping.guidance(is_rested_in))
   proof moves_add_up(
     @order.starts,
     @soup.slick.as_poured,
@@ -136,8 +136,8 @@ spec fn is_only_rested_in(soup: Soup) -> Bool {
     and every _, hand in soup.hands { hand.tool == :chopstick and hand.rests_at is not none }
 }
 
-fn ticked(take soup: Soup, glide: Glide?) -> Soup {
-  soup.tick(glide: glide)
+fn ticked(take soup: Soup, guidance: Guidance?) -> Soup {
+  soup.tick(guidance: guidance)
   soup
 }
 

@@ -5,7 +5,7 @@ import ../physics/plane { Vec }
 import ../physics/ring
 import ../rules/films { DropId, Pair }
 import ../rules/slick { Drop, Oil }
-import ../soup/gliding { Glide, ticks_to_let_go, ticks_to_settle }
+import ../soup/guiding { Guidance, ticks_to_let_go, ticks_to_settle }
 
 // A tap only rests in the soup, and for under a third of a second.
 const ticks_to_hold = 20
@@ -48,21 +48,21 @@ pub fn Tapping.new() -> Tapping { Tapping {} }
 
 pub fn Tapping.is_gliding(self) -> Bool { @marks.size == 2 }
 
-pub fn Tapping.glide(self, is_rested_in: Bool) -> Glide? {
+pub fn Tapping.guidance(self, is_rested_in: Bool) -> Guidance? {
   // Just the two marked circles glide.
-  claim (result is some(:closing(_, _))) == (@marks.size == 2)
-  claim if result is some(:closing(pair, _)) {
+  claim (result is some(:glide(_, _))) == (@marks.size == 2)
+  claim if result is some(:glide(pair, _)) {
     every mark in @marks { pair.has(mark.id) }
   }
 
   claim if is_rested_in { result is not none }
 
   if @is_gliding() {
-    return :closing(Pair(@marks[0].id, @marks[1].id), @ticks_gliding)
+    return :glide(Pair(@marks[0].id, @marks[1].id), @ticks_gliding)
   }
 
   is_settling = is_rested_in or @settling_ticks_left > 0 or @easing_ticks_left > 0
-  if is_settling { Glide.settling } else { none }
+  if is_settling { Guidance.keep_apart } else { none }
 }
 
 // A press on one of a gliding pair calls it off at once, since it would however it ended.

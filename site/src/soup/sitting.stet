@@ -3,7 +3,7 @@
 import ../orders/attempt { Attempt }
 import ../orders/order { Order }
 import ../physics/plane { Vec }
-import ./gliding
+import ./guiding
 import ./hand { Tool }
 import ./receipt { Receipt }
 import ./serving { serve }
@@ -56,7 +56,7 @@ pub fn Sitting.tick(edit self) {
   claim old @attempt is none or identical(@soup, old @soup)
 
   // Nothing glides in the player's own bowl.
-  claim if old @attempt is none { gliding.carry never called }
+  claim if old @attempt is none { guiding.carry never called }
 
   if edit @attempt is some(attempt) { return attempt.tick() }
   @soup.tick()

@@ -3,6 +3,7 @@ import random { Rng }
 import ../physics/broth { Broth }
 import ../physics/garnish { Kind, Piece, have_same_kinds }
 import ../physics/plane { Vec, bowl_radius, scatter, tick_seconds }
+import ../physics/ring { Node }
 import ../physics/tension
 import ../rules/films { Films, Pair }
 import ../rules/slick { Slick, has_both, has_drop, in_view, keeps_every_drop, oil_in }
@@ -11,7 +12,7 @@ import ./crowding { Press }
 import ./cutting { Cut }
 import ./drift
 import ./gathering
-import ./gliding { Glide }
+import ./guiding { Guidance }
 import ./hand { Hand, Tool }
 import ./merging { has_only_joined }
 import ./parting { has_only_parted }
@@ -110,7 +111,7 @@ pub fn Soup.is_rested_in(self) -> Bool {
 pub fn Soup.without_hands(self) -> Soup { Soup { ..self, hands: Map() } }
 
 // In an order, two drops may be gliding together.
-pub fn Soup.tick(edit self, glide: Glide? = none) {
+pub fn Soup.tick(edit self, guidance: Guidance? = none) {
   // No oil is ever lost, and only the Oil tool adds any.
   claim @slick.poured >= old @slick.poured
   claim is_down(old @hands, :oil) or @slick.poured == old @slick.poured
@@ -154,11 +155,11 @@ pub fn Soup.tick(edit self, glide: Glide? = none) {
   }
 
   // Nor does a glide, which moves nothing in a tick when a drop can part.
-  claim if glide is some(:closing(_, _)) and not is_parting_at_work(old self) {
+  claim if guidance is some(:glide(_, _)) and not is_parting_at_work(old self) {
     Slick.divide never called and not @may_tear
   }
 
-  claim gliding.carry never called or Slick.divide never called
+  claim guiding.carry never called or Slick.divide never called
 
   // Nor does anything part afterwards, or in a new bowl, until one of those is at work.
   claim if not old @may_tear and not is_parting_at_work(old self) {
@@ -171,7 +172,7 @@ pub fn Soup.tick(edit self, glide: Glide? = none) {
   }
 
   // No move is made while drops are kept apart.
-  claim if glide is some(:settling) and not @may_tear and not is_down(old @hands, :oil) {
+  claim if guidance is some(:keep_apart) and not @may_tear and not is_down(old @hands, :oil) {
     @slick.moves == old @slick.moves and oil_in(@slick.drops) == oil_in(old @slick.drops)
   }
 
@@ -179,10 +180,10 @@ pub fn Soup.tick(edit self, glide: Glide? = none) {
   claim are_only_sprinkled(old @pieces, @pieces, old @hands)
 
   @age_splashes()
-  @settle_tearing(glide is some(:closing(_, _)))
+  @settle_tearing(guidance is some(:glide(_, _)))
   @move_hands()
   @move_broth()
-  @move_oil(glide)
+  @move_oil(guidance)
   @merge_drops()
   @part_drops()
   @move_garnish()
@@ -291,7 +292,8 @@ fn Soup.move_broth(edit self) {
   }
 }
 
-fn Soup.move_oil(edit self, glide: Glide?) {
+fn Soup.move_oil(edit self, guidance: Guidance?) {
+  proved require @may_tear or @cuts.is_empty()
   claim @slick.poured == old @slick.poured
   claim have_stepped(old @slick.films, @slick.films, @presses)
   claim keeps_every_drop(old @slick.drops, @slick.drops)
@@ -300,22 +302,31 @@ fn Soup.move_oil(edit self, glide: Glide?) {
   claim @slick.moves == old @slick.moves
   claim every i, drop in old @slick.drops { @slick.drops[i].oil == drop.oil }
   claim every press in @presses { has_both(old @slick.drops, press.pair) }
-  claim if glide is some(:settling) and not @may_tear { @presses.is_empty() }
+  claim if guidance is some(:keep_apart) and not @may_tear { @presses.is_empty() }
 
   var rings = drift.carried(@slick.drops, @broth)
   for _, hand in @hands { towing.tow(hand, @slick, edit rings) }
-  if not @may_tear and glide is some(stage) { gliding.carry(stage, @slick, edit rings) }
-  cutting.advance(edit @cuts, @slick, edit rings)
-  @presses = crowding.jostle(@slick.drops, edit rings)
-  if not @may_tear { bracing.brace(@slick.drops, @presses, edit rings) }
+  if @may_tear {
+    cutting.advance(edit @cuts, @slick, edit rings)
+    @presses = crowding.jostle(@slick.drops, edit rings)
+  } else {
+    @presses = jostle_whole(@slick, guidance, edit rings)
+  }
 
-  // Drops that are being kept apart may brush in a crowd, but that isn't pressing.
-  if not @may_tear and glide is some(:settling) { @presses = [] }
   @slick.press(@presses.map(press => press.pair))
   for at, nodes in take rings {
     moved = tension.advance(nodes, @slick.drops[at].oil)
     @slick.reshape(at, shaping.next_body(@slick, at, moved))
   }
+}
+
+// Drops that can't tear follow any guidance, and are braced where they meet. Those that are being
+// kept apart may brush in a crowd, but that isn't pressing.
+fn jostle_whole(slick: Slick, guidance: Guidance?, edit rings: [List<Node>]) -> List<Press> {
+  if guidance is some(given) { guiding.carry(given, slick, edit rings) }
+  contacts = crowding.jostle(slick.drops, edit rings)
+  bracing.brace(slick.drops, contacts, edit rings)
+  if guidance is some(:keep_apart) { [] } else { contacts }
 }
 
 fn Soup.merge_drops(edit self) {

@@ -10,7 +10,7 @@ import ./trials { amounts, bowl_of, run_whole }
 fn glide_for(edit soup: Soup, ticks: Int) {
   count = soup.slick.drops.size
   for age in 0..ticks {
-    if soup.slick.drops.size == count { soup.tick(glide: Glide.closing(Pair(0, 1), age)) }
+    if soup.slick.drops.size == count { soup.tick(guidance: Guidance.glide(Pair(0, 1), age)) }
   }
 }
 
@@ -20,7 +20,7 @@ fn expect_clean_join(drops: [(Oil, Vec)]) {
   wanted = (drops[2..].map(drop => Int(drop.0)) + [drops[0].0 + drops[1].0]).sorted()
   glide_for(edit soup, 180)
   expect amounts(soup) == wanted
-  for _ in 0..ticks_to_settle { soup.tick(glide: Glide.settling) }
+  for _ in 0..ticks_to_settle { soup.tick(guidance: Guidance.keep_apart) }
   run_whole(edit soup, 90)
   expect amounts(soup) == wanted and soup.slick.moves == 1
 }
@@ -112,10 +112,10 @@ test "a glide that's called off joins nothing, even in its very last tick" {
   var soup = bowl_of([(Oil(one), vec(-210.0, 0.0)), (Oil(other), vec(210.0, 0.0))]), age = 0
   while soup.slick.drops.size == 2 {
     var let_go = copy soup
-    soup.tick(glide: Glide.closing(Pair(0, 1), age))
+    soup.tick(guidance: Guidance.glide(Pair(0, 1), age))
     age += 1
     if age % 4 != 0 and soup.slick.drops.size == 2 { continue }
-    for _ in 0..ticks_to_let_go { let_go.tick(glide: Glide.settling) }
+    for _ in 0..ticks_to_let_go { let_go.tick(guidance: Guidance.keep_apart) }
     run_whole(edit let_go, 60)
     expect let_go.slick.drops.size == 2 and let_go.presses.is_empty()
   }

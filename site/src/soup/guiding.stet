@@ -1,6 +1,6 @@
-// Carries two drops to each other and presses them together, while it keeps all the rest apart.
+// What an order's taps do to its drops. Two may glide together, and all the rest are kept apart.
 // Drops are shifted and not thrown, so none is stretched, and none coasts on into another when a
-// glide is called off.
+// guidance is called off.
 import ../physics/body { Body }
 import ../physics/contact { cushion }
 import ../physics/neighbors { Disc }
@@ -33,14 +33,16 @@ const rounds = 8
 pub const ticks_to_settle = 120
 pub const ticks_to_let_go = 30
 
-// `age` is in ticks. While a glide is settling, it only keeps every drop apart, and that's also
-// how an order's bowl is while chopsticks rest in it.
-pub type Glide = closing(pair: Pair, age: Int) | settling
+pub type Guidance =
+  // These two are carried to each other and pressed together, as they have been for `age` ticks.
+  | glide(pair: Pair, age: Int)
+  // No two drops may press together.
+  | keep_apart
 
-pub fn carry(glide: Glide, slick: Slick, edit rings: [List<Node>]) {
+pub fn carry(guidance: Guidance, slick: Slick, edit rings: [List<Node>]) {
   var shifts = List.filled(slick.drops.size, origin)
   var meetings = meetings_among(slick.drops)
-  if glide is :closing(pair, age) {
+  if guidance is :glide(pair, age) {
     one = slick.find(pair.low) else panic("a glide ends when one of its drops is swallowed")
     other = slick.find(pair.high) else panic("a glide ends when one of its drops is swallowed")
     meetings.retain(meeting => (meeting.one, meeting.other) != (min(one, other), max(one, other)))
