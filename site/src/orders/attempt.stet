@@ -99,7 +99,9 @@ pub fn Attempt.tick(edit self) {
   }
 
   // The bowl moves just as any other does, so it keeps the rules for joins and for oil in view.
-  claim identical(@soup, ticked(old @soup, old @tapping.guidance(@soup.is_rested_in())))
+  spec is_resting = old (@soup.is_rested_in() and not @tapping.is_gliding())
+  spec guidance = if is_resting { some(Guidance.keep_apart) } else { old @tapping.guidance() }
+  claim identical(@soup, ticked(old @soup, guidance))
 
   proof moves_add_up(
     @order.starts,
@@ -109,8 +111,8 @@ pub fn Attempt.tick(edit self) {
     @soup.slick.moves,
   )
   before = @position()
-  is_rested_in = @soup.is_rested_in()
-  @soup.tick(guidance: @tapping.guidance(is_rested_in))
+  if @soup.is_rested_in() { @tapping.note_rest() }
+  @soup.tick(guidance: @tapping.guidance())
   proof moves_add_up(
     @order.starts,
     @soup.slick.as_poured,
@@ -123,7 +125,7 @@ pub fn Attempt.tick(edit self) {
     @moves() >= @order.par
   }
 
-  @tapping.tick(@soup.slick.drops, is_rested_in)
+  @tapping.tick(@soup)
   if @moves() > before.moves { @history.push(before) }
   for _, edit stroke in @strokes { stroke.follow(@soup) }
   if @served_in is none and @order.is_filled_by(@soup.slick.amounts()) { @served_in = @moves() }
@@ -209,7 +211,7 @@ pub fn Attempt.start_again(edit self) {
 pub fn Attempt.clear_marks(edit self) {
   claim @tapping.marks.is_empty() and identical(self, Attempt { ..old self, tapping: @tapping })
 
-  @tapping.clear()
+  @tapping.clear_marks_and_picks()
 }
 
 pub fn Attempt.swirl(edit self) {
@@ -220,23 +222,22 @@ pub fn Attempt.swirl(edit self) {
 pub fn Attempt.dip(edit self, pointer: Int, tool: Tool, at: Vec) {
   // If this pointer is still down, its release went unheard.
   @interrupt(pointer)
-  if tool == :chopstick { @tapping.press(pointer, at, @soup.slick.drops) } else { @clear_marks() }
-  if tool == :knife {
-    @strokes[pointer] = Stroke(at)
-  } else if not tool.adds_something() {
-    @soup.dip(pointer, tool, at, may_rest: true)
+  if tool != :chopstick { @clear_marks() }
+  match tool {
+    :chopstick => {
+      @soup.rest_chopstick(pointer, at)
+      @tapping.press(pointer, at, @soup.slick.drops)
+    }
+    :knife => @strokes[pointer] = Stroke(at)
+    :spoon => @soup.dip(pointer, tool, at)
+    :oil | :scallion | :sesame => {}
   }
 }
 
 pub fn Attempt.aim(edit self, pointer: Int, at: Vec) {
   if edit @strokes.get(pointer) is some(stroke) { stroke.aim = at }
-  was_resting = @is_resting(pointer)
-  @soup.aim(pointer, at)
-  if was_resting and not @is_resting(pointer) { @tapping.start_drag(pointer) }
-}
-
-fn Attempt.is_resting(self, pointer: Int) -> Bool {
-  @soup.hands.get(pointer)?.is_resting() else false
+  starts_drag = @soup.aim(pointer, at)
+  if starts_drag { @tapping.start_drag(pointer) }
 }
 
 pub fn Attempt.lift(edit self, pointer: Int) {
@@ -248,6 +249,6 @@ pub fn Attempt.lift(edit self, pointer: Int) {
 // Lifts a tool that wasn't let go on purpose, so a knife cuts nothing and a chopstick doesn't tap.
 pub fn Attempt.interrupt(edit self, pointer: Int) {
   _ = @strokes.swap_remove(pointer)
-  @tapping.rule_out(pointer)
+  @tapping.cancel_tap(pointer)
   @soup.lift(pointer)
 }

@@ -28,10 +28,11 @@ const warning_gap = 90.0
 // Room that's made for one drop can crowd another, so it's made this many times over in a tick.
 const rounds = 8
 
-// A drop that has just joined quivers hard enough to swallow a small neighbor, and two that are let
-// go while they're pressed flat would join anyway. So a glide ends by settling for a while.
+// A drop that has just joined quivers hard enough to swallow a small neighbor, for about this long.
 pub const ticks_to_settle = 120
-pub const ticks_to_let_go = 30
+
+// Two drops that are pressed flat would join by themselves, unless they're kept apart this long.
+pub const ticks_to_ease_apart = 30
 
 pub type Guidance =
   // These two are carried to each other and pressed together, as they have been for `age` ticks.

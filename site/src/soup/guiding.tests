@@ -115,7 +115,7 @@ test "a glide that's called off joins nothing, even in its very last tick" {
     soup.tick(guidance: Guidance.glide(Pair(0, 1), age))
     age += 1
     if age % 4 != 0 and soup.slick.drops.size == 2 { continue }
-    for _ in 0..ticks_to_let_go { let_go.tick(guidance: Guidance.keep_apart) }
+    for _ in 0..ticks_to_ease_apart { let_go.tick(guidance: Guidance.keep_apart) }
     run_whole(edit let_go, 60)
     expect let_go.slick.drops.size == 2 and let_go.presses.is_empty()
   }

@@ -45,11 +45,17 @@ pub data Hand {
 
 pub fn Hand.new(tool: Tool, at: Vec) -> Hand { Hand { tool, tip: in_bowl(at), aim: at } }
 
+// An order's chopstick comes down like this, since its press may be a tap.
+pub fn Hand.resting(at: Vec) -> Hand { Hand { ..Hand(:chopstick, at), rests_at: at } }
+
 pub fn Hand.is_resting(self) -> Bool { @rests_at is not none }
 
-pub fn Hand.aim_at(edit self, at: Vec) {
+// Returns whether that has turned a rest into a drag.
+pub fn Hand.aim_at(edit self, at: Vec) -> Bool {
   @aim = at
-  if @rests_at is some(start) and distance(start, at) >= distance_to_drag { @rests_at = none }
+  starts_drag = @rests_at is some(start) and distance(start, at) >= distance_to_drag
+  if starts_drag { @rests_at = none }
+  starts_drag
 }
 
 pub fn Hand.move(edit self) {
