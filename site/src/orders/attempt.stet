@@ -5,7 +5,8 @@ import ../rules/moves { leads_to, moves_add_up }
 import ../rules/slick { oil_in }
 import ../soup/guiding { Guidance }
 import ../soup/hand { Tool }
-import ../soup/soup { Soup, is_down }
+import ../soup/promises { is_down }
+import ../soup/soup { Soup }
 import ./aiming { Stroke }
 import ./order { Order }
 import ./placing { Place, in_a_ring, oil_at, places_in, spread_out, still_bowl }

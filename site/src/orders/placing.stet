@@ -6,7 +6,8 @@ import ../physics/neighbors { Disc }
 import ../physics/plane { Vec, bowl_radius, heading, limited, origin }
 import ../rules/films { Pair }
 import ../rules/slick { Oil, Slick, oil_in }
-import ../soup/soup { Soup, has_only_chopsticks }
+import ../soup/promises { has_only_chopsticks }
+import ../soup/soup { Soup }
 
 // Even seven circles of 120 units are well apart on a ring of this radius.
 const ring_radius = 210.0

@@ -5,9 +5,10 @@ import ../orders/order { Order }
 import ../physics/plane { Vec }
 import ./guiding
 import ./hand { Tool }
+import ./promises { are_only_sprinkled, has_only_chopsticks, is_down }
 import ./receipt { Receipt }
 import ./serving { serve }
-import ./soup { Soup, are_only_sprinkled, has_only_chopsticks, is_down }
+import ./soup { Soup }
 
 pub type Sitting {
   pub readonly soup: Soup,
