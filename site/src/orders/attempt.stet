@@ -1,17 +1,18 @@
-// A go at filling an order, in a bowl of its own.
+// A go at filling an order, in a bowl of its own. Take back is in taking_back.stet, and what a tick
+// promises is spelled out in tick_promises.stet.
 import ../physics/plane { Vec }
 import ../rules/films { Pair }
 import ../rules/moves { leads_to, moves_add_up }
 import ../rules/slick { oil_in }
-import ../soup/guiding { Guidance }
 import ../soup/hand { Tool }
-import ../soup/promises { is_down }
 import ../soup/soup { Soup }
 import ./aiming { Stroke }
 import ./order { Order }
 import ./placing { Place, in_a_ring, oil_at, places_in, spread_out, still_bowl }
 import ./stamps { Serving }
 import ./tapping { Tapping }
+
+part taking_back, tick_promises
 
 // Where the circles are, and how many moves have led to them.
 type Position { places: List<Place>, moves: Int }
@@ -39,6 +40,8 @@ pub type Attempt {
   claim every mark in @tapping.marks {
     any drop in @soup.slick.drops { drop.id == mark.id and drop.oil == mark.oil }
   }
+  // The count of moves accounts for the circles that are in the bowl.
+  claim leads_to(@order.starts, oil_in(@soup.slick.drops), @earlier_moves + @soup.slick.moves)
   // Take back only returns to circles that its count of moves can account for.
   claim leads_to(@order.starts, @soup.slick.as_poured, @earlier_moves)
   claim every position in @history {
@@ -68,122 +71,27 @@ fn Attempt.position(self) -> Position {
   Position { places: places_in(@soup.slick), moves: @moves() }
 }
 
+// Moves the bowl on, notes any move for Take back, and serves the order once it's filled.
 pub fn Attempt.tick(edit self) {
-  // It's served as soon as a tick ends with exactly the wanted circles, and the count is then
-  // final.
-  claim if old @served_in is none {
-    (@served_in is not none) == is_permutation(oil_in(@soup.slick.drops), @order.wants)
-  } else {
-    @served_in == old @served_in
-  }
-
+  claim serves_just_when_filled(old self, self) and identical(@order, old @order)
   claim if old @served_in is none { leads_to(@order.starts, oil_in(@soup.slick.drops), @moves()) }
-  claim identical(@order, old @order)
+  claim joins_just_what_was_tapped(old self, self)
+  claim charges_nothing_for_resting(old self, self)
+  claim moves_as_any_bowl_does(old self, self)
 
-  // A tapped pair that joins by itself leaves just the oil that was tapped, for one move.
-  claim if old @tapping.marks.size == 2 {
-    one = old @tapping.marks[0]
-    other = old @tapping.marks[1]
-    if @soup.slick.films.is_alone_drained(Pair(one.id, other.id)) and not @soup.may_tear {
-      @soup.slick.drops.size == old @soup.slick.drops.size - 1
-        and (old @served_in is not none or @moves() == old @moves() + 1)
-        and @tapping.marks.is_empty()
-        and any drop in @soup.slick.drops {
-          (drop.id == one.id or drop.id == other.id) and drop.oil == one.oil + other.oil
-        }
-    }
-  }
-
-  // Chopsticks that only rest cost no move, unless a tapped pair, a cut or a swirl is at work.
-  claim if is_only_rested_in(old @soup) and old @tapping.marks.size < 2 {
-    @moves() == old @moves() and oil_in(@soup.slick.drops) == oil_in(old @soup.slick.drops)
-  }
-
-  // The bowl moves just as any other does, so it keeps the rules for joins and for oil in view.
-  spec is_resting = old (@soup.is_rested_in() and not @tapping.is_gliding())
-  spec guidance = if is_resting { some(Guidance.keep_apart) } else { old @tapping.guidance() }
-  claim identical(@soup, ticked(old @soup, guidance))
-
-  proof moves_add_up(
-    @order.starts,
-    @soup.slick.as_poured,
-    oil_in(@soup.slick.drops),
-    @earlier_moves,
-    @soup.slick.moves,
-  )
   before = @position()
-  if @soup.is_rested_in() { @tapping.note_rest() }
-  @soup.tick(guidance: @tapping.guidance())
-  proof moves_add_up(
-    @order.starts,
-    @soup.slick.as_poured,
-    oil_in(@soup.slick.drops),
-    @earlier_moves,
-    @soup.slick.moves,
-  )
-  prove if @served_in is none { leads_to(@order.starts, oil_in(@soup.slick.drops), @moves()) }
-  prove if @served_in is none and is_permutation(oil_in(@soup.slick.drops), @order.wants) {
-    @moves() >= @order.par
-  }
-
-  @tapping.tick(@soup)
+  @move_bowl()
   if @moves() > before.moves { @history.push(before) }
   for _, edit stroke in @strokes { stroke.follow(@soup) }
   if @served_in is none and @order.is_filled_by(@soup.slick.amounts()) { @served_in = @moves() }
 }
 
-spec fn is_only_rested_in(soup: Soup) -> Bool {
-  is_down(soup.hands, :chopstick)
-    and soup.cuts.is_empty()
-    and soup.swirl_ticks_left == 0
-    and every _, hand in soup.hands { hand.tool == :chopstick and hand.rests_at is not none }
-}
+fn Attempt.move_bowl(edit self) {
+  if @soup.is_rested_in() { @tapping.note_rest() }
+  @soup.tick(guidance: @tapping.guidance())
+  @tapping.tick(@soup)
 
-fn ticked(take soup: Soup, guidance: Guidance?) -> Soup {
-  soup.tick(guidance: guidance)
-  soup
-}
-
-fn Attempt.is_making_move(self) -> Bool { @tapping.is_gliding() or not @soup.cuts.is_empty() }
-
-pub fn Attempt.can_take_back(self) -> Bool {
-  claim result
-    == (@served_in is none
-      and (@history.size > 0 or @tapping.marks.size == 2 or @soup.cuts.size > 0))
-
-  @served_in is none and (@is_making_move() or not @history.is_empty())
-}
-
-// Calls off the moves that are under way, or else undoes the last. The circles were being pressed
-// or pinched, and would only make the same move again. So they're set out afresh, round and apart,
-// in a bowl that has no tools, cuts or currents.
-pub fn Attempt.take_back(edit self) {
-  spec is_under_way = old @tapping.marks.size == 2 or not old @soup.cuts.is_empty()
-
-  // Calling off a pair or a cut costs no move that has been made.
-  claim if is_under_way {
-    oil_in(@soup.slick.drops) == oil_in(old @soup.slick.drops)
-      and @moves() == old @moves()
-      and identical(@history, old @history)
-  }
-
-  claim if old @can_take_back() and not is_under_way {
-    last = old (@history[@history.size - 1])
-    oil_in(@soup.slick.drops) == oil_at(last.places)
-      and @moves() == last.moves
-      and @history.size == old @history.size - 1
-  }
-
-  claim old @can_take_back() or identical(self, Attempt { ..old self, tapping: @tapping })
-  claim @tapping.marks.is_empty()
-
-  claim if old @can_take_back() {
-    @soup.hands.size == 0
-      and @strokes.size == 0
-      and @soup.cuts.is_empty()
-      and every pair: Pair { @soup.slick.films.loss(pair) == 0 }
-  }
-
+  // The soup accounts only for its own moves, and par needs those before the last Take back too.
   proof moves_add_up(
     @order.starts,
     @soup.slick.as_poured,
@@ -191,15 +99,6 @@ pub fn Attempt.take_back(edit self) {
     @earlier_moves,
     @soup.slick.moves,
   )
-  calls_off = @is_making_move()
-  @clear_marks()
-  if @served_in is not none { return }
-  last = if calls_off { @position() } else { @history.pop() else return }
-  var soup = still_bowl(spread_out(last.places))
-  soup.specks = @soup.specks
-  @soup = soup
-  @strokes = Map()
-  @earlier_moves = last.moves
 }
 
 pub fn Attempt.start_again(edit self) {
