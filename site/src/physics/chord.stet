@@ -1,5 +1,5 @@
 // Where a straight line runs through a ring, and how to pinch the ring shut along it.
-import ./fission { Parting }
+import ./fission { Parting, Sharing }
 import ./plane { Vec, distance, falloff }
 import ./ring { Node, after }
 import ./tension
@@ -79,11 +79,7 @@ pub fn Chord.dam(self, edit nodes: [Node], fraction: F64) {
   }
 }
 
-pub fn Chord.part(self, nodes: [Node], oil: Int) -> Parting? {
-  fission.part(lobe(nodes, @entry, @exit), lobe(nodes, @exit, @entry), oil)
-}
-
-// The first share is that of the lobe from the entry round to the exit.
-pub fn Chord.part_exactly(self, nodes: [Node], shares: (Int, Int)) -> Parting? {
-  fission.part_exactly(lobe(nodes, @entry, @exit), lobe(nodes, @exit, @entry), shares)
+// The first side is the lobe from the entry round to the exit.
+pub fn Chord.part(self, nodes: [Node], sharing: Sharing) -> Parting? {
+  fission.part(lobe(nodes, @entry, @exit), lobe(nodes, @exit, @entry), sharing)
 }

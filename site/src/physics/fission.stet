@@ -15,37 +15,32 @@ pub data Neck { from: Size, to: Size }
 // `share` is the piece's oil, which is never more than the rest's.
 pub data Parting { rest: Body, piece: Body, share: Int, at: Vec }
 
-// Shares the oil out by area, to the nearest unit. It's none if there aren't two drops to be had.
-pub fn part(one_side: [Node], other_side: [Node], oil: Int) -> Parting? {
-  if oil < 2 { return none }
+// The oil is shared by area, to the nearest unit, unless each side's share has been settled.
+pub type Sharing = by_area(oil: Int) | exactly(one: Int, other: Int)
+
+// It's none if there aren't two drops to be had.
+pub fn part(one_side: [Node], other_side: [Node], sharing: Sharing) -> Parting? {
+  if sharing is :by_area(oil) and oil < 2 { return none }
   one = try Body.of(sealed(one_side))
   other = try Body.of(sealed(other_side))
-  (piece, rest) = if ring.area(one.nodes) < ring.area(other.nodes) {
-    (one, other)
-  } else {
-    (other, one)
-  }
-
-  fraction = ring.area(piece.nodes) / (ring.area(piece.nodes) + ring.area(rest.nodes))
-  share = (fraction * F64(oil)).round().to_int_clamped(1, oil / 2)
+  (is_one_smaller, share) = sharing.smaller_share(ring.area(one.nodes), ring.area(other.nodes))
+  (piece, rest) = if is_one_smaller { (one, other) } else { (other, one) }
   Parting { rest, piece, share, at: one_side[0].at.mix(other_side[0].at, 0.5) }
 }
 
-// Gives each side the share that has been settled for it, whatever its area.
-pub fn part_exactly(one_side: [Node], other_side: [Node], shares: (Int, Int)) -> Parting? {
-  one = try Body.of(sealed(one_side))
-  other = try Body.of(sealed(other_side))
-  (piece, rest) = if shares.0 < shares.1 { (one, other) } else { (other, one) }
-  Parting {
-    rest,
-    piece,
-    share: min(shares.0, shares.1),
-    at: one_side[0].at.mix(other_side[0].at, 0.5),
+// Whether the first side gets the smaller share, and what that share is.
+fn Sharing.smaller_share(self, one_area: F64, other_area: F64) -> (Bool, Int) {
+  match self {
+    :exactly(one, other) => (one < other, min(one, other))
+    :by_area(oil) => {
+      fraction = min(one_area, other_area) / (one_area + other_area)
+      (one_area < other_area, (fraction * F64(oil)).round().to_int_clamped(1, oil / 2))
+    }
   }
 }
 
 pub fn Neck.part(self, nodes: [Node], oil: Int) -> Parting? {
-  part(ring.arc(nodes, @from, @to), ring.arc(nodes, @to, @from), oil)
+  part(ring.arc(nodes, @from, @to), ring.arc(nodes, @to, @from), :by_area(oil))
 }
 
 // Closes an arc into a ring, and backs it away from the break.

@@ -1,7 +1,7 @@
 // What happens where a drop's edge runs into itself, across a thread of oil or a bay of broth. Each
 // stretch is kept on the side that it came from, so the thread holds and the bay stays open.
 import ./neighbors { Disc }
-import ./plane { Vec, bowl_radius, distance }
+import ./plane { Vec, distance, oil_range }
 import ./ring { Node, after, rounded_corner }
 import ./tension { keep_within }
 
@@ -24,7 +24,7 @@ pub fn keep_apart(last: [Node], edit nodes: [Node]) {
   approaches = find_approaches(last, nodes)
   for _ in 0..sweeps {
     for approach in approaches { approach.fend_off(edit nodes) }
-    for edit node in nodes { keep_within(edit node, bowl_radius - 1.0) }
+    for edit node in nodes { keep_within(edit node, oil_range) }
   }
 }
 

@@ -4,7 +4,7 @@ import ./body { Body }
 import ./contact { cushion }
 import ./folding { clearance }
 import ./measure { scrap_area }
-import ./plane { bowl_radius }
+import ./plane { oil_range }
 import ./ring { Node, after, before }
 import ./tension { keep_within }
 
@@ -35,7 +35,7 @@ fn ease_away(edit nodes: [Node], other: [Node]) {
     spot = ring.nearest(other, node.at)
     if -deepest_graze < spot.gap < clearance {
       node.at += spot.normal * ((clearance - spot.gap) / 2.0)
-      keep_within(edit node, bowl_radius - 1.0)
+      keep_within(edit node, oil_range)
     }
   }
 }

@@ -6,6 +6,10 @@ import vectors { Vec2 }
 pub type Vec = Vec2<F64>
 
 pub const bowl_radius = 400.0
+
+// The edge of a drop stays within this distance of the middle, which is just short of the wall.
+pub const oil_range = bowl_radius - 1.0
+
 pub const origin = vec(0.0, 0.0)
 
 // The soup moves in ticks of this many seconds.

@@ -2,7 +2,7 @@
 // round. Its nodes have momentum, so it overshoots and quivers on the way.
 import ./body { node_spacing }
 import ./measure { area_of, radius_of }
-import ./plane { Vec, bowl_radius, distance, limited, tick_seconds }
+import ./plane { Vec, distance, limited, oil_range, tick_seconds }
 import ./ring { Node, after, before }
 
 const top_speed = 900.0
@@ -26,7 +26,7 @@ pub fn advance(take nodes: List<Node>, oil: Int) -> List<Node> {
 
   even_out(edit nodes)
   restore_area(edit nodes, area_of(oil))
-  for edit node in nodes { keep_within(edit node, bowl_radius - 1.0) }
+  for edit node in nodes { keep_within(edit node, oil_range) }
   nodes
 }
 

@@ -1,5 +1,5 @@
 import ./body { Body }
-import ./plane { origin, vec }
+import ./plane { bowl_radius, origin, vec }
 
 fn oval(oil: Int, stretch: F64) -> List<Node> {
   Body.round(origin, radius_of(oil)).nodes

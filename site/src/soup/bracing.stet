@@ -7,6 +7,7 @@ import ../physics/ring { Node }
 import ../rules/films { DropId }
 import ../rules/slick { Drop }
 import ./crowding { Press }
+import ./slipping { share_kick }
 
 // Two drops may close in at this speed, and by their mean radius each second besides. That
 // flattens them well before their film has drained, but no more.
@@ -48,9 +49,7 @@ fn hold_off(drops: [Drop], one: Size, other: Size, edit rings: [List<Node>]) {
   allowed = closing_speed + (radius_of(drops[one].oil) + radius_of(drops[other].oil)) / 2.0
   excess = -(near.speed + far.speed) - allowed
   if excess <= 0.0 { return }
-  share = near.weight / (near.weight + far.weight)
-  ring.kick(edit rings[one], way * (excess * (share - 1.0)))
-  ring.kick(edit rings[other], way * (excess * share))
+  share_kick(one, other, (near.weight, far.weight), way, edit rings, scale: excess)
 }
 
 // How fast a drop is backing away, and how hard it is to shove that way.

@@ -1,5 +1,6 @@
 // The knife. Once it has passed through a drop, the drop pinches in along its path and comes apart.
 import ../physics/chord { Chord, Line }
+import ../physics/fission { Sharing }
 import ../physics/plane { Vec, distance, tick_seconds }
 import ../physics/ring { Node }
 import ../rules/films { DropId }
@@ -126,13 +127,13 @@ pub fn Cut.finish(self, edit slick: Slick) -> Splash? {
   at = try @target(slick)
   nodes = slick.drops[at].body.nodes
   chord = try Chord.of(nodes, @line)
-  halves = if @shares is some(shares) {
-    chord.part_exactly(nodes, shares)
+  sharing = if @shares is some((one, other)) {
+    Sharing.exactly(one, other)
   } else {
-    chord.part(nodes, slick.drops[at].oil)
+    Sharing.by_area(slick.drops[at].oil)
   }
 
-  parting.divide(edit slick, at, try halves)
+  parting.divide(edit slick, at, try chord.part(nodes, sharing))
 }
 
 // An aimed cut has made a promise, so if it couldn't finish, it starts again. Its line moves across

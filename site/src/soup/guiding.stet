@@ -4,10 +4,11 @@
 import ../physics/body { Body }
 import ../physics/contact { cushion }
 import ../physics/neighbors { Disc }
-import ../physics/plane { Vec, bowl_radius, limited, origin, tick_seconds }
+import ../physics/plane { Vec, limited, oil_range, origin, tick_seconds }
 import ../physics/ring { Node }
 import ../rules/films { Pair }
 import ../rules/slick { Drop, Slick }
+import ./slipping { add_slip, slip }
 
 // Each of the two works up to this far in a tick, and slows down again to make up their gap at this
 // rate.
@@ -70,18 +71,6 @@ pub fn carry(guidance: Guidance, slick: Slick, edit rings: [List<Node>]) {
 fn press(drops: [Drop], one: Int, other: Int, edit rings: [List<Node>]) {
   way = (drops[other].body.center - drops[one].body.center).normalize_or_zero()
   add_slip(drops, one, other, way * -pressing_speed - slip(rings, one, other), edit rings)
-}
-
-// How fast the other drop moves, as it's seen from the one.
-fn slip(rings: [List<Node>], one: Int, other: Int) -> Vec {
-  ring.mean(rings[other]).velocity - ring.mean(rings[one]).velocity
-}
-
-// The lighter drop takes more of the change.
-fn add_slip(drops: [Drop], one: Int, other: Int, change: Vec, edit rings: [List<Node>]) {
-  share = F64(drops[one].oil) / F64(drops[one].oil + drops[other].oil)
-  ring.kick(edit rings[other], change * share)
-  ring.kick(edit rings[one], change * (share - 1.0))
 }
 
 // Takes one drop a step toward its goal. It and any drop that's in its way each move aside.
@@ -147,9 +136,7 @@ fn Meeting.make_room(self, edit shifts: [Vec]) {
 // As much of a shift as neither makes a drop jump nor squashes it against the wall.
 fn within_wall(body: Body, shift: Vec) -> Vec {
   var allowed = limited(shift, 2.0 * longest_step)
-  for node in body.nodes {
-    allowed = limited(node.at + allowed, bowl_radius - 1.0) - node.at
-  }
+  for node in body.nodes { allowed = limited(node.at + allowed, oil_range) - node.at }
 
   allowed
 }

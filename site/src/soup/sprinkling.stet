@@ -3,7 +3,7 @@ import math { tau }
 import ../physics/body { Body }
 import ../physics/garnish { Kind, Piece }
 import ../physics/measure { radius_of }
-import ../physics/plane { Vec, bowl_radius, limited, scatter }
+import ../physics/plane { Vec, bowl_radius, limited, oil_range, scatter }
 import ../physics/ring { Node }
 import ../rules/slick { capacity }
 import ./hand { Hand }
@@ -29,7 +29,7 @@ fn drip(edit soup: Soup, tip: Vec) {
   oil = min(soup.rng.between(3, 9), capacity - soup.slick.poured)
   if oil == 0 { return }
   radius = radius_of(oil)
-  at = limited(tip, bowl_radius - radius - 1.0)
+  at = limited(tip, oil_range - radius)
   if soup.slick.drops.find_where(drop => drop.body.contains(at)) is some(beneath) {
     soup.slick.top_up(beneath, oil)
   } else {

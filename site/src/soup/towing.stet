@@ -6,6 +6,7 @@ import ../physics/ring { Node }
 import ../rules/films { DropId, Pair }
 import ../rules/slick { Drop, Slick }
 import ./hand { Hand, Hold }
+import ./slipping { add_slip }
 import ./splash { Cause }
 
 // The tip catches a drop from this far outside its edge.
@@ -98,12 +99,9 @@ fn cling(course: Vec, drops: [Drop], held: Int, other: Int, edit rings: [List<No
   way = (body.center - drops[held].body.center).normalize_or_zero()
   straying = (course.length() - course.dot(way)) / (course.length() + tremor)
   gap = max(ring.nearest(drops[held].body.nodes, body.center).gap - body.reach, 0.0)
-  slip = ring.mean(rings[other]).velocity - ring.mean(rings[held]).velocity
+  slip = slipping.slip(rings, held, other)
   wanted = way * min(slip.dot(way), -gap * closing_rate)
-  change = (wanted - slip) * falloff(straying, most_straying)
-  share = F64(drops[held].oil) / F64(drops[held].oil + drops[other].oil)
-  ring.kick(edit rings[other], change * share)
-  ring.kick(edit rings[held], change * (share - 1.0))
+  add_slip(drops, held, other, (wanted - slip) * falloff(straying, most_straying), edit rings)
 }
 
 fn pull_by_front(edit nodes: [Node], body: Body, kick: Vec) {
