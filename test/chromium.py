@@ -125,7 +125,7 @@ class Tab:
 
 @contextlib.contextmanager
 def open_page(*flags):
-    """Yields a tab that shows the site at 1280 by 800, with its bowl served still."""
+    """Yields a tab that shows the site at 1280 by 800, with still broth in its bowl."""
     chromium = os.environ.get("CHROME_PATH") or shutil.which("chromium")
     if not chromium:
         with open(os.environ["SKIP_FILE"], "w") as reason:

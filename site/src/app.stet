@@ -9,26 +9,26 @@ import ./order_card { OrderCard }
 import ./orders/placing { still_bowl }
 import ./rules/slick { Slick }
 import ./sound
+import ./soup/fresh { fresh_bowl }
 import ./soup/receipt { Receipt }
-import ./soup/serving { serve }
 import ./soup/sitting { Sitting }
 import ./soup/soup { Soup }
 import ./specials { Specials }
 import ./toolbox { Toolbox }
 
 // No handler goes around `Soup.tick` and its claims, except to set out a new bowl.
-claim never uses Slick.press except [Soup.tick]
+claim never uses Slick.begin_tick except [Soup.tick]
 claim never uses Slick.join except [Soup.tick]
 claim never uses Slick.divide except [Soup.tick]
 claim never uses Slick.top_up except [Soup.tick]
-claim never uses Slick.pour except [Soup.tick, serve, still_bowl]
-claim never uses Soup.add_piece except [Soup.tick, serve]
+claim never uses Slick.pour except [Soup.tick, fresh_bowl, still_bowl]
+claim never uses Soup.add_piece except [Soup.tick, fresh_bowl]
 
 // A Sitting's bowls always match its receipt, so only these can change what's in them.
 claim never uses Receipt.new except [
   Sitting.new,
   Sitting.tick,
-  Sitting.serve_fresh,
+  Sitting.start_fresh,
   Sitting.bring_back_last,
 ]
 
@@ -68,7 +68,7 @@ view Page() {
             <Icon name={icons.rotate_ccw}/>"Start again"
           </button>
         } else {
-          <button on.click={meal.serve_fresh()}><Icon name={icons.soup}/>"Fresh bowl"</button>
+          <button on.click={meal.start_fresh()}><Icon name={icons.soup}/>"Fresh bowl"</button>
         }
         <button class="whole-row" on.click={@shows_menu = true}>
           <Icon name={icons.clipboard_list}/>"Orders"

@@ -5,7 +5,7 @@ import ./physics/plane { distance, heading, origin, vec }
 // These paint every frame in Chromium, perhaps without a GPU, so each has a long time limit.
 with test_tabs
 
-test "the page opens on a served bowl" {
+test "the page opens on a fresh bowl" {
   set_time_limit(240s)
   tab = open_page()
   expect tally(tab) == [48, 900, 190]

@@ -53,16 +53,16 @@ fn tick() {
 pub fn swirl() { @sitting.swirl() }
 
 // A bowl can be a lot of work, so the last one is kept for a moment in case that was a slip.
-pub action serve_fresh() {
+pub action start_fresh() {
   restart if running
 
-  @sitting.serve_fresh(new_seed(), likes_motion())
+  @sitting.start_fresh(new_seed(), likes_motion())
   is_undone = await toasts.show_with_button("Here's a fresh bowl.", "Undo", duration: 6s)
   if is_undone { @sitting.bring_back_last() } else { @sitting.forget_last() }
 }
 
 pub fn start_order(dish: Dish?) {
-  serve_fresh.stop()
+  start_fresh.stop()
   @sitting.start_order(dish?.order() else chefs_choice(new_seed()))
   if not offers(@tool) { @tool = :chopstick }
   show_the_bowl()

@@ -54,7 +54,7 @@ task steer {
   loop {
     now = await Window.next_frame()
     seconds = min(now - last_frame, 50.0) / 1000.0
-    glide(speed_after(seconds_held) * seconds)
+    move_utensil(speed_after(seconds_held) * seconds)
     seconds_held += seconds
     last_frame = now
   }
@@ -65,7 +65,7 @@ fn speed_after(seconds_held: F64) -> F64 {
   min(aiming_speed + top_speed * (seconds_held / seconds_to_top_speed).powi(2), top_speed)
 }
 
-fn glide(length: F64) {
+fn move_utensil(length: F64) {
   var course = origin
   for key in @held_arrows { course += direction(key) }
 

@@ -169,8 +169,9 @@ pub fn Slick.reshape(edit self, at: Int, take body: Body) {
   @drops[at].body = body
 }
 
-// Lets one tick pass, in which these pairs were pressed together. Nothing else drains a film.
-pub fn Slick.press(edit self, pressed: [Pair]) {
+// Begins a tick in which these pairs are pressed together. Their films drain, as they can nowhere
+// else, and the rest refill. The swelling goes back to 0, since each tick has its own leeway.
+pub fn Slick.begin_tick(edit self, pressed: [Pair]) {
   proved require every pair in pressed { has_both(@drops, pair) }
   claim identical(self, Slick { ..old self, films: (old @films).after_tick(pressed), swelling: 0 })
 

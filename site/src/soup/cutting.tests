@@ -2,7 +2,7 @@ import math { tau }
 import random
 import ../physics/plane { heading, origin, vec }
 import ../rules/slick { Oil }
-import ./serving { serve }
+import ./fresh { fresh_bowl }
 import ./trials { amounts, bowl_of, drag, nearly_full_bowl, oil_in_view, run }
 
 test "a stroke through the middle halves a drop for good, at any speed" {
@@ -54,7 +54,7 @@ test "a knife that misses or backs out cuts nothing, and a single unit can't be 
 
 test "enough slicing turns a fresh bowl into hundreds of circles, which last" {
   set_time_limit(120s)
-  var soup = serve(3)
+  var soup = fresh_bowl(3)
   for stroke in 0..140 {
     angle = F64(stroke) * 2.4
     drag(

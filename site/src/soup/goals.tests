@@ -1,7 +1,7 @@
 import random
 import ../physics/plane { heading, origin, vec }
 import ../physics/ring { Node }
-import ./serving { serve }
+import ./fresh { fresh_bowl }
 import ./trials { bowl_of, count_strays, drag, run }
 
 fn figures(soup: Soup) -> List<(Int, Int)> {
@@ -24,12 +24,12 @@ test "each goal counts its own thing" {
 }
 
 test "no goal is met by an empty bowl or a fresh one" {
-  soup = each(bowl_of([]), serve(1))
+  soup = each(bowl_of([]), fresh_bowl(1))
   expect not Goal.all.any(goal => goal.progress(soup).is_complete())
 }
 
 test "a chopstick alone can herd a fresh bowl into one lens within two minutes" {
-  var soup = serve(4), tip = soup.slick.drops[0].body.center
+  var soup = fresh_bowl(4), tip = soup.slick.drops[0].body.center
   soup.dip(0, :chopstick, tip)
   for _ in 0..7200 {
     held = soup.hands.get(0)?.hold?.drop
@@ -44,7 +44,7 @@ test "a chopstick alone can herd a fresh bowl into one lens within two minutes" 
 }
 
 test "sprinkling and waiting make the island and the wreath" {
-  var soup = serve(5)
+  var soup = fresh_bowl(5)
   drag(edit soup, :sesame, vec(360.0, 0.0), vec(360.0, 0.0), ticks: 240)
   for step in 1..6 {
     drag(
@@ -75,7 +75,7 @@ test "the wreath counts the rings in a raft at the wall, but none that only a se
 test "rings that are sprinkled in the middle and left alone make the wreath within three minutes" {
   set_time_limit(120s)
   (ticks, rings) = each((150, 31), (600, 80))
-  var soup = serve(each(0..4))
+  var soup = fresh_bowl(each(0..4))
   soup.nudge()
   drag(edit soup, :scallion, origin, origin, ticks: ticks)
   expect soup.pieces.count(piece => piece.kind == :scallion) == rings

@@ -6,8 +6,8 @@ import ../physics/measure { radius_of }
 import ../physics/plane { Vec, distance, heading, origin, scatter, vec }
 import ../physics/ring { Node }
 import ../rules/slick { Oil }
+import ./fresh { fresh_bowl }
 import ./hand { Tool }
-import ./serving { serve }
 import ./soup { Soup }
 import ./trials { amounts, are_rafted, bowl_of, count_strays, drag, run }
 
@@ -58,15 +58,15 @@ fn figures(soup: Soup) -> (Int, Int, Int) {
 
 test "every garnish in a fresh bowl reaches the rim" {
   set_time_limit(120s)
-  var soup = serve(each(0..10))
+  var soup = fresh_bowl(each(0..10))
   soup.nudge()
   expect_gathering(edit soup)
   expect soup.pieces.size == 36 and figures(soup) == (48, 900, 190)
 }
 
-test "the same goes for a bowl that's served still" {
+test "the same goes for a bowl that starts still" {
   set_time_limit(120s)
-  var soup = serve(each(0..10))
+  var soup = fresh_bowl(each(0..10))
   expect_gathering(edit soup)
   expect soup.pieces.size == 36 and figures(soup) == (48, 900, 190)
 }
@@ -80,7 +80,7 @@ test "a raft gets past two small circles that are in its way" {
 
 test "seeds and then rings that are sprinkled over the middle reach the rim" {
   set_time_limit(120s)
-  var soup = serve(1)
+  var soup = fresh_bowl(1)
   soup.nudge()
   drag(edit soup, :sesame, origin, origin, ticks: second)
   drag(edit soup, :scallion, origin, origin, ticks: second)
@@ -106,7 +106,7 @@ test "two of a kind have time to raft in open broth" {
 test "a few more pinches reach the rim, wherever they're sprinkled" {
   set_time_limit(120s)
   seed = each(10..16)
-  var soup = serve(seed), rng = random.new(seed)
+  var soup = fresh_bowl(seed), rng = random.new(seed)
   if rng.chance(0.5) { soup.nudge() }
   for _ in 0..5 {
     at = scatter(edit rng, 420.0)

@@ -1,5 +1,5 @@
 import ../physics/plane { vec }
-import ./serving { serve }
+import ./fresh { fresh_bowl }
 import ./trials { amounts, bowl_of, run }
 
 test "a whirlpool presses two drops together, and they merge after 45 ticks of it" {
@@ -23,7 +23,7 @@ test "drops that only bump stay apart" {
 }
 
 test "a bowl that's left alone keeps its drops" {
-  var soup = serve(each(1, 2))
+  var soup = fresh_bowl(each(1, 2))
   soup.nudge()
   run(edit soup, 600)
   expect soup.slick.drops.size == 48

@@ -1,8 +1,8 @@
 import random { Rng }
 import ../physics/plane { heading, origin, scatter, vec }
 import ../rules/slick { Oil }
+import ./fresh { fresh_bowl }
 import ./soup { Soup }
-import ./serving { serve }
 import ./trials { amounts, bowl_of, drag, push, run, run_whole }
 
 fn whisk(edit soup: Soup, ticks: Int) {
@@ -66,7 +66,7 @@ test "two fingers that drive their circles into each other join them whole" {
 
 test "dragging the largest circle across a fresh bowl parts nothing" {
   set_time_limit(120s)
-  var soup = serve(each(0..4))
+  var soup = fresh_bowl(each(0..4))
   soup.nudge()
   largest = soup.slick.drops.first_where(drop => drop.oil == 190) else panic("none has 190")
   start = largest.body.center
@@ -76,7 +76,7 @@ test "dragging the largest circle across a fresh bowl parts nothing" {
 
 fn any_bowl(edit rng: Rng) -> Soup {
   match rng.below(4) {
-    0 => serve(rng.below(1000))
+    0 => fresh_bowl(rng.below(1000))
     1 => bowl_of([(rng.between(2, 2400), origin)])
     2 => bowl_of([(rng.between(1, 900), vec(-200.0, 0.0)), (rng.between(1, 900), vec(200.0, 0.0))])
     else =>

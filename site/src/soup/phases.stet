@@ -94,7 +94,7 @@ fn Soup.move_oil(edit self, guidance: Guidance?) {
     @presses = jostle_whole(@slick, guidance, edit rings)
   }
 
-  @slick.press(@presses.map(press => press.pair))
+  @slick.begin_tick(@presses.map(press => press.pair))
   for at, nodes in take rings {
     moved = tension.advance(nodes, @slick.drops[at].oil)
     @slick.reshape(at, shaping.next_body(@slick, at, moved))

@@ -6,8 +6,8 @@ import ../physics/ring
 import ../physics/surveying { gap_between }
 import ../rules/films { Pair }
 import ../rules/slick { Slick }
+import ./fresh { fresh_bowl }
 import ./hand { Tool }
-import ./serving { serve }
 import ./soup { Soup }
 import ./trials { amounts, run }
 
@@ -74,7 +74,7 @@ fn expect_settled(soup: Soup) {
 test "after any amount of dragging, cutting and stirring, 900 units settle into circles" {
   set_time_limit(120s)
   seed = each(0..12)
-  var soup = serve(seed)
+  var soup = fresh_bowl(seed)
   play(edit soup, seed, [:chopstick, :knife, :spoon], 600)
   run(edit soup, 600)
   expect amounts(soup).sum() == 900
@@ -84,7 +84,7 @@ test "after any amount of dragging, cutting and stirring, 900 units settle into 
 test "the same goes for a bowl that's being filled meanwhile" {
   set_time_limit(120s)
   seed = each(20..24)
-  var soup = serve(seed)
+  var soup = fresh_bowl(seed)
   play(edit soup, seed, [:oil, :oil, :oil] + Tool.all, 1500)
   run(edit soup, 600)
   expect soup.slick.poured > 1500

@@ -3,11 +3,11 @@
 import ../orders/attempt { Attempt }
 import ../orders/order { Order }
 import ../physics/plane { Vec }
+import ./fresh { fresh_bowl }
 import ./guiding
 import ./hand { Tool }
 import ./promises { are_only_sprinkled, has_only_chopsticks, is_down }
 import ./receipt { Receipt }
-import ./serving { serve }
 import ./soup { Soup }
 
 pub type Sitting {
@@ -38,9 +38,9 @@ pub fn Sitting.new(seed: Int, is_nudged: Bool) -> Sitting {
 fn fresh_soup(seed: Int, is_nudged: Bool) -> Soup {
   claim has_only_chopsticks(result)
 
-  var fresh = serve(seed)
-  if is_nudged { fresh.nudge() }
-  fresh
+  var soup = fresh_bowl(seed)
+  if is_nudged { soup.nudge() }
+  soup
 }
 
 // The bowl that's on the table.
@@ -66,7 +66,7 @@ pub fn Sitting.tick(edit self) {
 
 // A bowl that nobody has touched doesn't take the last one's place, so a double click can be
 // undone too.
-pub fn Sitting.serve_fresh(edit self, seed: Int, is_nudged: Bool) {
+pub fn Sitting.start_fresh(edit self, seed: Int, is_nudged: Bool) {
   claim if old @attempt is not none {
     identical(self, old self)
   } else if old @is_touched or old @cleared_away is none {

@@ -30,7 +30,7 @@ test "Undo brings back every circle with its units, and every ring and seed" {
   before = copy sitting.soup
   expect stock(sitting) == [900, 16, 35] and before.slick.largest() < 190
 
-  sitting.serve_fresh(2, true)
+  sitting.start_fresh(2, true)
   pass(edit sitting, 60)
   expect stock(sitting) == [900, 12, 24] and sitting.soup.slick.largest() == 190
   sitting.bring_back_last()
@@ -40,15 +40,15 @@ test "Undo brings back every circle with its units, and every ring and seed" {
 test "Undo brings back one bowl only, and none once it has been forgotten" {
   var sitting = Sitting(1, false)
   use(edit sitting, :scallion, origin, origin)
-  sitting.serve_fresh(2, false)
+  sitting.start_fresh(2, false)
   use(edit sitting, :sesame, origin, origin)
-  sitting.serve_fresh(3, false)
+  sitting.start_fresh(3, false)
   for _ in 0..2 {
     sitting.bring_back_last()
     expect stock(sitting) == [900, 12, 35]
   }
 
-  sitting.serve_fresh(4, false)
+  sitting.start_fresh(4, false)
   sitting.forget_last()
   sitting.bring_back_last()
   expect stock(sitting) == [900, 12, 24]
@@ -76,7 +76,7 @@ test "my own bowl waits unmoving through any orders, and then plays as it did" {
   use(edit sitting, :knife, vec(-400.0, 0.0), origin)
   expect sitting.attempt?.moves() == 1 and sitting.shown().slick.drops.size == 7
   sitting.start_again()
-  sitting.serve_fresh(2, true)
+  sitting.start_fresh(2, true)
   expect amounts(sitting.shown()) == [9, 14, 22, 31, 38, 46]
   sitting.leave_order()
   expect sitting.shown().slick.drops == before.slick.drops
@@ -91,7 +91,7 @@ test "my own bowl waits unmoving through any orders, and then plays as it did" {
 test "starting an order ends a pour, and lets Undo lapse" {
   var sitting = Sitting(1, false)
   use(edit sitting, :scallion, origin, origin)
-  sitting.serve_fresh(2, false)
+  sitting.start_fresh(2, false)
   sitting.dip(0, :oil, origin)
   sitting.start_order(Dish.company.order())
   sitting.lift(0)

@@ -18,7 +18,7 @@ const pinches: List<(Int, Kind)> = [
 
 const pinch_radius = 36.0
 
-pub fn serve(seed: Int) -> Soup {
+pub fn fresh_bowl(seed: Int) -> Soup {
   var soup = Soup.clear(seed)
   for (count, oil) in drops {
     for _ in 0..count {
