@@ -17,6 +17,10 @@ part taking_back, tick_promises
 // Where the circles are, and how many moves have led to them.
 type Position { places: List<Place>, moves: Int }
 
+spec fn Position.follows_from(self, starts: [Int]) -> Bool {
+  leads_to(starts, oil_at(@places), @moves) and oil_at(@places).sum() == starts.sum()
+}
+
 pub type Attempt {
   pub readonly order: Order,
   pub readonly soup: Soup,
@@ -44,10 +48,7 @@ pub type Attempt {
   claim leads_to(@order.starts, oil_in(@soup.slick.drops), @earlier_moves + @soup.slick.moves)
   // Take back only returns to circles that its count of moves can account for.
   claim leads_to(@order.starts, @soup.slick.as_poured, @earlier_moves)
-  claim every position in @history {
-    leads_to(@order.starts, oil_at(position.places), position.moves)
-      and oil_at(position.places).sum() == @order.starts.sum()
-  }
+  claim every position in @history { position.follows_from(@order.starts) }
 
 pub fn Attempt.new(take order: Order) -> Attempt {
   claim oil_in(result.soup.slick.drops) == order.starts and identical(result.order, order)

@@ -51,6 +51,8 @@ pub fn Attempt.take_back(edit self) {
 // The circles were being pressed or pinched, and would only make the same move again. So they're
 // set out afresh, round and apart, in a bowl that has no tools, cuts or currents.
 fn Attempt.set_out(edit self, position: Position) {
+  proved require position.follows_from(@order.starts)
+
   @clear_marks()
   var soup = still_bowl(spread_out(position.places))
   soup.specks = @soup.specks
