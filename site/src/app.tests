@@ -1,5 +1,8 @@
 import test_tabs { becomes_true, css, wait }
-import ./looking { color, dipped_tip, find_large_circle, open_page, pixel, point, shows_oil, tally }
+import ./looking {
+  color, dipped_tip, drag_along, find_large_circle, open_page, pixel, point, shows_oil, tally,
+}
+import ./physics/patterns { sunflower }
 import ./physics/plane { distance, heading, origin, vec }
 
 // These paint every frame in Chromium, perhaps without a GPU, so each has a long time limit.
@@ -19,13 +22,7 @@ test "a circle that's dragged across the bowl follows the chopstick, and swallow
   tab = open_page()
   start = find_large_circle(tab)
   end = start - start.normalize_or_zero() * 250.0 + vec(0.0, 120.0)
-  point(tab, start)
-  tab.pointer_down()
-  for step in 1..=20 {
-    point(tab, start.mix(end, F64(step) / 20.0))
-    wait(150ms)
-  }
-
+  drag_along(tab, start, end, 20, 150ms)
   wait(1s)
   tab.pointer_up()
   expect shows_oil(tab, end)
@@ -222,7 +219,7 @@ test "a bowl that's left for three minutes shows its rings at the rim, and the s
   tab = open_page()
   wait(3m)
   expect tally(tab) == [48, 900, 190]
-  open_broth = List.filled_by(600, i => color(tab, heading(F64(i) * 2.4) * (F64(i).sqrt() * 10.0)))
+  open_broth = sunflower(600, 10.0).map(at => color(tab, at))
   expect not open_broth.any(shade => shade.g > shade.r)
   rim = List.filled_by(314, i => color(tab, heading(F64(i) / 50.0) * 380.0))
   expect rim.count(shade => shade.g > shade.r) >= 4

@@ -2,6 +2,7 @@
 import test_tabs { BrowserTab, TestColor, becomes_true, css, open_blank_tab, wait }
 import ./paint/bowl { outer_radius }
 import ./physics/measure { radius_of }
+import ./physics/patterns { steps_along, sunflower }
 import ./physics/plane { Vec, distance, heading, limited, vec }
 
 // A small window and few frames keep the tests quick. The soup still runs at its full speed.
@@ -29,6 +30,16 @@ pub fn point(tab: BrowserTab, at: Vec) {
   tab.point_at(css("canvas"), place.x, place.y)
 }
 
+// Draws the mouse steadily along a line, with a pause after each step, and leaves its button down.
+pub fn drag_along(tab: BrowserTab, from: Vec, to: Vec, steps: Int, pause: Duration) {
+  point(tab, from)
+  tab.pointer_down()
+  for at in steps_along(from, to, steps) {
+    point(tab, at)
+    wait(pause)
+  }
+}
+
 // Where the one utensil that's in the soup is drawn.
 pub fn dipped_tip(tab: BrowserTab) -> Vec {
   shift = tab.attribute(css(".utensil.dipped"), "transform") else panic("it has no place")
@@ -53,8 +64,7 @@ pub fn shows_oil(tab: BrowserTab, at: Vec) -> Bool {
 
 // A point that's well inside a large circle.
 pub fn find_large_circle(tab: BrowserTab) -> Vec {
-  for i in 0..400 {
-    at = heading(F64(i) * 2.4) * (F64(i).sqrt() * 17.0)
+  for at in sunflower(400, 17.0) {
     if shows_oil(tab, at)
         and [0.0, 1.0, 2.0, 3.0, 4.0, 5.0].all(
           angle => shows_oil(tab, at + heading(angle) * 30.0)

@@ -1,8 +1,8 @@
 // Tapping two circles to join them, as it's played on the page.
 import test_tabs { css, role, wait }
 import ./looking {
-  find_circle, find_large_circle, haloed, hold, open_page, pixel, point, score, shows_oil,
-  start_order, tally, tap, tap_at, tap_together, units,
+  drag_along, find_circle, find_large_circle, haloed, hold, open_page, pixel, point, score,
+  shows_oil, start_order, tally, tap, tap_at, tap_together, units,
 }
 import ./physics/plane { origin, vec }
 
@@ -61,14 +61,7 @@ test "in Banquet, the 9 and the 31 join past the 46, and Take back undoes that" 
   set_time_limit(240s)
   tab = open_page()
   start_order(tab, "Banquet")
-  start = find_circle(tab, 46)
-  point(tab, start)
-  tab.pointer_down()
-  for step in 1..=10 {
-    point(tab, start.mix(origin, F64(step) / 10.0))
-    wait(150ms)
-  }
-
+  drag_along(tab, find_circle(tab, 46), origin, 10, 150ms)
   wait(1s)
   tab.pointer_up()
   wait(3s)
@@ -100,13 +93,7 @@ test "in Three friends, holding the 20 still doesn't join it to the 10, but a dr
   expect units(tab) == [10, 20, 30, 40, 50] and score(tab) == "0 moves"
   from = find_circle(tab, 20)
   way = (find_circle(tab, 10) - from).normalize_or_zero()
-  point(tab, from)
-  tab.pointer_down()
-  for step in 1..=10 {
-    point(tab, from + way * (6.0 * F64(step)))
-    wait(100ms)
-  }
-
+  drag_along(tab, from, from + way * 60.0, 10, 100ms)
   wait(2s)
   expect units(tab) == [30, 30, 40, 50] and score(tab) == "1 move"
 }

@@ -1,8 +1,8 @@
 // Orders, as they're played on the page.
 import test_tabs { BrowserTab, becomes_true, css, wait }
 import ./looking {
-  cut, find_circle, haloed, hold, lay_line, pixel, places_of, shares, numbers, open_page, point,
-  press_together, score, shows_oil, start_order, tally, tap, tap_together, units,
+  cut, drag_along, find_circle, haloed, hold, lay_line, pixel, places_of, shares, numbers,
+  open_page, point, press_together, score, shows_oil, start_order, tally, tap, tap_together, units,
 }
 import ./physics/plane { origin, vec }
 
@@ -76,13 +76,7 @@ test "dragging the 30 right through the 20 in a second serves Company in one mov
   set_time_limit(240s)
   tab = open_page()
   start_order(tab, "Company")
-  point(tab, vec(210.0, 0.0))
-  tab.pointer_down()
-  for step in 1..=20 {
-    point(tab, vec(210.0 - 28.5 * F64(step), 0.0))
-    wait(50ms)
-  }
-
+  drag_along(tab, vec(210.0, 0.0), vec(-360.0, 0.0), 20, 50ms)
   wait(2s)
   tab.pointer_up()
   expect score(tab) == "Served in 1 move"

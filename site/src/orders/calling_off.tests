@@ -5,13 +5,12 @@ import ../physics/measure { radius_of }
 import ../physics/plane { distance, heading, origin }
 import ./attempt { Attempt }
 import ./order { Dish, chefs_choice }
-import ./playing { aim_for, circles, cut, lay_line, marked, pass, tap, tap_at }
+import ./playing { aim_for, circles, cut, lay_line, marked, pass, tap, tap_at, tap_both }
 
 // Three friends, after the good move of joining the 10 and the 40.
 fn one_move_in() -> Attempt {
   var attempt = Attempt(Dish.three_friends.order())
-  tap(edit attempt, 10)
-  tap(edit attempt, 40)
+  tap_both(edit attempt, 10, 40)
   pass(edit attempt, 300)
   expect circles(attempt) == [20, 30, 50, 50] and attempt.moves() == 1
   attempt
@@ -19,8 +18,7 @@ fn one_move_in() -> Attempt {
 
 test "Take back calls off a wrong pair and keeps the good join, which a second one undoes" {
   var attempt = one_move_in()
-  tap(edit attempt, 20)
-  tap(edit attempt, 50)
+  tap_both(edit attempt, 20, 50)
   pass(edit attempt, 12)
   attempt.take_back()
   expect marked(attempt).is_empty()

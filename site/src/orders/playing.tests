@@ -1,4 +1,5 @@
 // Helpers for the tests that play an order, with the tools that a person has.
+import ../physics/patterns { steps_along }
 import ../physics/plane { Vec, distance, limited, vec }
 import ../rules/slick { Drop }
 import ../soup/trials { amounts }
@@ -48,13 +49,19 @@ pub fn tap(edit attempt: Attempt, oil: Int) {
   tap_at(edit attempt, circle_of(attempt, oil).body.center)
 }
 
+pub fn tap_both(edit attempt: Attempt, one: Int, other: Int) {
+  tap(edit attempt, one)
+  tap(edit attempt, other)
+  expect marked(attempt) == [one, other]
+}
+
 pub fn marked(attempt: Attempt) -> List<Int> { attempt.tapping.marks.map(mark => Int(mark.oil)) }
 
 // Draws the chopstick steadily along a line, and holds it at the end for two seconds.
 pub fn drag_and_hold(edit attempt: Attempt, from: Vec, to: Vec, ticks: Int) {
   attempt.dip(0, :chopstick, from)
-  for tick in 1..=ticks {
-    attempt.aim(0, from.mix(to, F64(tick) / F64(ticks)))
+  for at in steps_along(from, to, ticks) {
+    attempt.aim(0, at)
     attempt.tick()
   }
 

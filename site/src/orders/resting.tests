@@ -1,17 +1,17 @@
 // A chopstick that rests in an order's bowl, and never moves 20 from where it came down.
 import math { tau }
 import random { Rng }
+import ../physics/patterns { golden_angle, spread_heading }
 import ../physics/plane { Vec, heading, scatter }
 import ../rules/films { Pair }
 import ./attempt { Attempt }
 import ./order { Dish, chefs_choice }
-import ./playing { circle_of, circles, drag_and_hold, cut, join, marked, pass, tap, tap_at }
+import ./playing { circle_of, circles, drag_and_hold, cut, join, marked, pass, tap_at, tap_both }
 
 // Three friends, with the 10 and the 20 as close as Take back leaves them.
 fn close_friends() -> Attempt {
   var attempt = Attempt(Dish.three_friends.order())
-  tap(edit attempt, 10)
-  tap(edit attempt, 20)
+  tap_both(edit attempt, 10, 20)
   while attempt.moves() == 0 { attempt.tick() }
   attempt.take_back()
   attempt
@@ -19,7 +19,7 @@ fn close_friends() -> Attempt {
 
 fn tremble(edit attempt: Attempt, at: Vec, size: F64, ticks: Int) {
   for tick in 0..ticks {
-    attempt.aim(0, at + heading(F64(tick) * 2.4) * size)
+    attempt.aim(0, at + spread_heading(tick) * size)
     attempt.tick()
   }
 }
@@ -59,8 +59,7 @@ test "while one finger rests, another still joins two circles, by a drag or by t
   if drags {
     join(edit attempt, 30, 40)
   } else {
-    tap(edit attempt, 30)
-    tap(edit attempt, 40)
+    tap_both(edit attempt, 30, 40)
     pass(edit attempt, 300)
   }
 
@@ -69,8 +68,7 @@ test "while one finger rests, another still joins two circles, by a drag or by t
 
 test "a pair that a press lets go is eased apart, even if that press then drags" {
   var attempt = Attempt(Dish.company.order())
-  tap(edit attempt, 20)
-  tap(edit attempt, 30)
+  tap_both(edit attempt, 20, 30)
   while attempt.soup.slick.films.loss(Pair(0, 1)) < 24 { attempt.tick() }
   attempt.dip(0, :chopstick, heading(1.5) * 300.0)
   pass(edit attempt, 20)
@@ -81,8 +79,7 @@ test "a pair that a press lets go is eased apart, even if that press then drags"
 
 test "in Company, a long press calls off a pair that has met, and two more taps serve it" {
   var attempt = Attempt(Dish.company.order())
-  tap(edit attempt, 20)
-  tap(edit attempt, 30)
+  tap_both(edit attempt, 20, 30)
   while attempt.soup.slick.films.loss(Pair(0, 1)) == 0 { attempt.tick() }
   pass(edit attempt, 12)
   attempt.dip(0, :chopstick, circle_of(attempt, 30).body.center)
@@ -91,8 +88,7 @@ test "in Company, a long press calls off a pair that has met, and two more taps 
   attempt.lift(0)
   pass(edit attempt, 600)
   expect circles(attempt) == [20, 30] and attempt.moves() == 0
-  tap(edit attempt, 20)
-  tap(edit attempt, 30)
+  tap_both(edit attempt, 20, 30)
   pass(edit attempt, 180)
   expect attempt.served_in == 1
 }
@@ -130,7 +126,7 @@ fn Finger.new(edit rng: Rng, start: Vec) -> Finger {
     start,
     lean: heading(rng.float() * tau) * [0.0, 5.0, 19.9, 19.9][rng.below(4)],
     roundness: F64(rng.between(-1, 1)),
-    pace: [0.0, 0.1, 0.3, 0.8, 2.4][rng.below(5)],
+    pace: [0.0, 0.1, 0.3, 0.8, golden_angle][rng.below(5)],
     ticks: rng.between(20, [30, 120, 400][rng.below(3)]),
   }
 }

@@ -6,12 +6,7 @@ import ./attempt { Attempt }
 import ./order { Dish, chefs_choice }
 import ./playing {
   aim_for, circle_of, circles, drag_and_hold, drag_through, join, marked, pass, tap, tap_at,
-}
-
-fn tap_both(edit attempt: Attempt, one: Int, other: Int) {
-  tap(edit attempt, one)
-  tap(edit attempt, other)
-  expect marked(attempt) == [one, other]
+  tap_both,
 }
 
 // Company, with both of its circles just tapped.

@@ -2,21 +2,21 @@ import ../physics/measure { radius_of }
 import ../physics/plane { Vec, heading, origin }
 import ../rules/slick { Oil }
 import ./soup { Soup }
-import ./trials { amounts, bowl_of, oil_in_view, run_whole }
+import ./trials { amounts, bowl_of, draw, oil_in_view, tick_whole }
 
 const sizes: List<Oil> = [8, 20, 50, 120, 300, 900]
 
 // Opening two outlines to join them trims a little from each, and the wall takes a little more.
-fn push_in_view(edit soup: Soup, lines: [(Vec, Vec)], ticks: Int) {
+fn tick_in_view(edit soup: Soup) {
   total = F64(soup.slick.poured)
-  for finger, (from, _) in lines { soup.dip(finger, :chopstick, from) }
-  for tick in 1..=ticks + 90 {
-    progress = min(F64(tick) / F64(ticks), 1.0)
-    for finger, (from, to) in lines { soup.aim(finger, from.mix(to, progress)) }
-    run_whole(edit soup, 1)
-    expect oil_in_view(soup).is_near(total, 3.0 + total / 10.0)
-    expect soup.slick.drops.all(drop => drop.body.reach < 2.5 * radius_of(drop.oil))
-  }
+  tick_whole(edit soup)
+  expect oil_in_view(soup).is_near(total, 3.0 + total / 10.0)
+  expect soup.slick.drops.all(drop => drop.body.reach < 2.5 * radius_of(drop.oil))
+}
+
+fn push_in_view(edit soup: Soup, lines: [(Vec, Vec)], ticks: Int) {
+  draw(edit soup, :chopstick, lines, ticks, tick_in_view)
+  for _ in 0..90 { tick_in_view(edit soup) }
 }
 
 test "a circle that's rammed into the wall is neither drawn into a thread nor hidden" {

@@ -1,5 +1,6 @@
 import math { tau }
 import random
+import ../physics/patterns { golden_angle, sunflower }
 import ../physics/plane { heading, origin, vec }
 import ../rules/slick { Oil }
 import ./fresh { fresh_bowl }
@@ -56,7 +57,7 @@ test "enough slicing turns a fresh bowl into hundreds of circles, which last" {
   set_time_limit(120s)
   var soup = fresh_bowl(3)
   for stroke in 0..140 {
-    angle = F64(stroke) * 2.4
+    angle = F64(stroke) * golden_angle
     drag(
       edit soup,
       :knife,
@@ -85,8 +86,7 @@ test "a drop that's carried across a still knife is cut" {
 }
 
 test "cutting and pouring stop at 500 drops" {
-  var soup =
-    bowl_of(List.filled_by(498, i => (Oil(2), heading(F64(i) * 2.39996) * (F64(i).sqrt() * 17.0))))
+  var soup = bowl_of(sunflower(498, 17.0).map(at => (Oil(2), at)))
   drag(edit soup, :knife, vec(-400.0, 0.0), vec(400.0, 0.0))
   drag(edit soup, :oil, vec(0.0, -300.0), vec(0.0, 300.0))
   expect soup.slick.drops.size == 500

@@ -1,7 +1,8 @@
 // Oil doesn't vanish or appear before the player's eyes, however a lens is bent or drawn out.
 import random { Rng }
 import ../physics/measure { radius_of }
-import ../physics/plane { Vec, bowl_radius, heading, origin, scatter, vec }
+import ../physics/patterns { steps_along, sunflower }
+import ../physics/plane { Vec, bowl_radius, origin, scatter, vec }
 import ../physics/surveying { gap_to }
 import ../rules/slick { Drop, Oil }
 import ./hand { Tool }
@@ -19,8 +20,7 @@ fn has_just_joined(soup: Soup) -> Bool {
 // twice as far from every edge, oil stays oil and broth stays broth, except in the seam that
 // opens where a drop parts.
 fn expect_no_leap(before: [Drop], after: [Drop]) {
-  for i in 0..150 {
-    spot = heading(F64(i) * 2.4) * (F64(i).sqrt() * 32.0)
+  for spot in sunflower(150, 32.0) {
     if before.any(drop => drop.body.contains(spot)) != after.any(drop => drop.body.contains(spot)) {
       is_in_seam = after.count(drop => 0.0 < gap_to(drop.body.nodes, spot) < 3.1) >= 2
       expect is_in_seam or before.any(drop => gap_to(drop.body.nodes, spot).abs() < 30.0)
@@ -47,8 +47,8 @@ fn play_on_a_great_lens(strokes: [Stroke]) {
   for stroke in strokes {
     soup.dip(0, stroke.tool, stroke.path[0])
     for leg in 1..stroke.path.size {
-      for tick in 1..=stroke.ticks_a_leg {
-        soup.aim(0, stroke.path[leg - 1].mix(stroke.path[leg], F64(tick) / F64(stroke.ticks_a_leg)))
+      for at in steps_along(stroke.path[leg - 1], stroke.path[leg], stroke.ticks_a_leg) {
+        soup.aim(0, at)
         watch(edit soup, 1)
       }
     }

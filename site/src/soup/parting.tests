@@ -3,7 +3,7 @@ import ../physics/plane { heading, origin, scatter, vec }
 import ../rules/slick { Oil }
 import ./fresh { fresh_bowl }
 import ./soup { Soup }
-import ./trials { amounts, bowl_of, drag, push, run, run_whole }
+import ./trials { amounts, bowl_of, drag, draw, push, run, run_whole, tick_whole }
 
 fn whisk(edit soup: Soup, ticks: Int) {
   for y in [0.0, 60.0, -60.0] {
@@ -89,12 +89,7 @@ fn herd_wildly(edit soup: Soup, edit rng: Rng) {
   fingers = rng.between(1, 10)
   for _ in 0..4 {
     lines = List.filled_by(fingers, _ => (scatter(edit rng, 400.0), scatter(edit rng, 480.0)))
-    for finger, (from, _) in lines { soup.dip(finger, :chopstick, from) }
-    ticks = rng.between(1, 90)
-    for tick in 1..=ticks {
-      for finger, (from, to) in lines { soup.aim(finger, from.mix(to, F64(tick) / F64(ticks))) }
-      run_whole(edit soup, 1)
-    }
+    draw(edit soup, :chopstick, lines, rng.between(1, 90), tick_whole)
   }
 
   for finger in 0..fingers { soup.lift(finger) }

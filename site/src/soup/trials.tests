@@ -2,7 +2,8 @@
 import ../physics/body { Body }
 import ../physics/garnish { Piece, gap }
 import ../physics/measure { area_per_unit, radius_of }
-import ../physics/plane { Vec, heading, origin }
+import ../physics/patterns { spread_heading, steps_along }
+import ../physics/plane { Vec, origin }
 import ../physics/ring
 import ../rules/slick { Oil }
 import ./hand { Tool }
@@ -16,10 +17,8 @@ pub fn bowl_of(drops: [(Oil, Vec)]) -> Soup {
 
 // One drop in the middle, and enough single units round it to leave room for this many more.
 pub fn nearly_full_bowl(oil: Oil, room: Int) -> Soup {
-  singles = List.filled_by(
-    499 - room,
-    i => (Oil(1), heading(F64(i) * 2.39996) * (F64(i) * 200.0 + 52000.0).sqrt()),
-  )
+  singles =
+    List.filled_by(499 - room, i => (Oil(1), spread_heading(i) * (F64(i) * 200.0 + 52000.0).sqrt()))
   bowl_of([(oil, origin)] + singles)
 }
 
@@ -34,38 +33,46 @@ pub fn oil_in_view(soup: Soup) -> F64 {
   soup.slick.drops.sum(drop => ring.area(drop.body.nodes)) / area_per_unit
 }
 
-// Draws a utensil along a line, holds it at the end for `linger` ticks, and lifts it.
-pub fn drag(edit soup: Soup, tool: Tool, from: Vec, to: Vec, ticks: Int = 20, linger: Int = 0) {
-  soup.dip(0, tool, from)
-  for tick in 1..=ticks {
-    soup.aim(0, from.mix(to, F64(tick) / F64(ticks)))
-    soup.tick()
+// Draws a utensil along each line at once, and leaves them down. `pass_tick` lets each tick pass.
+pub fn draw(
+  edit soup: Soup,
+  tool: Tool,
+  lines: [(Vec, Vec)],
+  ticks: Int,
+  pass_tick: fn(edit Soup),
+) {
+  for finger, (from, _) in lines { soup.dip(finger, tool, from) }
+  paths = lines.map(((from, to)) => steps_along(from, to, ticks))
+  for tick in 0..ticks {
+    for finger, path in paths { soup.aim(finger, path[tick]) }
+    pass_tick(edit soup)
   }
+}
 
+// Draws one along a line, holds it at the end for `linger` ticks, and lifts it.
+pub fn drag(edit soup: Soup, tool: Tool, from: Vec, to: Vec, ticks: Int = 20, linger: Int = 0) {
+  draw(edit soup, tool, [(from, to)], ticks, (edit bowl) => bowl.tick())
   run(edit soup, linger)
   soup.lift(0)
   soup.tick()
 }
 
-// Lets ticks pass, in which no drop may part, even if it joins again at once.
+// Lets a tick pass, in which no drop may part, even if it joins again at once.
+pub fn tick_whole(edit soup: Soup) {
+  count = soup.slick.drops.size
+  soup.tick()
+  expect soup.slick.drops.size <= count
+  expect not soup.splashes.any(splash => splash.age == 0 and splash.cause is :parted(_, _))
+}
+
 pub fn run_whole(edit soup: Soup, ticks: Int) {
-  for _ in 0..ticks {
-    count = soup.slick.drops.size
-    soup.tick()
-    expect soup.slick.drops.size <= count
-    expect not soup.splashes.any(splash => splash.age == 0 and splash.cause is :parted(_, _))
-  }
+  for _ in 0..ticks { tick_whole(edit soup) }
 }
 
 // Draws a chopstick along each line at once, holds them for two seconds, and leaves them down. No
 // drop may part meanwhile.
 pub fn push(edit soup: Soup, lines: [(Vec, Vec)], ticks: Int) {
-  for finger, (from, _) in lines { soup.dip(finger, :chopstick, from) }
-  for tick in 1..=ticks {
-    for finger, (from, to) in lines { soup.aim(finger, from.mix(to, F64(tick) / F64(ticks))) }
-    run_whole(edit soup, 1)
-  }
-
+  draw(edit soup, :chopstick, lines, ticks, tick_whole)
   run_whole(edit soup, 120)
 }
 
