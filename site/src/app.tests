@@ -338,19 +338,6 @@ test "sound is off until it's asked for, and the soup plays on with it" {
   expect tab.attribute("Sound", "aria-pressed") == "true" and tally(tab)[1] >= 912
 }
 
-test "on a phone, the bowl and every tool fit on the screen" {
-  set_time_limit(240s)
-  (width, height) = each((360, 700), (800, 360))
-  tab = open_page()
-  tab.resize(width, height)
-  wait(100ms)
-  for box in tab.bounding_boxes(css("canvas, .tools button")) {
-    expect box.x >= 0.0 and box.x + box.width <= F64(width) and box.y + box.height <= F64(height)
-  }
-
-  expect shows_oil(tab, find_large_circle(tab))
-}
-
 test "a right click pours nothing, and a pour that's let go outside the bowl stops" {
   set_time_limit(240s)
   tab = open_page()

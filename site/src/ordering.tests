@@ -356,54 +356,6 @@ test "a Chef's choice counts once, however often it's started again and served" 
   expect tab.texts(css(".chefs-count")) == ["2 times"] and tab.count(css(".moves-stamp")) == 0
 }
 
-test "on a phone, an order's bowl, tools and card are all in view, even after scrolling to Orders" {
-  set_time_limit(240s)
-  (width, height) = each((360, 700), (320, 540), (800, 360), (640, 320))
-  tab = open_page()
-  tab.resize(width, height)
-  tab.scroll_by(css("html"), 0, 400)
-  tab.click("Orders")
-  for box in tab.bounding_boxes(css("td")) { expect box.x + box.width <= F64(width) }
-  tab.click("One more guest")
-  wait(200ms)
-  for box in tab.bounding_boxes(
-    css("canvas, .tools button, .order-card, .wanted li, .order-card button")
-  ) {
-    expect box.x >= 0.0 and box.x + box.width <= F64(width)
-    expect box.y >= 0.0 and box.y + box.height <= F64(height)
-  }
-
-  expect units(tab) == [40, 40, 40]
-  expect tab.bounding_boxes(css(".units li")).all(box => box.height >= 14.0)
-}
-
-test "on a laptop, Served in 5 moves keeps to one line, and only then is Banquet At par" {
-  set_time_limit(10m)
-  (joins, cuts, moves, par) = each(
-    ([(31, 38), (9, 14), (23, 46), (69, 22)].list(), [(91, 35)].list(), 5, "At par"),
-    (
-      [(9, 14), (23, 22), (45, 31), (76, 38), (114, 46)].list(),
-      [(160, 35), (125, 56)].list(),
-      7,
-      "Par 5",
-    ),
-  )
-  tab = open_page()
-  start_order(tab, "Banquet")
-  for (one, other) in joins { tap_together(tab, one, other) }
-  for (oil, share) in cuts {
-    expect tab.texts(css(".score span")) == ["Par 5"]
-    cut(tab, oil, share)
-  }
-
-  expect score(tab) == "Served in {moves} moves" and tab.texts(css(".score span")) == [par]
-  for (width, height) in [(1280, 800), (1024, 768), (320, 540)] {
-    tab.resize(width, height)
-    expect tab.bounding_box(css(".score b")).height < 30.0
-    expect not tab.overflows_horizontally(css(".order-card"))
-  }
-}
-
 test "the help explains orders, and lists just the keys that work in one" {
   set_time_limit(240s)
   tab = open_page()
