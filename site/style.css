@@ -8,22 +8,12 @@
   --cream: #f4efe3;
   --faint: #aeb8c8;
   --rule: rgb(244 239 227 / 0.16);
-  /* No layout makes the bowl narrower than this. The controls give way, or are scrolled to. */
-  --least-bowl: 200px;
   background: #101a2a;
 }
 
-/* The bowl stands on an indigo cloth, with the controls on either side of it. */
+/* The bowl stands on an indigo cloth. Where things go on it is under Layouts, at the end. */
 .counter {
-  display: grid;
-  grid-template:
-    "title bowl aside" auto
-    "tools bowl aside" 1fr
-    / clamp(14rem, 18vw, 19rem) minmax(0, max(100dvh - 3rem, var(--least-bowl))) clamp(13rem, 16vw, 19rem);
-  justify-content: center;
-  gap: 1.25rem 1.75rem;
   min-height: 100dvh;
-  padding: 1.5rem 1.75rem;
   overflow: clip;
   color: var(--cream);
   background:
@@ -32,7 +22,9 @@
     radial-gradient(ellipse at 38% 20%, #263d5e, #101a2a 80%);
 }
 
-.counter > header { grid-area: title }
+/* A layout hides the title by making it absolute, since only then is it clipped. A screen reader
+   still finds it. */
+.counter > header { grid-area: title; position: var(--title-position); clip: rect(0 0 0 0) }
 .counter > header p { margin: 0.6rem 0 0; color: var(--faint) }
 .counter > aside { grid-area: aside; position: relative; display: flex; flex-direction: column; gap: 1.5rem }
 
@@ -95,14 +87,27 @@ h1 em { font-size: 0.6em; color: var(--cream) }
 .utensil.dipped .hollow { fill: #b9752a }
 
 .toolbox { grid-area: tools; position: relative }
-.tools { display: grid; grid-template-columns: repeat(3, 1fr); gap: 0.4rem }
-.tools button { flex-direction: column; gap: 0.3rem; height: auto; min-width: 0; padding: 0.65rem 0 0.55rem; font-size: 0.8rem }
+
+/* The six tools are in one row or two, and in one they're closer and have smaller names. */
+.tools { display: grid; grid-template-columns: repeat(calc(6 / var(--tool-rows)), 1fr); gap: calc(0.1rem + 0.15rem * var(--tool-rows)) }
+.tools button { flex-direction: column; gap: 0.3rem; height: auto; min-width: 0; padding: 0.65rem 0 0.55rem; font-size: calc(0.56rem + 0.12rem * var(--tool-rows)) }
 .tools svg { width: 2rem; height: 2rem }
 .hint { margin: 0.9rem 0 0; font: italic 1.15rem/1.35 var(--font-heading) }
 
 .counter button { border: 1px solid var(--rule); background: rgb(8 14 26 / 0.35); color: var(--cream) }
 .counter button:enabled:hover { border-color: var(--faint) }
 .counter button[aria-pressed="true"]:enabled { border-color: var(--gold); background: rgb(247 198 79 / 0.14); color: var(--gold) }
+
+/* A high-contrast theme leaves a pressed button's colors to us, so it's the theme's own, reversed. */
+@media (forced-colors: active) {
+  .counter button[aria-pressed="true"]:enabled {
+    forced-color-adjust: none;
+    border-color: ButtonText;
+    outline-color: Highlight;
+    background: ButtonText;
+    color: ButtonFace;
+  }
+}
 
 .tally { display: block; margin: 0 }
 .tally div { display: flex; align-items: baseline; justify-content: space-between; border-bottom: 1px solid var(--rule) }
@@ -135,41 +140,40 @@ h1 em { font-size: 0.6em; color: var(--cream) }
 .orders :is(th, td):first-child { padding-inline-start: 0 }
 .orders td button { justify-content: start; width: 100%; font: 1.05rem var(--font-heading) }
 
+/* On a phone, the menu's five columns need smaller type to fit. */
+@media (width < 34rem) {
+  .orders { padding-inline: 0.75rem }
+  .orders :is(th, td) { min-width: 0; padding-inline: 0.25rem; font-size: 0.8rem; white-space: normal }
+  .orders td button { height: auto; padding: 0.3rem 0.4rem; font-size: 0.95rem; text-align: start; white-space: normal }
+}
+
+/* Layouts
+
+   There are three: a wide window has three columns, a narrower one has two, and an upright or very
+   narrow one has one. `.ordering` is the counter during an order. */
+
+/* Three columns, from 64rem wide. The controls are on either side of the bowl. */
+.counter {
+  /* No layout makes the bowl narrower than this. The controls give way, or are scrolled to. */
+  --least-bowl: 200px;
+  --title-position: static;
+  --tool-rows: 2;
+  display: grid;
+  grid-template:
+    "title bowl aside" auto
+    "tools bowl aside" 1fr
+    / clamp(14rem, 18vw, 19rem) minmax(0, max(100dvh - 3rem, var(--least-bowl))) clamp(13rem, 16vw, 19rem);
+  justify-content: center;
+  gap: 1.25rem 1.75rem;
+  padding: 1.5rem 1.75rem;
+}
+
 /* The controls are taller than a short window, so a bowl that's centered on them would be cut off. */
 @media (width >= 64rem) and (height < 35rem) {
   .bowl { position: sticky; top: 1.5rem; align-self: start }
 }
 
-/* A short, narrow window has the bowl on the left, and everything else scrolls past it. */
-@media (35.5rem <= width < 64rem) and (orientation: landscape) {
-  .counter {
-    grid-template:
-      "bowl title" auto
-      "bowl tools" auto
-      "bowl aside" 1fr
-      / minmax(0, calc(100dvh - 1.5rem)) min(21rem, 100% - 1.5rem - var(--least-bowl));
-    gap: 0.75rem 1.5rem;
-    padding: 0.75rem;
-  }
-
-  .bowl { position: sticky; top: 0.75rem; align-self: start }
-}
-
-/* One that's upright, or too narrow for that, has a single column, with the tools under the thumb. */
-@media (width < 35.5rem) or (orientation: portrait) {
-  .counter {
-    grid-template: "title" auto "bowl" auto "tools" auto "aside" 1fr / minmax(0, max(68dvh, 20rem));
-    gap: 0.9rem;
-    padding: 1rem 0.6rem;
-  }
-
-  .bowl { justify-self: center; width: clamp(var(--least-bowl), 68dvh, 100%) }
-  .counter > header, .hint { text-align: center }
-  .tools { grid-template-columns: repeat(6, 1fr); gap: 0.25rem }
-  .tools button { font-size: 0.68rem }
-  .toasts { --toasts-inset: 0.5rem 1rem auto auto }
-}
-
+/* What the other two share. order_card.css makes its card smaller for the same windows. */
 @media (width < 64rem) or (orientation: portrait) {
   h1 { font-size: 2rem }
   .counter > header p { display: none }
@@ -183,57 +187,67 @@ h1 em { font-size: 0.6em; color: var(--cream) }
   .specials { order: 1 }
 
   /* An order's card comes straight after the tools, so that it's in view with the bowl. */
-  .ordering > header { position: absolute; clip-path: inset(50%) }
+  .ordering { --title-position: absolute; --tool-rows: 1 }
   .ordering > :is(.toolbox, aside) { display: contents }
   .ordering :is(.tools, .order-card, .hint, .actions, .tally) { position: relative }
-  .ordering .tools { grid-area: tools; grid-template-columns: repeat(6, 1fr); gap: 0.25rem }
-  .ordering .tools button { font-size: 0.68rem }
+  .ordering .tools { grid-area: tools }
   .ordering .order-card { grid-area: card }
   .ordering .hint { grid-area: hint; margin: 0 }
   .ordering .actions { grid-area: actions }
   .ordering .tally { grid-area: tally; align-self: start }
 }
 
+/* Two columns. The bowl is on the left, and everything else scrolls past it. That takes 35.5rem, or
+   568 pixels: 12.5 for the least bowl, 20 for the controls, and 3 for the gap and the padding. */
 @media (35.5rem <= width < 64rem) and (orientation: landscape) {
+  .counter {
+    grid-template:
+      "bowl title" auto
+      "bowl tools" auto
+      "bowl aside" 1fr
+      / minmax(0, calc(100dvh - 1.5rem)) min(21rem, 100% - 1.5rem - var(--least-bowl));
+    gap: 0.75rem 1.5rem;
+    padding: 0.75rem;
+  }
+
+  .bowl { position: sticky; top: 0.75rem; align-self: start }
+
   .ordering {
     grid-template-areas: "bowl tools" "bowl card" "bowl hint" "bowl actions" "bowl tally";
     grid-template-rows: repeat(4, auto) 1fr;
   }
 }
 
+/* One column, with the tools under the thumb. */
 @media (width < 35.5rem) or (orientation: portrait) {
+  .counter {
+    --tool-rows: 1;
+    grid-template: "title" auto "bowl" auto "tools" auto "aside" 1fr / minmax(0, max(68dvh, 20rem));
+    gap: 0.9rem;
+    padding: 1rem 0.6rem;
+  }
+
+  .bowl { justify-self: center; width: clamp(var(--least-bowl), 68dvh, 100%) }
+  .counter > header, .hint { text-align: center }
+  .toasts { --toasts-inset: 0.5rem 1rem auto auto }
+
+  /* There's no room for the title above the bowl. */
+  @media (orientation: landscape) {
+    .counter { --title-position: absolute; grid-template-areas: "bowl" "tools" "aside"; grid-template-rows: auto auto 1fr }
+  }
+
   .ordering {
     grid-template-areas: "bowl" "tools" "card" "hint" "actions" "tally";
     grid-template-rows: repeat(5, auto) 1fr;
   }
 
+  /* The bowl leaves 17rem of the height free. The padding, the tools and the card take about 13,
+     and the card grows by a button once the order is served. */
   .ordering .bowl { width: clamp(var(--least-bowl), 100dvh - 17rem, 100%) }
 }
 
-/* There's no room for the title above the bowl. */
-@media (width < 35.5rem) and (orientation: landscape) {
-  .counter > header { position: absolute; clip-path: inset(50%) }
-  .counter:not(.ordering) { grid-template-areas: "bowl" "tools" "aside"; grid-template-rows: auto auto 1fr }
-}
-
-@media (width < 34rem) {
-  .orders { padding-inline: 0.75rem }
-  .orders :is(th, td) { min-width: 0; padding-inline: 0.25rem; font-size: 0.8rem; white-space: normal }
-  .orders td button { height: auto; padding: 0.3rem 0.4rem; font-size: 0.95rem; text-align: start; white-space: normal }
-}
-
+/* In any layout, a short window packs the figures closer, as specials.css does the card's lines. */
 @media (height < 44rem) {
   .counter > aside { gap: 0.75rem }
   .tally dd { line-height: 1.15 }
-}
-
-/* A high-contrast theme leaves a pressed button's colors to us, so it's the theme's own, reversed. */
-@media (forced-colors: active) {
-  .counter button[aria-pressed="true"]:enabled {
-    forced-color-adjust: none;
-    border-color: ButtonText;
-    outline-color: Highlight;
-    background: ButtonText;
-    color: ButtonFace;
-  }
 }
